@@ -1,0 +1,53 @@
+const hash_comments = comments.Style { marker: "#", placement: :inline }
+
+fn digest(text: [u8], style: comments.Style?, piece_size: Size = 4096) -> Digest {
+  var digester = Digester.new(style)
+  for piece in text.chunks(piece_size) { digester.add(piece) }
+  digester.finish()
+}
+
+fn meaning(text: [u8]) -> Text { digest(text, hash_comments).meaning }
+
+test "an unmarked file means its exact bytes" {
+  abc = "ba7816bf8f01cfea414140de5dae2223b00361a396177a9cb410ff61f20015ad"
+  expect digest("abc", none) == Digest { size: 3, sha256: abc, meaning: abc }
+  expect digest("abc", hash_comments).sha256 == abc
+}
+
+test "comments don't change the meaning" {
+  edited = each("# a\n1\n2", "1\n2\n# a", "1 # a\r\n2\r\n", "# a\r1\r2", "\u{feff}# a\n1\n2")
+  expect meaning(edited) == meaning("1\n2")
+}
+
+test "values, blank lines and lines that are commented out do" {
+  expect meaning(each("1\n3", "12", "1\n\n2", "1\n#2", "2\n1", "1\t\n2", "")) != meaning("1\n2")
+}
+
+table Line | text: Str  | code: Str? {
+  value    | "1"        | "1"
+  other    | " 2"       | " 2"
+  blank    | ""         | ""
+  comment  | " # 1"     | none
+  trailing | "1  # 2"   | "1"
+  quoted   | `"a #1" #` | `"a #1"`
+}
+
+table Ending | text: Str {
+  lf         | "\n"
+  crlf       | "\r\n"
+  cr         | "\r"
+}
+
+test "the meaning is the hash of the code, however the file is cut up" (
+  lines: List<Line>,
+  ending: Ending,
+  cut: u8,
+) {
+  text = lines.map(line => "{line.text}{ending.text}").join("")
+  var code = ""
+  for line in lines {
+    if line.code is some(kept) { code.add("{kept}\n") }
+  }
+
+  expect digest(text, hash_comments, Int(cut) + 1).meaning == codec.hex(sha256.sha256(code))
+}
