@@ -1,0 +1,48 @@
+// Decides what becomes of one run of the calculation.
+import json { Json }
+import ./edits { Kind, Sighting, Version }
+import ./history { History }
+
+pub type Verdict =
+  | current  // the edits so far can be ignored
+  | restart  // abandon this attempt, and start another
+  | stale    // let it finish, since no restart is left
+
+pub Verdict is Json
+
+pub type Attempt {
+  pub readonly restarts_left: Size,
+  pub readonly inputs: List<History>,  // in the order that they were declared
+}
+
+pub fn Attempt.new(versions: [Version], restarts_left: Size) -> Attempt {
+  claim result.restarts_left == restarts_left
+  claim result.inputs.map(input => input.first) == versions
+  claim result.verdict() is :current
+
+  Attempt { restarts_left, inputs: versions.map(version => History.new(version)) }
+}
+
+pub fn Attempt.record(edit self, input: Size, sighting: Sighting) -> Kind {
+  require input < @inputs.size
+  claim @restarts_left == old @restarts_left and @inputs.size == old @inputs.size
+
+  // A change counts, and nothing that's seen later can undo it.
+  claim if not history.agrees((old @inputs)[input].first, sighting) { @verdict() is not :current }
+  claim if (old self).verdict() is not :current { @verdict() == (old self).verdict() }
+
+  // Touches and comment edits that were read cause no restart, and make nothing stale.
+  claim if history.agrees((old @inputs)[input].first, sighting) and sighting.missed is :nothing {
+    @verdict() == (old self).verdict()
+  }
+
+  @inputs[input].record(sighting)
+}
+
+pub fn Attempt.verdict(self) -> Verdict {
+  claim (result is :current) == every input in @inputs { not input.has_changed }
+  claim if result is not :current { (result is :restart) == (@restarts_left > 0) }
+
+  if not @inputs.any(input => input.has_changed) { return :current }
+  if @restarts_left > 0 { :restart } else { :stale }
+}
