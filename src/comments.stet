@@ -1,4 +1,5 @@
 // Finds the part of a line that isn't a comment.
+import json { Json }
 
 // The text that begins a comment, such as # or //.
 pub type Marker = Text
@@ -8,7 +9,7 @@ pub type Placement =
   | own_line  // only a line that begins with the marker is a comment
   | inline    // a comment may also follow a value, after a blank
 
-pub data Style { marker: Marker, placement: Placement }
+pub data Style is Json { marker: Marker, placement: Placement }
 
 fn is_blank(byte: u8) -> Bool { byte == ' ' or byte == '\t' }
 

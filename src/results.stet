@@ -1,0 +1,77 @@
+// The results folder. An attempt writes to a draft, which becomes a result in one rename, and a
+// result is never changed or removed afterward.
+//
+//     result-0001/         inputs.json, stdout.txt and files/
+//     result-0002-stale/
+//     last-good            a link to result-0001
+//     .freshrun/lock
+//     .freshrun/scratch/   drafts, and whatever else one run needs
+import codec
+import file_details
+import io
+import ./manifest { Manifest }
+
+const scratch = ".freshrun/scratch"
+
+pub type Results { top: Path, folder: io.Folder, _lock: io.File }
+
+// Where one attempt writes.
+pub type Draft { name: Text, pub readonly path: Path }
+
+pub fn Draft.files(self) -> Path { "{@path}/files" }
+pub fn Draft.stdout(self) -> Path { "{@path}/stdout.txt" }
+
+// Fails with :busy if another run has the folder.
+pub fn Results.open(top: Path) -> Results {
+  folder = io.Folder.open_or_create(top)
+  folder.make_folders(".freshrun")
+  lock = folder.open_to_write(".freshrun/lock")
+  lock.lock(0s)
+  folder.remove_tree(scratch, durable: false)
+  folder.make_folders(scratch)
+  Results { top, folder, _lock: lock }
+}
+
+pub fn Results.scratch(self) -> Path { "{@top}/.freshrun/scratch" }
+
+pub fn Results.new_draft(self) -> Draft {
+  // No name is used twice, so a process that outlived its attempt can't write into a later one.
+  name = "attempt-{codec.hex(Random.bytes(8))}"
+  @folder.make_folders("{scratch}/{name}/files", durable: false)
+  Draft { name: "{scratch}/{name}", path: "{@scratch()}/{name}" }
+}
+
+pub fn Results.discard(self, draft: Draft) { @folder.remove_tree(draft.name, durable: false) }
+
+// Makes a finished draft into a result, and returns its path.
+pub fn Results.publish(self, draft: Draft, listed: Manifest) -> Path {
+  claim if listed.label is not :current { Results.point_last_good never called }
+  claim if succeeds and listed.label is :current { Results.point_last_good returned _ }
+  claim before Results.point_last_good(_, target) {
+    io.Folder.sync_tree returned _ and io.Folder.rename_new(to: target) returned _
+  }
+
+  is_current = listed.label is :current
+  @folder.save("{draft.name}/inputs.json", listed.to_json(), durable: false)
+  @folder.sync_tree(draft.name)
+  number = next_number(@folder.list_names()).zero_pad(4)
+  name = if is_current { "result-{number}" } else { "result-{number}-stale" }
+  @folder.rename_new(draft.name, name)
+  if is_current { @point_last_good(name) }
+  "{@top}/{name}"
+}
+
+fn Results.point_last_good(self, name: Str) {
+  link = "{scratch}/last-good"
+  file_details.make_symlink_below(@folder, link, name)
+  @folder.rename(link, "last-good")
+}
+
+fn next_number(names: [Text]) -> Int {
+  Int(names.filter_map(name => number_of(name)).max() else 0) + 1
+}
+
+fn number_of(name: Str) -> u32? {
+  digits = try name.trim_suffix("-stale").strip_prefix("result-")
+  u32.of(try digits.parse_digits(10))
+}
