@@ -1,0 +1,65 @@
+// What the system has reported about one input since it was last read.
+import unix
+import ./edits { Missed }
+
+// How long an input may be missing or half written before it's judged as it stands.
+pub const save_time = 500ms
+
+pub type Activity {
+  pub readonly is_writing: Bool = false,  // a save has begun, and its close hasn't come
+  pub readonly upsets: Int = 0,           // the events that would spoil a reading in progress
+  pub readonly has_lost_events: Bool = false,
+  saves: Int = 0,
+  was_heard_late: Bool = false,
+  unsteady_since: MonotonicTime? = none,
+}
+
+// A save may be many events, and each is reported for both the file and its folder, so saves are
+// counted as they begin.
+pub fn Activity.hear(edit self, change: unix.Change, is_late: Bool) {
+  match change.kind {
+    :metadata_changed | :watch_ended | :unreadable => return
+    :closed_after_write => {
+      @is_writing = false
+      return
+    }
+    :written => {
+      if not @is_writing { @saves += 1 }
+      @is_writing = true
+    }
+    :created => if not change.is_folder {
+      @saves += 1
+      @is_writing = true
+    }
+    :moved_here => {
+      @saves += 1
+      @is_writing = false
+    }
+    :removed | :moved_away => @is_writing = false
+    :events_lost => @has_lost_events = true
+  }
+
+  @upsets += 1
+  if is_late { @was_heard_late = true }
+}
+
+// A reading shows the last save, so any before that were missed.
+pub fn Activity.missed(self) -> Missed {
+  if @saves < 2 { :nothing } else if @was_heard_late { :anything } else { :burst }
+}
+
+// Notes that a reading found the input in the middle of a save.
+pub fn Activity.put_off(edit self, now: MonotonicTime) {
+  if @unsteady_since is none { @unsteady_since = now }
+}
+
+pub fn Activity.is_overdue(self, now: MonotonicTime) -> Bool {
+  @unsteady_since is some(since) and now - since >= save_time
+}
+
+// Returns what's left once a reading that began at `earlier` is accepted. A save that came during
+// the reading may not be in it, and so needs one of its own.
+pub fn Activity.since(self, earlier: Activity) -> Activity? {
+  if @upsets == earlier.upsets { return none }
+  Activity { ..self, saves: max(@saves - earlier.saves, 1), unsteady_since: none }
+}

@@ -1,0 +1,48 @@
+fn after(kinds: [unix.ChangeKind], is_late: Bool = false) -> Activity {
+  var activity = Activity {}
+  for kind in kinds { activity.hear(unix.Change { id: 1, kind }, is_late) }
+  activity
+}
+
+// The events that Linux sends for each way of saving.
+table Save | events: List<unix.ChangeKind> {
+  in_place | [:written, :written, :written, :written, :closed_after_write, :closed_after_write]
+  renamed  | [:moved_here, :metadata_changed, :watch_ended]
+  backup   | [:moved_away, :watch_ended, :created, :written, :closed_after_write]
+  relinked | [:removed, :created]
+}
+
+test "one save hides nothing, however it's made and however late it's heard" (
+  save: Save,
+  is_late: Bool,
+) {
+  expect after(save.events, is_late).missed() == :nothing
+}
+
+test "a second save hides the first" {
+  events = each(:in_place, :renamed, Save.backup).events + each(Save.all).events
+  expect after(events).missed() == :burst
+  expect after(events, is_late: true).missed() == :anything
+}
+
+test "a touch isn't a save, and doesn't spoil a reading" {
+  expect after([:metadata_changed, :closed_after_write]) == Activity {}
+}
+
+test "a save is overdue half a second after it first got in the way" {
+  var activity = after([:written])
+  start = Clock.monotonic()
+  expect not activity.is_overdue(start + 1h)
+  activity.put_off(start)
+  activity.put_off(start + 400ms)
+  expect not activity.is_overdue(start + 499ms) and activity.is_overdue(start + 500ms)
+}
+
+test "a save during a reading is still to be read" {
+  earlier = after(Save.renamed.events)
+  expect earlier.since(earlier) is none
+  var left = after(Save.renamed.events + Save.renamed.events).since(earlier) else panic("lost")
+  expect left.missed() == :nothing
+  left.hear(unix.Change { id: 1, kind: :moved_here }, false)
+  expect left.missed() == :burst
+}
