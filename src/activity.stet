@@ -5,18 +5,21 @@ import ./edits { Missed }
 // How long an input may be missing or half written before it's judged as it stands.
 pub const save_time = 500ms
 
+// A version that went unread for longer than this gave the calculation plenty of time to use it.
+pub const max_lapse = 1s
+
 pub type Activity {
   pub readonly is_writing: Bool = false,  // a save has begun, and its close hasn't come
   pub readonly upsets: Int = 0,           // the events that would spoil a reading in progress
   pub readonly has_lost_events: Bool = false,
   saves: Int = 0,
-  was_heard_late: Bool = false,
+  first_save: MonotonicTime? = none,
   unsteady_since: MonotonicTime? = none,
 }
 
 // A save may be many events, and each is reported for both the file and its folder, so saves are
-// counted as they begin.
-pub fn Activity.hear(edit self, change: unix.Change, is_late: Bool) {
+// counted as they begin. `date` is the earliest that the event may have happened.
+pub fn Activity.hear(edit self, change: unix.Change, date: MonotonicTime) {
   match change.kind {
     :metadata_changed | :watch_ended | :unreadable => return
     :closed_after_write => {
@@ -40,12 +43,13 @@ pub fn Activity.hear(edit self, change: unix.Change, is_late: Bool) {
   }
 
   @upsets += 1
-  if is_late { @was_heard_late = true }
+  if @saves > 0 and @first_save is none { @first_save = date }
 }
 
 // A reading shows the last save, so any before that were missed.
-pub fn Activity.missed(self) -> Missed {
-  if @saves < 2 { :nothing } else if @was_heard_late { :anything } else { :burst }
+pub fn Activity.missed(self, read_at: MonotonicTime) -> Missed {
+  if @saves < 2 { return :nothing }
+  if @first_save is some(first) and read_at - first <= max_lapse { :burst } else { :anything }
 }
 
 // Notes that a reading found the input in the middle of a save.

@@ -1,6 +1,9 @@
-fn after(kinds: [unix.ChangeKind], is_late: Bool = false) -> Activity {
+fn after(kinds: [unix.ChangeKind]) -> Activity {
   var activity = Activity {}
-  for kind in kinds { activity.hear(unix.Change { id: 1, kind }, is_late) }
+  for kind in kinds {
+    activity.hear(unix.Change { id: 1, kind }, Clock.monotonic())
+  }
+
   activity
 }
 
@@ -12,17 +15,14 @@ table Save | events: List<unix.ChangeKind> {
   relinked | [:removed, :created]
 }
 
-test "one save hides nothing, however it's made and however late it's heard" (
-  save: Save,
-  is_late: Bool,
-) {
-  expect after(save.events, is_late).missed() == :nothing
+test "one save hides nothing, however it's made and however late it's read" {
+  expect after(each(Save.all).events).missed(Clock.monotonic() + each(0s, 1h)) == :nothing
 }
 
 test "a second save hides the first" {
   events = each(:in_place, :renamed, Save.backup).events + each(Save.all).events
-  expect after(events).missed() == :burst
-  expect after(events, is_late: true).missed() == :anything
+  expect after(events).missed(Clock.monotonic() + 1s) == :burst
+  expect after(events).missed(Clock.monotonic() + 1001ms) == :anything
 }
 
 test "a touch isn't a save, and doesn't spoil a reading" {
@@ -42,7 +42,7 @@ test "a save during a reading is still to be read" {
   earlier = after(Save.renamed.events)
   expect earlier.since(earlier) is none
   var left = after(Save.renamed.events + Save.renamed.events).since(earlier) else panic("lost")
-  expect left.missed() == :nothing
-  left.hear(unix.Change { id: 1, kind: :moved_here }, false)
-  expect left.missed() == :burst
+  expect left.missed(Clock.monotonic()) == :nothing
+  left.hear(unix.Change { id: 1, kind: :moved_here }, Clock.monotonic())
+  expect left.missed(Clock.monotonic()) == :burst
 }

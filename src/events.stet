@@ -1,0 +1,84 @@
+// The queue of events from the system, and a way to be sure that it has been read to its end.
+import io
+import tasks
+import unix
+import ./activity { max_lapse }
+import ./routes { CannotWatch, Route }
+
+pub type Events {
+  watcher: unix.Watcher,
+  scratch: io.Folder,
+  scratch_watch: Int,
+  fences: Int = 0,
+  last_read: MonotonicTime,
+  behind_since: MonotonicTime? = none,  // from a lapse in reading until the next `catch_up`
+}
+
+// `scratch` is a folder that only this run writes to.
+pub fn Events.open(scratch: Path) -> Events {
+  watcher = match Watch.open() {
+    :ok(opened) => opened
+    :failed(reason) => fail CannotWatch { path: scratch.display(), reason }
+  }
+
+  scratch_watch = match Watch.add(watcher, scratch) {
+    :ok(id) => id
+    :failed(reason) => fail CannotWatch { path: scratch.display(), reason }
+  }
+
+  Events {
+    watcher,
+    scratch: io.Folder.open_to_edit(scratch),
+    scratch_watch,
+    last_read: Clock.monotonic(),
+  }
+}
+
+pub fn Events.follow(self, input: Str) -> Route { routes.follow(@watcher, input) }
+
+pub fn Events.is_behind(self) -> Bool { @behind_since is not none }
+
+// Events have no time of their own. They're dated when they're read, unless they may have waited.
+pub fn Events.date(self) -> MonotonicTime { @behind_since else @last_read }
+
+// Returns no events if the time runs out or the task is canceled, and loses none.
+pub fn Events.next(edit self, limit: Duration) -> List<unix.Change> {
+  result = tasks.limit_waits(limit, () => Watch.read(@watcher))
+  now = Clock.monotonic()
+  if now - @last_read > max_lapse { @behind_since = @date() }
+  @last_read = now
+  match take result {
+    :ok(changes) => changes
+    :timed_out | :canceled => []
+    :failed(reason) => fail @scratch.error("", reason)
+    :malformed => fail @scratch.error("", :other)
+  }
+}
+
+// Passes on every event that happened before this call, with its date. Events come in
+// order, so it makes one of its own, a fence, and reads until that arrives. A short wait that finds
+// nothing would prove nothing on a busy machine.
+pub fn Events.catch_up(edit self, handle: fn(unix.Change, MonotonicTime)) {
+  began = Clock.monotonic()
+  var fence = @make_fence(), has_passed = false
+  while not has_passed {
+    if tasks.is_canceled() { fail @scratch.error("", :canceled) }
+    for change in @next(forever) {
+      handle(change, @date())
+      if change.id == @scratch_watch and change.name == fence.bytes { has_passed = true }
+
+      // The fence may be among them.
+      if change.kind is :events_lost { fence = @make_fence() }
+    }
+  }
+
+  @behind_since = if Clock.monotonic() - began > max_lapse { began } else { none }
+}
+
+fn Events.make_fence(edit self) -> Text {
+  @fences += 1
+  name = "fence-{@fences}"
+  @scratch.create_new(name, none).close()
+  @scratch.remove(name, durable: false)
+  name
+}

@@ -1,0 +1,48 @@
+import sim
+import system { Disks, FakeDisk }
+import unix { FakeWatch }
+
+with Fs, Disk, Disks, FileInfo, FileControl = FakeDisk.new(), Watch = FakeWatch.new()
+
+fn watch_rooms() -> Events {
+  sim.set_max_delay(0ms)  // The tests compare exact dates.
+  io.make_folders("scratch")
+  io.save("rooms", "1")
+  events = Events.open("scratch")
+  _ = events.follow("rooms")
+  events
+}
+
+// Returns how long ago each save of the file may have been.
+fn saves_heard(edit events: Events) -> List<Duration> {
+  var heard = List<Duration>()
+  events.catch_up((change, date) => {
+    if change.kind is :moved_here and change.name == "rooms".bytes {
+      heard.push(Clock.monotonic() - date)
+    }
+  })
+
+  heard
+}
+
+test "catching up passes on all that has happened, once, and leaves no file" {
+  var events = watch_rooms()
+  for value in ["2", "3"] { io.save("rooms", value) }
+  expect saves_heard(edit events) == [0s, 0s]
+  expect saves_heard(edit events).is_empty()
+  expect io.list_names("scratch").is_empty()
+}
+
+test "events are dated from the start of a lapse, until the queue has been caught up with" {
+  var events = watch_rooms()
+  io.save("rooms", "2")
+  _ = tasks.sleep(2s)
+  expect saves_heard(edit events) == [2s]
+  io.save("rooms", "3")
+  expect saves_heard(edit events) == [0s]
+}
+
+test "a wait with no events ends at its limit" {
+  var events = watch_rooms()
+  expect events.next(500ms).is_empty() and not events.is_behind()
+}
