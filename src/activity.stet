@@ -17,6 +17,8 @@ pub type Activity {
   unsteady_since: MonotonicTime? = none,
 }
 
+pub fn Activity.new() -> Activity { Activity {} }
+
 // A save may be many events, and each is reported for both the file and its folder, so saves are
 // counted as they begin. `date` is the earliest that the event may have happened.
 pub fn Activity.hear(edit self, change: unix.Change, date: MonotonicTime) {

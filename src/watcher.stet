@@ -1,0 +1,200 @@
+// Keeps track of the version that each input has, from the system's events and by polling.
+import io
+import tasks
+import unix
+import ./activity { Activity }
+import ./edits { Sighting, Version }
+import ./events { Events }
+import ./manifest { Input }
+import ./readings
+import ./routes { Route, Stamp, Step }
+
+// Polling finds what sends no event, such as another machine's save to a network disk. It has to
+// come well within `activity.max_lapse`, or an idle watch would seem to be behind.
+const poll_interval = 500ms
+const retry_interval = 10ms
+
+type Reading = found(Version) | failed(io.Error)
+
+fn Reading.version(self) -> Version? {
+  if self is :found(version) { version } else { none }
+}
+
+// An input as it was last read.
+type Known { reading: Reading, stamp: Stamp?, links: List<Stamp> }
+
+type Watched { input: Input, steps: List<Step> = [], known: Known? = none }
+
+pub type Watcher {
+  events: Events,
+  inputs: List<Watched>,
+  users: Map<Step, Set<Size>> = Map(),  // the inputs whose routes have each step
+  unread: Map<Size, Activity> = Map(),  // the inputs that have to be read again
+  seen: List<(Size, Sighting)> = [],
+  last_poll: MonotonicTime,
+  pub readonly last_change: MonotonicTime,  // when a meaningful edit was last seen
+}
+
+// Starts to watch the inputs, and reads each one.
+pub fn Watcher.start(declared: [Input], scratch: Path) -> Watcher {
+  now = Clock.monotonic()
+  var watcher = Watcher {
+    events: Events.open(scratch),
+    inputs: declared.map(input => Watched { input }),
+    last_poll: now,
+    last_change: now,
+  }
+
+  _ = watcher.read_all()
+  watcher
+}
+
+// Waits until there may be something to look at. It loses nothing if it's canceled.
+pub fn Watcher.wait(edit self, limit: Duration = forever) {
+  interval = if @unread.is_empty() { poll_interval } else { retry_interval }
+  for change in @events.next(min(limit, interval)) {
+    hear(edit @unread, @users, @inputs.size, change, @events.date())
+  }
+}
+
+// Reads the inputs that may have been edited, and returns what's new, with each input's position.
+pub fn Watcher.look(edit self) -> List<(Size, Sighting)> {
+  if @events.is_behind() { @catch_up() }
+  if Clock.monotonic() - @last_poll >= poll_interval { @poll() }
+  for at in @unread.keys() { _ = @try_reading(at) }
+  replace(edit @seen, [])
+}
+
+// Like `look`, but reads every input, and waits for any save that's under way. So it also finds
+// an edit that left no trace in events or dates, as one through a memory map can.
+pub fn Watcher.read_all(edit self) -> List<(Size, Sighting)> {
+  @catch_up()
+  var left = List.filled_by(@inputs.size, at => Size(at))
+  loop {
+    var put_off = List<Size>()
+    for at in left {
+      if not @try_reading(at) { put_off.push(at) }
+    }
+
+    if put_off.is_empty() { return replace(edit @seen, []) }
+    left = put_off
+    @wait()
+  }
+}
+
+// Returns each input's version, unless one is unreadable or in the middle of a save.
+pub fn Watcher.versions(self) -> List<Version>? {
+  if not @unread.is_empty() { return none }
+  var versions = List<Version>()
+  for watched in @inputs { versions.push(try (try watched.known).reading.version()) }
+  versions
+}
+
+// Returns why an input couldn't be read, if any couldn't.
+pub fn Watcher.problem(self) -> io.Error? {
+  for watched in @inputs {
+    if watched.known?.reading is some(:failed(error)) { return error }
+  }
+
+  none
+}
+
+fn hear(
+  edit unread: Map<Size, Activity>,
+  users: Map<Step, Set<Size>>,
+  input_count: Size,
+  change: unix.Change,
+  date: MonotonicTime,
+) {
+  if change.kind is :events_lost {
+    for at in 0..input_count { unread.get_or_insert(at, Activity()).hear(change, date) }
+  } else if users.get(Step { watch: change.id, name: change.name }) is some(affected) {
+    for at in affected { unread.get_or_insert(at, Activity()).hear(change, date) }
+  }
+}
+
+fn Watcher.catch_up(edit self) {
+  @events.catch_up((change, date) => hear(edit @unread, @users, @inputs.size, change, date))
+}
+
+fn Watcher.poll(edit self) {
+  for at, watched in @inputs {
+    is_as_read = watched.known is some(known)
+      and known.reading is :found(_)
+      and known.stamp == routes.stamp_of(routes.path_of(watched.input.path))
+    if not is_as_read and not @unread.has(at) { @unread[at] = Activity() }
+  }
+
+  @last_poll = Clock.monotonic()
+}
+
+// Returns false if the input seems to be in the middle of a save, which still has time to finish.
+fn Watcher.try_reading(edit self, at: Size) -> Bool {
+  if tasks.is_canceled() {
+    fail io.error(routes.path_of(@inputs[at].input.path), :canceled)
+  }
+
+  earlier = copy @unread.get_or_insert(at, Activity())
+  route = @follow(at)
+  input = copy @inputs[at].input
+  path = routes.path_of(input.path)
+  began = Clock.monotonic()
+  can_wait = not earlier.is_overdue(began)
+  if can_wait and (readings.has_writer(input) else earlier.is_writing) { return @put_off(at) }
+
+  stamp = routes.stamp_of(path)
+  reading = Reading.found(readings.read_version(input, _ => {})) catch error {
+    if error.reason is :canceled { fail error }
+    Reading.failed(error)
+  }
+
+  // A writer empties a file before the event is sent, so ask about writers before catching up.
+  is_steady = readings.has_writer(input) != true and routes.stamp_of(path) == stamp
+  @catch_up()
+  heard = copy (@unread.get(at) else panic("only an accepted reading removes an entry"))
+  has_vanished = reading is :failed(_) and @inputs[at].known?.reading is not some(:failed(_))
+  if can_wait and (not is_steady or heard.upsets != earlier.upsets or has_vanished) {
+    return @put_off(at)
+  }
+
+  @accept(at, Known { reading, stamp, links: route.links }, heard, began)
+  if heard.since(earlier) is some(rest) { @unread[at] = rest } else { _ = @unread.swap_remove(at) }
+  true
+}
+
+fn Watcher.put_off(edit self, at: Size) -> Bool {
+  @unread.get_or_insert(at, Activity()).put_off(Clock.monotonic())
+  false
+}
+
+fn Watcher.follow(edit self, at: Size) -> Route {
+  route = @events.follow(@inputs[at].input.path)
+  for step in replace(edit @inputs[at].steps, route.steps) {
+    if edit @users.get(step) is some(users) { _ = users.swap_remove(at) }
+  }
+
+  for step in route.steps { @users.get_or_insert(step, Set()).add(at) }
+  route
+}
+
+fn Watcher.accept(edit self, at: Size, take now: Known, heard: Activity, read_at: MonotonicTime) {
+  version = now.reading.version()
+  before = replace(edit @inputs[at].known, now) else return
+
+  // Even without its events, a save leaves a mark on the file or on a link.
+  is_marked = now.stamp != before.stamp or now.links != before.links
+  missed: edits.Missed = if heard.has_lost_events and is_marked {
+    :anything
+  } else {
+    heard.missed(read_at)
+  }
+
+  if version == before.reading.version() and (missed is :nothing or version is none) { return }
+
+  sighting = Sighting { at: Clock.now(), version, missed }
+  if edits.classify(before.reading.version(), sighting).is_meaningful {
+    @last_change = Clock.monotonic()
+  }
+
+  @seen.push((at, sighting))
+}

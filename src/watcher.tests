@@ -1,0 +1,140 @@
+import file_details
+import system { Disks, FakeDisk, FileTime }
+import unix { FakeWatch }
+import ./comments
+
+with Fs, Disk, Disks, FileInfo, FileControl = FakeDisk.new(), Watch = FakeWatch.new()
+
+const rooms = Input {
+  path: "rooms",
+  comments: comments.Style { marker: "#", placement: :own_line },
+}
+
+// rooms is a link to site/rooms, and site/other has other values.
+fn start() -> Watcher {
+  io.make_folders("scratch")
+  io.make_folders("site")
+  io.save("site/rooms", "1\n")
+  io.save("site/other", "2\n")
+  file_details.make_symlink("site/rooms", "rooms")
+  Watcher.start([rooms], "scratch")
+}
+
+// Watches for a while, and returns the kind of each edit.
+fn watch(edit watcher: Watcher, time: Duration = 2s) -> List<edits.Kind> {
+  var kinds = List<edits.Kind>(), latest = watcher.inputs[0].known?.reading.version()
+  end = Clock.monotonic() + time
+  while Clock.monotonic() < end {
+    watcher.wait(end - Clock.monotonic())
+    for (_, sighting) in watcher.look() {
+      kinds.push(edits.classify(latest, sighting))
+      latest = sighting.version
+    }
+  }
+
+  kinds
+}
+
+fn retarget(target: Path) {
+  file_details.make_symlink(target, "new-link")
+  io.rename("new-link", "rooms")
+}
+
+test "a replaced file is judged by its contents, and is still watched" {
+  var watcher = start()
+  for (text, kind) in [("1\n", edits.Kind.touched), ("#\n1\n", :comments_only), ("2\n", :changed)] {
+    _ = tasks.sleep(1ms)
+    io.save("site/rooms", text)
+    expect watch(edit watcher, 5ms) == [kind]
+  }
+}
+
+test "a touched date isn't a change" {
+  var watcher = start()
+  file_details.set_times("site/rooms", FileTime.from_seconds(9), FileTime.from_seconds(9))
+  expect watch(edit watcher) == [:touched]
+}
+
+test "a retargeted link is followed, and its old target no longer matters" {
+  var watcher = start()
+  retarget("site/other")
+  expect watch(edit watcher, 5ms) == [:changed]
+  io.save("site/rooms", "2\n")
+  expect watch(edit watcher).is_empty()
+  retarget("site/rooms")
+  expect watch(edit watcher, 5ms) == [:retargeted]
+}
+
+test "a swapped folder is noticed" {
+  var watcher = start()
+  io.rename("site", "old-site")
+  io.make_folders("site")
+  io.save("site/rooms", "3\n")
+  expect watch(edit watcher, 5ms) == [:changed]
+}
+
+test "the middle of a short save isn't a change" {
+  var watcher = start()
+  file = io.open_to_write("site/rooms")
+  file.resize(0)
+  expect watch(edit watcher, 400ms).is_empty() and watcher.versions() is none
+  file.add("# note\n1\n")
+  file.close()
+  expect watch(edit watcher) == [:comments_only]
+
+  io.rename("site/rooms", "site/rooms~")
+  expect watch(edit watcher, 400ms).is_empty()
+  io.save("site/rooms", "1\n")
+  expect watch(edit watcher) == [:comments_only]
+}
+
+test "a file that's kept open is read as it stands" {
+  var watcher = start()
+  file = io.open_to_write("site/rooms")
+  file.write_at(0, "7")
+  expect watch(edit watcher, 600ms) == [:changed]
+  file.close()
+}
+
+test "a file that stays away is gone, until it comes back" {
+  var watcher = start()
+  io.remove("site/rooms")
+  expect watch(edit watcher) == [:gone] and watcher.problem()?.reason == :missing
+  io.save("site/rooms", "1\n")
+  expect watch(edit watcher) == [:changed] and watcher.problem() is none
+}
+
+test "a change that's undone before it can be read still counts" {
+  var watcher = start()
+  if each(true, false) {
+    for text in ["2\n", "1\n"] { io.save("site/rooms", text) }
+  } else {
+    retarget("site/other")
+    retarget("site/rooms")
+  }
+
+  expect watch(edit watcher) == [:unread]
+}
+
+test "a burst of comment edits is ignored, unless the watch was behind" {
+  var watcher = start()
+  for text in ["#\n1\n", "##\n1\n"] { io.save("site/rooms", text) }
+  is_behind = each(false, true)
+  if is_behind { _ = tasks.sleep(5s) }
+  expect watch(edit watcher) == [if is_behind { :unread } else { :comments_only }]
+}
+
+test "lost events only count against an input that shows signs of an edit" {
+  var watcher = start()
+  Watch.emit(-1, :events_lost, false, 0, [])
+  expect watch(edit watcher).is_empty()
+  io.save("site/rooms", "#\n1\n")
+  Watch.emit(-1, :events_lost, false, 0, [])
+  expect watch(edit watcher) == [:unread]
+}
+
+test "polling finds a save that sends no event" {
+  var watcher = start()
+  Fs.files["site/rooms"] = copy "22\n".bytes
+  expect watch(edit watcher) == [:changed]
+}
