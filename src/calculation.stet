@@ -1,0 +1,57 @@
+// Starts and stops the user's program.
+import cli
+import exec
+import io
+import ./results { Draft }
+
+// `grace` is how long its processes get to exit before they're killed.
+pub data Calculation { program: cli.Setting, arguments: List<Text>, grace: Duration }
+
+pub data CannotStart { reason: LogLine }
+
+pub type Ending =
+  | succeeded
+  | exited(Int)
+  | killed(Int)
+  | left_processes  // they had to be killed, so the output may be incomplete
+
+pub type Process { child: exec.Child, grace: Duration }
+
+pub fn Calculation.words(self) -> List<Text> { [Text(@program.text())] + @arguments }
+
+pub fn Calculation.start(self, draft: Draft) -> Process {
+  out = io.real_path(draft.files())
+  options = exec.Start {
+    output: :file(draft.stdout(), :append),
+    error: :inherit,
+    group: :tree(@grace),
+    env: [exec.Variable { name: "FRESHRUN_OUT", value: out }],
+  }
+
+  arguments = @arguments.map(argument => argument.replace(`{out}`, out))
+  match exec.start(exec.any_program(@program.setting(), arguments), options) {
+    :started(child) => Process { child, grace: @grace }
+    :not_runnable => fail CannotStart { reason: "it isn't a program" }
+    :failed(reason) => fail CannotStart { reason: "{reason}" }
+  }
+}
+
+pub fn Process.has_ended(self) -> Bool { Exec.has_ended(@child) }
+
+// Waits for the program and all that it started. It loses nothing if it's canceled.
+pub fn Process.wait(self) { _ = Exec.wait_without_reaping(@child) }
+
+// Returns how a process that has ended did so, or none if the task is canceled.
+pub fn Process.finish(self) -> Ending? {
+  had_leftovers = try exec.wait_and_kill_leftovers(@child)
+  match exec.wait_for_end(@child) {
+    :exited(0) => if had_leftovers { :left_processes } else { :succeeded }
+    :exited(code) => :exited(code)
+    :killed(signal) => :killed(signal)
+    :timed_out => none
+    :gone => panic("a process is only finished once")
+  }
+}
+
+// However it then exits, its output is of no use.
+pub fn Process.stop(self) { _ = exec.stop(@child, :term, @grace) }
