@@ -17,6 +17,9 @@ data Options {
   input: List<cli.File>,                // an input in which every byte matters
   commented: List<(Marker, cli.File)>,  // an input whose lines that begin with MARKER are comments
   inline: List<(Marker, cli.File)>,     // the same, and a comment may also follow a value
+  restarts: u32 = 3,                    // how many times the calculation may be restarted
+  settle: Duration = 2s,                // how long the inputs have to go unchanged before a restart
+  max_wait: Duration = 10m,             // how much longer than that to wait before giving up
   grace: Duration = 5s,                 // how long the calculation gets to stop before it's killed
   program: cli.Setting,
   arguments: cli.Rest,
@@ -31,11 +34,12 @@ Options is cli.Cli {
   arguments as "ARGUMENT"
 }
 
-table Exit | code: u8 {
-  current  | 0
-  failed   | 1
-  trouble  | 2
-  stale    | 3
+table Exit  | code: u8 {
+  current   | 0
+  failed    | 1
+  trouble   | 2
+  stale     | 3
+  unsettled | 4
 }
 
 fn marked_inputs(files: [(Marker, cli.File)], placement: Placement) -> List<Input> {
@@ -55,6 +59,9 @@ fn plan_of(options: Options) -> Plan {
       arguments: options.arguments.texts(),
       grace: options.grace,
     },
+    restarts: options.restarts,
+    settle: options.settle,
+    max_wait: options.max_wait,
   }
 }
 
@@ -86,6 +93,11 @@ fn report(outcome: Outcome) -> u8 {
 
 fn report_trouble(message: LogLine) -> u8 { io.report(Exit.trouble.code, "freshrun: {message}") }
 
+fn report_unsettled(problem: io.Error?) -> u8 {
+  reason: LogLine = if problem is some(error) { "{error}" } else { "they kept changing" }
+  io.report(Exit.unsettled.code, "freshrun: gave up waiting for the inputs: {reason}")
+}
+
 fn run(options: Options) -> u8 {
   store = Results.open(options.results.path()) catch error {
     if error.reason is :busy {
@@ -97,6 +109,7 @@ fn run(options: Options) -> u8 {
 
   outcome = session.run(plan_of(options), store) catch failure {
     return report_trouble(match failure {
+      session.Unsettled { problem } => return report_unsettled(problem)
       session.Interrupted(_) | io.Error { reason: :canceled, .. } => "interrupted"
       io.Error(error) => "{error}"
       calculation.CannotStart(error) => "can't start {options.program.text()}: {error.reason}"

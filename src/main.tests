@@ -69,7 +69,7 @@ test "comment edits and unchanged saves are ignored, and the comment edits are l
 
 test "a comment in a file that isn't marked is a change" {
   with_tool(() => {
-    process = start()
+    process = start("--restarts 0")
     save("walls", "# brick\n2\n")
     expect process.wait_for_exit(1m) == 3
   })
@@ -78,12 +78,90 @@ test "a comment in a file that isn't marked is a change" {
 test "a change that's undone makes the result stale, and the last good one stays" {
   with_tool(() => {
     expect run_command("{inputs} calc").exit_code == 0
-    process = start()
+    process = start("--restarts 0")
     save("rooms", "5\n")
     save("rooms", "1\n")
     expect process.wait_for_exit(1m) == 3 and process.stdout() == "stale out/result-0002-stale\n"
     expect rooms_in("result-0002-stale") == [hash("1\n"), hash("5\n"), hash("1\n")]
     expect contents("out/last-good/inputs.json") == contents("out/result-0001/inputs.json")
+  })
+}
+
+test "a burst of edits causes one restart, once it has settled" {
+  with_tool(() => {
+    process = start("--settle 5s")
+    for value in 5..=9 {
+      save("rooms", "{value}\n")
+      expect Exec.signals.has(:term)
+      wait(4s)
+      expect Exec.calls.size == 1
+    }
+
+    wait(2s)
+    expect Exec.calls.size == 2 and process.wait_for_exit(2m) == 0
+    expect rooms_in("result-0001") == [hash("9\n")] and manifest_in("last-good").run.attempt == 2
+  })
+}
+
+test "a change that's undone still causes a restart" {
+  with_tool(() => {
+    process = start()
+    save("rooms", "5\n")
+    save("rooms", "1\n")
+    expect process.wait_for_exit(2m) == 0 and Exec.calls.size == 2
+  })
+}
+
+test "once the restarts are used up, the calculation finishes and is stale" {
+  with_tool(() => {
+    process = start("--restarts 2")
+    for value in 5..=9 {
+      save("rooms", "{value}\n")
+      wait(10s)
+    }
+
+    expect process.wait_for_exit(2m) == 3 and Exec.calls.size == 3
+    expect rooms_in("result-0001-stale") == ["6\n", "7\n", "8\n", "9\n"].map(text => hash(text))
+    expect contents("out/last-good/inputs.json") is none
+  })
+}
+
+test "a calculation that ignores SIGTERM is killed, and edits meanwhile are waited for" {
+  with_tool(() => {
+    Exec.register_once("calc", Script { steps: [:sleep(1h)], ignores_signals: true })
+    process = start()
+    save("rooms", "5\n")
+    wait(4s)
+    save("rooms", "6\n")
+    expect process.wait_for_exit(2m) == 0 and Exec.signals.has(:kill) and Exec.calls.size == 2
+    expect rooms_in("last-good") == [hash("6\n")]
+  })
+}
+
+test "a restart waits for a missing input, but not forever" {
+  with_tool(() => {
+    process = start("--max-wait 1m")
+    scenarios.remove_file("rooms")
+    wait(30s)
+    expect Exec.calls.size == 1 and process.exit_code() is none
+    if each(true, false) {
+      save("rooms", "1\n")
+      expect process.wait_for_exit(2m) == 0
+    } else {
+      expect process.wait_for_exit(1m) == 4 and process.stderr().contains("rooms\": no such file")
+    }
+  })
+}
+
+test "edits that never settle end the run" {
+  with_tool(() => {
+    process = start("--max-wait 5s")
+    for value in 5..15 {
+      save("rooms", "{value}\n")
+      wait(1s)
+    }
+
+    expect process.exit_code() == 4 and process.stderr().contains("they kept changing")
   })
 }
 

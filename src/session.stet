@@ -1,36 +1,82 @@
-// Runs the calculation while its inputs are watched, and publishes what it makes.
+// Runs the calculation while its inputs are watched, restarts it when they change, and publishes
+// what it makes.
 import io
 import tasks
 import ./attempts { Attempt }
 import ./calculation { Calculation, Ending, Process }
-import ./edits { Sighting }
+import ./edits { Sighting, Version }
 import ./manifest { Input, Manifest }
 import ./results { Results }
 import ./watcher { Watcher }
 
-pub data Plan { inputs: List<Input>, calculation: Calculation }
+pub data Plan {
+  inputs: List<Input>,
+  calculation: Calculation,
+  restarts: Size,
+  settle: Duration,    // how long the inputs have to go unchanged before a restart
+  max_wait: Duration,  // how much longer than that to wait for it
+}
 
 pub type Outcome = current(Path) | stale(Path) | failed(Ending, draft: Path)
+
+pub data Interrupted {}
+
+// `problem` is none if the inputs could be read, but kept changing.
+pub data Unsettled { problem: io.Error? }
 
 pub fn run(plan: Plan, store: Results) -> Outcome {
   var inputs = Watcher.start(plan.inputs, store.scratch())
   if inputs.problem() is some(error) { fail error }
-  versions = inputs.versions() else fail io.error(store.scratch(), :busy)
 
+  var restarts: Size = 0
+  loop {
+    versions = settle(edit inputs, if restarts == 0 { 0s } else { plan.settle }, plan.max_wait)
+    attempt = Attempt.new(versions, plan.restarts - restarts)
+    if run_attempt(plan, store, edit inputs, attempt) is some(outcome) { return outcome }
+    restarts += 1
+    Log.line("freshrun: restart {restarts} of {plan.restarts}, once the edits have settled")
+  }
+}
+
+// Waits until every input can be read and none has changed for `quiet`, and returns their versions.
+fn settle(edit inputs: Watcher, quiet: Duration, max_wait: Duration) -> List<Version> {
+  deadline = Clock.monotonic() + quiet + max_wait
+  loop {
+    inputs.catch_up()
+    _ = inputs.look()  // Nothing is running, so these edits spoil nothing.
+    now = Clock.monotonic()
+    left = inputs.last_change + quiet - now
+    if left <= 0s and inputs.versions() is some(versions) { return versions }
+    if now >= deadline { fail Unsettled { problem: inputs.problem() } }
+    inputs.wait(if left > 0s { left } else { forever })
+  }
+}
+
+// Returns none if the attempt was abandoned for a restart.
+fn run_attempt(plan: Plan, store: Results, edit inputs: Watcher, take fresh: Attempt) -> Outcome? {
+  var attempt = fresh
   draft = store.new_draft()
-  var attempt = Attempt.new(versions, 0)
   started = Clock.now()
   process = plan.calculation.start(draft)
-  ending = supervise(plan, process, edit inputs, edit attempt) catch error {
+  ended = supervise(plan, process, edit inputs, edit attempt) catch error {
     process.stop()
     fail error
   }
 
+  if ended is none { process.stop() }
+
+  // A change may be why the calculation failed, so this comes first.
+  if attempt.verdict() is :restart {
+    store.discard(draft)
+    return none
+  }
+
+  ending = ended else fail Interrupted {}
   if ending is not :succeeded { return :failed(ending, draft.path) }
   listed = Manifest(attempt, plan.inputs, manifest.Run {
     command: plan.calculation.words(),
     folder: io.real_path("."),
-    attempt: 1,
+    attempt: plan.restarts - attempt.restarts_left + 1,
     started,
     checked: Clock.now(),
   })
@@ -40,17 +86,17 @@ pub fn run(plan: Plan, store: Results) -> Outcome {
   if listed.label is :current { :current(path) } else { :stale(path) }
 }
 
-pub data Interrupted {}
-
-// Records the edits until the calculation has ended, and then reads every input once more.
-fn supervise(plan: Plan, process: Process, edit inputs: Watcher, edit attempt: Attempt) -> Ending {
+// Records the edits until the calculation has ended, and then reads every input once more. Returns
+// none, with the calculation still running, if a restart is called for or the task is canceled.
+fn supervise(plan: Plan, process: Process, edit inputs: Watcher, edit attempt: Attempt) -> Ending? {
   while not process.has_ended() {
     tasks.cancel_when(() => inputs.wait(), () => process.wait())
-    if tasks.is_canceled() { fail Interrupted {} }
+    if tasks.is_canceled() { return none }
     record(plan, inputs.look(), edit attempt)
+    if attempt.verdict() is :restart { return none }
   }
 
-  ending = process.finish() else fail Interrupted {}
+  ending = try process.finish()
   record(plan, inputs.read_all(), edit attempt)
   ending
 }
@@ -61,7 +107,7 @@ fn record(plan: Plan, sightings: [(Size, Sighting)], edit attempt: Attempt) {
     effect: LogLine = if not kind.is_meaningful {
       "ignored"
     } else if attempt.verdict() is :restart {
-      "restarting"
+      "abandoning this attempt"
     } else {
       "no restart is left, so the result will be stale"
     }

@@ -113,7 +113,8 @@ fn hear(
   }
 }
 
-fn Watcher.catch_up(edit self) {
+// Takes in every event so far, so that the next `look` is up to date.
+pub fn Watcher.catch_up(edit self) {
   @events.catch_up((change, date) => hear(edit @unread, @users, @inputs.size, change, date))
 }
 
