@@ -2,6 +2,8 @@
 import cli
 import exec
 import io
+import ./copies
+import ./manifest { Input }
 import ./results { Draft }
 
 // `grace` is how long its processes get to exit before they're killed.
@@ -19,7 +21,7 @@ pub type Process { child: exec.Child, grace: Duration }
 
 pub fn Calculation.words(self) -> List<Text> { [Text(@program.text())] + @arguments }
 
-pub fn Calculation.start(self, draft: Draft) -> Process {
+pub fn Calculation.start(self, draft: Draft, inputs: [Input]) -> Process {
   out = io.real_path(draft.files())
   options = exec.Start {
     output: :file(draft.stdout(), :append),
@@ -28,7 +30,8 @@ pub fn Calculation.start(self, draft: Draft) -> Process {
     env: [exec.Variable { name: "FRESHRUN_OUT", value: out }],
   }
 
-  arguments = @arguments.map(argument => argument.replace(`{out}`, out))
+  folder = io.real_path(draft.path)
+  arguments = @arguments.map(word => copies.fill_in(word.replace(`{out}`, out), inputs, folder))
   match exec.start(exec.any_program(@program.setting(), arguments), options) {
     :started(child) => Process { child, grace: @grace }
     :not_runnable => fail CannotStart { reason: "it isn't a program" }

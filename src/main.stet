@@ -5,13 +5,15 @@ import sockets
 import tasks
 import ./calculation { Calculation, Ending }
 import ./comments { Marker, Placement }
+import ./copies
 import ./manifest { Input }
 import ./results { Results }
 import ./session { Outcome, Plan }
 import ./routes
 
 // Runs a calculation, and watches its input files for edits. The calculation writes to standard
-// output, or to the folder that {out} stands for in its arguments.
+// output, or to the folder that {out} stands for in its arguments. There, {copy:FILE} stands for a
+// private copy of an input.
 data Options {
   results: cli.File,                    // where to keep the results
   input: List<cli.File>,                // an input in which every byte matters
@@ -50,10 +52,12 @@ fn marked_inputs(files: [(Marker, cli.File)], placement: Placement) -> List<Inpu
 }
 
 fn plan_of(options: Options) -> Plan {
+  var inputs = options.input.map(file => Input { path: file.text() })
+  inputs += marked_inputs(options.commented, :own_line)
+  inputs += marked_inputs(options.inline, :inline)
+  copies.assign(edit inputs, options.arguments.texts())
   Plan {
-    inputs: options.input.map(file => Input { path: file.text() })
-      + marked_inputs(options.commented, :own_line)
-      + marked_inputs(options.inline, :inline),
+    inputs,
     calculation: Calculation {
       program: options.program,
       arguments: options.arguments.texts(),
@@ -99,6 +103,13 @@ fn report_unsettled(problem: io.Error?) -> u8 {
 }
 
 fn run(options: Options) -> u8 {
+  plan = plan_of(options)
+  for argument in plan.calculation.arguments {
+    if copies.names_unknown_input(argument, plan.inputs) {
+      return report_trouble("{argument} asks for a copy of a file that isn't a declared input")
+    }
+  }
+
   store = Results.open(options.results.path()) catch error {
     if error.reason is :busy {
       return report_trouble("another run is using {options.results}")
@@ -107,7 +118,7 @@ fn run(options: Options) -> u8 {
     return report_trouble("{error}")
   }
 
-  outcome = session.run(plan_of(options), store) catch failure {
+  outcome = session.run(plan, store) catch failure {
     return report_trouble(match failure {
       session.Unsettled { problem } => return report_unsettled(problem)
       session.Interrupted(_) | io.Error { reason: :canceled, .. } => "interrupted"

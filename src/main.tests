@@ -187,11 +187,12 @@ test "a second run can't use the same results folder" {
   })
 }
 
-table Mistake | arguments: Str         | message: Str {
-  no_inputs   | "-o out calc"          | "at least one input is needed"
-  missing     | "-o out -i doors calc" | "doors\": no such file or folder"
-  folder      | "-o out -i . calc"     | "folder"
-  no_program  | "-o out -i walls gone" | "can't start gone"
+table Mistake | arguments: Str                      | message: Str {
+  no_inputs   | "-o out calc"                       | "at least one input is needed"
+  missing     | "-o out -i doors calc"              | "doors\": no such file or folder"
+  folder      | "-o out -i . calc"                  | "folder"
+  bad_copy    | `-o out -i walls calc {copy:doors}` | "isn't a declared input"
+  no_program  | "-o out -i walls gone"              | "can't start gone"
 }
 
 test "a run that can't begin says why" {

@@ -5,8 +5,8 @@ import ./comments
 import ./edits { Version }
 import ./history { Edit }
 
-// An input as the user declared it.
-pub data Input { path: Text, comments: comments.Style? = none }
+// An input as the user declared it. `copied_to` is the place in the result for a copy of it.
+pub data Input { path: Text, comments: comments.Style? = none, copied_to: Text? = none }
 
 // How an attempt was run. Its inputs were read for the last time at `checked`.
 pub data Run is Json {
@@ -20,6 +20,7 @@ pub data Run is Json {
 pub data Entry is Json {
   path: Text,
   comments: comments.Style?,
+  copied_to: Text?,
   version: Version,   // when the calculation started
   edits: List<Edit>,  // what was seen after that
 }
@@ -47,6 +48,7 @@ pub fn Manifest.new(attempt: Attempt, declared: [Input], take run: Run) -> Manif
   inputs = List.filled_by(declared.size, at => Entry {
     path: declared[at].path,
     comments: declared[at].comments,
+    copied_to: declared[at].copied_to,
     version: attempt.inputs[at].first,
     edits: attempt.inputs[at].edits,
   })

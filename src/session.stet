@@ -4,9 +4,10 @@ import io
 import tasks
 import ./attempts { Attempt }
 import ./calculation { Calculation, Ending, Process }
+import ./copies
 import ./edits { Sighting, Version }
 import ./manifest { Input, Manifest }
-import ./results { Results }
+import ./results { Draft, Results }
 import ./watcher { Watcher }
 
 pub data Plan {
@@ -30,34 +31,45 @@ pub fn run(plan: Plan, store: Results) -> Outcome {
 
   var restarts: Size = 0
   loop {
-    versions = settle(edit inputs, if restarts == 0 { 0s } else { plan.settle }, plan.max_wait)
+    draft = store.new_draft()
+    versions = settle(plan, draft, edit inputs, if restarts == 0 { 0s } else { plan.settle })
     attempt = Attempt.new(versions, plan.restarts - restarts)
-    if run_attempt(plan, store, edit inputs, attempt) is some(outcome) { return outcome }
+    if run_attempt(plan, store, draft, edit inputs, attempt) is some(outcome) { return outcome }
     restarts += 1
     Log.line("freshrun: restart {restarts} of {plan.restarts}, once the edits have settled")
   }
 }
 
 // Waits until every input can be read and none has changed for `quiet`, and returns their versions.
-fn settle(edit inputs: Watcher, quiet: Duration, max_wait: Duration) -> List<Version> {
-  deadline = Clock.monotonic() + quiet + max_wait
+// The draft then has the copies that were asked for.
+fn settle(plan: Plan, draft: Draft, edit inputs: Watcher, quiet: Duration) -> List<Version> {
+  deadline = Clock.monotonic() + quiet + plan.max_wait
   loop {
     inputs.catch_up()
     _ = inputs.look()  // Nothing is running, so these edits spoil nothing.
     now = Clock.monotonic()
     left = inputs.last_change + quiet - now
-    if left <= 0s and inputs.versions() is some(versions) { return versions }
+    if left <= 0s and inputs.versions() is some(versions) {
+      if copies.make(draft, plan.inputs, versions) { return versions }
+      _ = inputs.read_all()
+    }
+
     if now >= deadline { fail Unsettled { problem: inputs.problem() } }
     inputs.wait(if left > 0s { left } else { forever })
   }
 }
 
 // Returns none if the attempt was abandoned for a restart.
-fn run_attempt(plan: Plan, store: Results, edit inputs: Watcher, take fresh: Attempt) -> Outcome? {
+fn run_attempt(
+  plan: Plan,
+  store: Results,
+  draft: Draft,
+  edit inputs: Watcher,
+  take fresh: Attempt,
+) -> Outcome? {
   var attempt = fresh
-  draft = store.new_draft()
   started = Clock.now()
-  process = plan.calculation.start(draft)
+  process = plan.calculation.start(draft, plan.inputs)
   ended = supervise(plan, process, edit inputs, edit attempt) catch error {
     process.stop()
     fail error

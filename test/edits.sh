@@ -81,3 +81,10 @@ end 3 1
 begin 'a change as the calculation ends' --restarts 0 -i rooms sh -c './calc; echo 5 > rooms'
 end 3 1
 expect_last_good 4
+
+fresh_inputs
+begin 'a copy is safe from edits' --restarts 0 -i rooms sh -c './calc; cat "$0"' '{copy:rooms}'
+echo 6 > rooms
+end 3 1
+result=$(cut -d' ' -f2 printed)
+test "$(cat "$result/stdout.txt" "$result/inputs/1/rooms" | xargs)" = '1 1 1' || fail 'it changed'

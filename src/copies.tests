@@ -1,0 +1,37 @@
+import clock { FakeRandom }
+import system { FakeDisk }
+import ./results { Results }
+
+with Fs, Disk, FileInfo, FileControl = FakeDisk.new(), Random = FakeRandom.new()
+
+fn assigned(arguments: [Text]) -> List<Input> {
+  var inputs: List<Input> = [Input { path: "walls" }, Input { path: "site/rooms.csv" }]
+  assign(edit inputs, arguments)
+  inputs
+}
+
+test "only the inputs that are asked for are copied" {
+  argument = `--rooms={copy:site/rooms.csv}`
+  inputs = assigned(["walls", argument])
+  expect inputs[0].copied_to is none
+  expect fill_in(argument, inputs, "/draft") == "--rooms=/draft/inputs/2/rooms.csv"
+  expect not names_unknown_input(argument, inputs)
+  expect names_unknown_input(`{copy:doors}`, inputs)
+}
+
+test "a copy has the expected version, or isn't used" {
+  Fs.files["walls"] = copy "1".bytes
+  file_details.chmod("walls", 0o600)
+  inputs = assigned([`{copy:walls}`])[..1]
+  versions = [readings.read_version(inputs[0], _ => {})]
+  draft = Results.open("out").new_draft()
+
+  Fs.files["walls"] = copy "2".bytes
+  expect not make(draft, inputs, versions)
+  Fs.files["walls"] = copy "1".bytes
+  expect make(draft, inputs, versions)
+  expect io.read_text("{draft.path}/inputs/1/walls") == "1"
+  expect file_details.metadata("{draft.path}/inputs/1/walls", follow: true)?.mode == 0o400
+  io.remove("walls")
+  expect not make(draft, inputs, versions)
+}
