@@ -27,6 +27,8 @@ pub fn Attempt.record(edit self, input: Size, sighting: Sighting) -> Kind {
   require input < @inputs.size
   claim @restarts_left == old @restarts_left and @inputs.size == old @inputs.size
 
+  claim (@verdict() is :current) == ((old self).verdict() is :current and not result.is_meaningful)
+
   // A change counts, and nothing that's seen later can undo it.
   claim if not history.agrees((old @inputs)[input].first, sighting) { @verdict() is not :current }
   claim if (old self).verdict() is not :current { @verdict() == (old self).verdict() }

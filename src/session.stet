@@ -26,11 +26,16 @@ pub data Interrupted {}
 pub data Unsettled { problem: io.Error? }
 
 pub fn run(plan: Plan, store: Results) -> Outcome {
+  claim Calculation.start.calls.size <= plan.restarts + 1
+  claim never uses Results.publish except [run_attempt]
+
   var inputs = Watcher.start(plan.inputs, store.scratch())
   if inputs.problem() is some(error) { fail error }
 
   var restarts: Size = 0
   loop {
+    invariant restarts <= plan.restarts and Calculation.start.calls.size <= restarts
+
     draft = store.new_draft()
     versions = settle(plan, draft, edit inputs, if restarts == 0 { 0s } else { plan.settle })
     attempt = Attempt.new(versions, plan.restarts - restarts)
@@ -59,6 +64,10 @@ fn settle(plan: Plan, draft: Draft, edit inputs: Watcher, quiet: Duration) -> Li
   }
 }
 
+spec fn no_change_was_seen() -> Bool {
+  every Attempt.record returned kind { not kind.is_meaningful }
+}
+
 // Returns none if the attempt was abandoned for a restart.
 fn run_attempt(
   plan: Plan,
@@ -67,6 +76,21 @@ fn run_attempt(
   edit inputs: Watcher,
   take fresh: Attempt,
 ) -> Outcome? {
+  claim Calculation.start.calls.size <= 1
+  claim if succeeds and result is none { fresh.restarts_left > 0 and Results.publish never called }
+
+  // Only a calculation that ran to its end and succeeded makes a result.
+  claim before Results.publish(_, _, listed) {
+    listed.label is not :restart
+      and Process.stop never called
+      and last Process.finish returned some(:succeeded)
+  }
+
+  // It's only called current if no edit during the run was found to be meaningful.
+  claim before Results.publish(_, _, listed) {
+    if listed.label is :current { no_change_was_seen() }
+  }
+
   var attempt = fresh
   started = Clock.now()
   process = plan.calculation.start(draft, plan.inputs)
@@ -98,10 +122,21 @@ fn run_attempt(
   if listed.label is :current { :current(path) } else { :stale(path) }
 }
 
+spec fn remembers_changes(earlier: Attempt, later: Attempt) -> Bool {
+  if later.verdict() is :current { earlier.verdict() is :current and no_change_was_seen() }
+}
+
 // Records the edits until the calculation has ended, and then reads every input once more. Returns
 // none, with the calculation still running, if a restart is called for or the task is canceled.
 fn supervise(plan: Plan, process: Process, edit inputs: Watcher, edit attempt: Attempt) -> Ending? {
+  claim remembers_changes(old attempt, attempt)
+  claim if succeeds and result is not none {
+    after Process.finish returned _ { Watcher.read_all returned _ }
+  }
+
   while not process.has_ended() {
+    invariant remembers_changes(old attempt, attempt)
+
     tasks.cancel_when(() => inputs.wait(), () => process.wait())
     if tasks.is_canceled() { return none }
     record(plan, inputs.look(), edit attempt)
@@ -114,7 +149,12 @@ fn supervise(plan: Plan, process: Process, edit inputs: Watcher, edit attempt: A
 }
 
 fn record(plan: Plan, sightings: [(Size, Sighting)], edit attempt: Attempt) {
+  claim remembers_changes(old attempt, attempt)
+  claim Attempt.record.calls.size == sightings.size
+
   for (at, sighting) in sightings {
+    invariant remembers_changes(old attempt, attempt)
+
     kind = attempt.record(at, sighting)
     effect: LogLine = if not kind.is_meaningful {
       "ignored"
