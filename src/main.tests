@@ -1,6 +1,7 @@
 // These tests run the real main on a simulated machine, where the calculation takes a minute.
 import codec
 import exec { Script }
+import file_details
 import json
 import sha256
 import server/scenarios { CommandResult, HostProcess, main_host, run_command, start_command, wait }
@@ -201,5 +202,96 @@ test "a run that can't begin says why" {
     mistake = each(Mistake.all)
     result = run_command(mistake.arguments)
     expect result.exit_code == 2 and result.stderr.contains(mistake.message)
+  })
+}
+
+type Way = replaced | in_place | with_backup | relinked
+
+// One save of rooms. There are only two values and two comments, so saves often repeat or undo.
+data Save { way: Way, value: Bool, comment: Bool }
+
+type Saves = List<Save> where it.size <= 6
+type Allowance = Int where 0 <= it <= 2
+
+fn Save.text(self) -> Text {
+  "{if @comment { "# hall\n" } else { "" }}{if @value { 5 } else { 1 }}\n"
+}
+
+fn Save.make(self, number: Int) {
+  match @way {
+    :replaced => io.save("rooms", @text())
+    :in_place => {
+      file = io.open_to_write("rooms")
+      file.resize(0)
+      _ = tasks.sleep(100ms)
+      file.add(@text())
+      file.close()
+    }
+    :with_backup => {
+      io.rename("rooms", "rooms~")
+      _ = tasks.sleep(100ms)
+      io.save("rooms", @text())
+    }
+    :relinked => {
+      io.save("./rooms-{number}", @text())
+      file_details.make_symlink_below(io.Folder.open_to_edit("."), "link", "rooms-{number}")
+      io.rename("link", "rooms")
+    }
+  }
+}
+
+test "any series of saves ends as a simple model says" (saves: Saves, allowance: Allowance) {
+  set_time_limit(120s)
+  with_tool(() => {
+    process = start("--restarts {allowance}")
+    var value = false, changes = 0, reflected: List<Text> = [hash("1\n")]
+    for number, next in saves {
+      main_host().run_function(() => next.make(number) catch error { panic("{error}") })
+      wait(3s)
+      if next.value != value {
+        changes += 1
+        if changes <= allowance { reflected.clear() }
+      }
+
+      value = next.value
+      reflected.push(hash(next.text()))
+    }
+
+    is_current = changes <= allowance
+    expect process.wait_for_exit(2m) == if is_current { 0 } else { 3 }
+    expect Exec.calls.size == min(changes, allowance) + 1
+    expect (contents("out/last-good/inputs.json") is not none) == is_current
+    var listed = rooms_in(if is_current { "last-good" } else { "result-0001-stale" })
+    listed.dedup()
+    reflected.dedup()
+    expect listed == reflected
+  })
+}
+
+test "whatever fails, the last good result is whole, and isn't from an abandoned attempt" {
+  set_time_limit(120s)
+  with_tool(() => {
+    Exec.register("quick", Script { steps: [:sleep(1s)] })
+    command = "{inputs} --settle 100ms quick"
+    expect run_command(command).exit_code == 0
+    save("rooms", "5\n")
+    var code: Int? = none
+    simulate(() => {
+      process = start_command(command)
+      wait(500ms)
+      scenarios.write_file("rooms", "6\n")
+      code = process.wait_for_exit(1h)
+
+      // A calculation that hangs looks just like a long one, so it's for the user to stop.
+      if code is none {
+        process.signal(:term)
+        code = process.wait_for_exit(1m)
+      }
+    })
+
+    listed = rooms_in("last-good")
+    expect manifest_in("last-good").label == :current
+    expect listed == [hash("6\n")] or (listed == [hash("1\n")] and code != 0)
+    expect run_command(command).exit_code == 0
   })
 }
