@@ -154,6 +154,16 @@ test "a restart waits for a missing input, but not forever" {
   })
 }
 
+test "an input that goes missing before the restart is named" {
+  with_tool(() => {
+    process = start()
+    save("rooms", "5\n")
+    scenarios.remove_file("walls")
+    wait(30s)
+    expect process.stderr().ends_with("freshrun: waiting for walls\n")
+  })
+}
+
 test "edits that never settle end the run" {
   with_tool(() => {
     process = start("--max-wait 5s")

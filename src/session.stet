@@ -51,7 +51,12 @@ fn settle(plan: Plan, draft: Draft, edit inputs: Watcher, quiet: Duration) -> Li
   deadline = Clock.monotonic() + quiet + plan.max_wait
   loop {
     inputs.catch_up()
-    _ = inputs.look()  // Nothing is running, so these edits spoil nothing.
+
+    // Nothing is running, so these edits spoil nothing.
+    for (at, sighting) in inputs.look() {
+      if sighting.version is none { Log.line("freshrun: waiting for {plan.inputs[at].path}") }
+    }
+
     now = Clock.monotonic()
     left = inputs.last_change + quiet - now
     if left <= 0s and inputs.versions() is some(versions) {
