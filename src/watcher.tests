@@ -138,3 +138,21 @@ test "polling finds a save that sends no event" {
   Fs.files["site/rooms"] = copy "22\n".bytes
   expect watch(edit watcher) == [:changed]
 }
+
+test "reading everything finds a change that sent no event and kept the size" {
+  var watcher = start()
+  Fs.files["site/rooms"] = copy "3\n".bytes
+  [(_, sighting)] = watcher.read_all() else panic("the change wasn't found")
+  expect sighting.version?.sha256 == readings.read_version(rooms, _ => {}).sha256
+  expect watcher.read_all().is_empty()
+}
+
+test "an input in a folder that can't be listed is still followed" {
+  io.make_folders("scratch")
+  Fs.files["site/rooms"] = copy "1\n".bytes
+  file_details.chmod("site", 0o311)
+  var watcher = Watcher.start([Input { path: "site/rooms" }], "scratch")
+  io.save("new", "2\n")
+  io.rename("new", "site/rooms")
+  expect watch(edit watcher) == [:changed]
+}

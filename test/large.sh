@@ -1,0 +1,20 @@
+#!/bin/sh
+# Runs the built program on a large input, and on many inputs.
+set -eu
+. "$(dirname "$0")/helpers.sh"
+
+yes '"Room 1", 0.35, 12.5 # measured' | head -n 2000000 > survey
+echo 1 > rooms
+begin 'a large input' --inline-commented '#' survey ./calc
+echo '# checked' >> survey
+end 0 1
+grep -q "$(sha256sum survey | cut -d' ' -f1)" out/last-good/inputs.json
+
+mkdir site
+seq -f 'site/%g' 2000 | xargs touch
+begin 'many inputs' $(seq -f '--input=site/%g' 2000) ./calc
+touch site/*
+echo 2 > site/1999
+wait_for has_started 2
+end 0 2
+test "$(grep -c '"path"' out/last-good/inputs.json)" = 2000
