@@ -11,3 +11,20 @@
 3. An attempt that was abandoned, failed or went stale never replaces my last good result, and nor does a crash damage it.
 4. My calculation is never restarted more often than I allowed, or before my edits have settled.
 5. Every result comes with a list of the exact input versions that it reflects.
+
+## Other rules
+- The first attempt starts at once. Only restarts wait for edits to settle, and touches and comment edits don't lengthen that wait.
+- An input has to be a regular file, or lead to one. One that's missing or unreadable for over half a second has changed.
+- A file that a program keeps open for writing is read as it stands, half a second after a write.
+- If Linux drops events, that counts as a change to each input whose file or links have new dates.
+- In a commented file, blank lines matter. The kind of line ending, a missing last one and a byte-order mark don't.
+- A file that's declared twice is held to the stricter declaration.
+- Touches are logged, but aren't listed in inputs.json.
+- An edit between the calculation's end and the last reading counts as during the run.
+- A calculation that fails is restarted only if a change was seen. Otherwise its output is kept until the next run.
+- A calculation has ended when all its processes have. If any outlives the program by more than the grace period, it's killed, and the calculation has failed.
+- The calculation runs in the current folder, with no standard input, and shares the wrapper's standard error.
+- SIGINT, SIGTERM and SIGHUP stop the calculation, and then end the wrapper by that signal, with no result.
+- Results are never removed. A crash can leave a whole result that last-good doesn't yet lead to.
+- The results folder has to be on a disk that has symbolic links.
+- A copy of an input is read-only, and no more public than the input.
