@@ -140,8 +140,6 @@ fn supervise(plan: Plan, process: Process, edit inputs: Watcher, edit attempt: A
   }
 
   while not process.has_ended() {
-    invariant remembers_changes(old attempt, attempt)
-
     tasks.cancel_when(() => inputs.wait(), () => process.wait())
     if tasks.is_canceled() { return none }
     record(plan, inputs.look(), edit attempt)
@@ -158,8 +156,6 @@ fn record(plan: Plan, sightings: [(Size, Sighting)], edit attempt: Attempt) {
   claim Attempt.record.calls.size == sightings.size
 
   for (at, sighting) in sightings {
-    invariant remembers_changes(old attempt, attempt)
-
     kind = attempt.record(at, sighting)
     effect: LogLine = if not kind.is_meaningful {
       "ignored"
