@@ -54,11 +54,11 @@ freshrun -o noise -i rooms.csv sort -o '{out}/sorted.csv' '{copy:rooms.csv}'
 Another machine's saves to a network disk send no events. They're found by looking twice a second, and at the end, so one that's undone between two looks isn't seen.
 
 ## What's proved
-These are about the readings that freshrun takes of the inputs. Taking them is only tested.
+These are about the readings of the inputs that the watcher reports. Taking those, and passing over one that caught the middle of a save, is only tested.
 - Once a reading differs in meaning from the starting version, or finds an input gone, that attempt's result is never labeled current, whatever is read later.
 - A reading with the same meaning, and no unread save before it, causes no restart and makes nothing stale.
 - Nothing is left out of a line as a comment but blanks, the marker and the rest of that line. Telling a quoted marker from a comment, splitting lines and hashing them are only tested.
-- Only a calculation that wasn't stopped, and that succeeded, makes a result, and only a result that's labeled current becomes the last good one.
+- Only a calculation that wasn't stopped, and that succeeded, makes a result, and only a result that's labeled current becomes the last good one. Telling success from how its processes ended is only tested.
 - The calculation is started at most once more than the number of restarts allowed.
 - An attempt's list has the starting version of each input, and every other version that was read during it. Writing that list as JSON is only tested.
 

@@ -29,6 +29,13 @@ pub fn Attempt.record(edit self, input: Size, sighting: Sighting) -> Kind {
 
   claim (@verdict() is :current) == ((old self).verdict() is :current and not result.is_meaningful)
 
+  // The sighting joins that input's history, and nothing is forgotten.
+  claim @inputs[input].sightings == (old @inputs)[input].sightings + [sighting]
+  claim @inputs[input].first == (old @inputs)[input].first
+  claim every other in 0..@inputs.size {
+    other == input or identical(@inputs[other], (old @inputs)[other])
+  }
+
   // A change counts, and nothing that's seen later can undo it.
   claim if not history.agrees((old @inputs)[input].first, sighting) { @verdict() is not :current }
   claim if (old self).verdict() is not :current { @verdict() == (old self).verdict() }

@@ -9,7 +9,7 @@ pub type History {
   pub readonly edits: List<Edit> = [],  // all but the touches
   pub readonly has_changed: Bool = false,
   latest: Version?,
-  sightings: ProofOnly<List<Sighting>> = proof_only([]),
+  pub readonly sightings: ProofOnly<List<Sighting>> = proof_only([]),
 }
   // An unchanged input meant the same every time that it was seen, and not just the last time.
   claim @has_changed or every sighting in @sightings { agrees(@first, sighting) }

@@ -28,6 +28,7 @@ pub data Unsettled { problem: io.Error? }
 pub fn run(plan: Plan, store: Results) -> Outcome {
   claim Calculation.start.calls.size <= plan.restarts + 1
   claim never uses Results.publish except [run_attempt]
+  claim never uses Results.point_last_good except [Results.publish]
 
   var inputs = Watcher.start(plan.inputs, store.scratch())
   if inputs.problem() is some(error) { fail error }
