@@ -38,6 +38,9 @@ pub fn Results.new_draft(self) -> Draft {
   // No name is used twice, so a process that outlived its attempt can't write into a later one.
   name = "attempt-{codec.hex(Random.bytes(8))}"
   @folder.make_folders("{scratch}/{name}/files", durable: false)
+
+  // If it were left for the calculation's start to create, only this user could read it.
+  @folder.create_new("{scratch}/{name}/stdout.txt", none).close()
   Draft { name: "{scratch}/{name}", path: "{@scratch()}/{name}" }
 }
 
