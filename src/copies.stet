@@ -15,6 +15,10 @@ fn placeholder(input: Input) -> Text { "{opening}{input.path}\}" }
 // Gives each input that the arguments ask for a place in the result. The copy keeps the file's
 // name, since a calculation may go by its extension.
 pub fn assign(edit inputs: [Input], arguments: [Text]) {
+  claim every at, input in inputs {
+    input.path == (old inputs)[at].path and input.comments == (old inputs)[at].comments
+  }
+
   for at, edit input in inputs {
     if arguments.any(argument => argument.contains(placeholder(input))) {
       (whole, last) = input.path.cut_last('/')

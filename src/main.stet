@@ -51,7 +51,30 @@ fn marked_inputs(files: [(Marker, cli.File)], placement: Placement) -> List<Inpu
   })
 }
 
+spec fn is_marked(input: Input, declared: (Marker, cli.File), placement: Placement) -> Bool {
+  input.path == declared.1.text()
+    and input.comments is some(style)
+    and style.marker == declared.0
+    and style.placement == placement
+}
+
 fn plan_of(options: Options) -> Plan {
+  // Each declaration becomes an input, with just the kind of comments that it asked for.
+  claim result.inputs.size == options.input.size + options.commented.size + options.inline.size
+  claim every at, file in options.input {
+    result.inputs[at].path == file.text() and result.inputs[at].comments is none
+  }
+
+  claim every at, declared in options.commented {
+    is_marked(result.inputs[options.input.size + at], declared, :own_line)
+  }
+
+  claim every at, declared in options.inline {
+    is_marked(result.inputs[options.input.size + options.commented.size + at], declared, :inline)
+  }
+
+  claim result.restarts == options.restarts and result.settle == options.settle
+
   var inputs = options.input.map(file => Input { path: file.text() })
   inputs += marked_inputs(options.commented, :own_line)
   inputs += marked_inputs(options.inline, :inline)

@@ -76,6 +76,41 @@ test "a comment in a file that isn't marked is a change" {
   })
 }
 
+table Declaration | options: Str                                       | ignores: List<Text> {
+  exact           | "-i doors"                                         | []
+  own_line        | "--commented # doors"                              | ["# a\noffice #1"]
+  inline          | "--inline-commented # doors"                       | ["# a\noffice #1", "office #2"]
+  other_marker    | "--commented ; doors"                              | ["; a\noffice #1"]
+  also_exact      | "--inline-commented # doors -i doors"              | []
+  also_own_line   | "--inline-commented # doors --commented # ./doors" | ["# a\noffice #1"]
+}
+
+test "an input has only the comments that every declaration of it allows" {
+  with_tool(() => {
+    declared = each(Declaration.all)
+    edited = each("# a\noffice #1", "; a\noffice #1", "office #2")
+    save("doors", "office #1")
+    process = start("--restarts 0 {declared.options}")
+    save("doors", edited)
+    expect process.wait_for_exit(1m) == if declared.ignores.has(edited) { 0 } else { 3 }
+  })
+}
+
+test "unless options say otherwise, there are three restarts, each after two quiet seconds" {
+  with_tool(() => {
+    process = start()
+    for restart in 1..=4 {
+      save("rooms", "{restart}0\n")
+      wait(1800ms)
+      expect Exec.calls.size == restart
+      wait(200ms)
+      expect Exec.calls.size == min(restart, 3) + 1
+    }
+
+    expect process.wait_for_exit(2m) == 3
+  })
+}
+
 test "a change that's undone makes the result stale, and the last good one stays" {
   with_tool(() => {
     expect run_command("{inputs} calc").exit_code == 0
