@@ -129,8 +129,32 @@ fn Watcher.poll(edit self) {
   @last_poll = Clock.monotonic()
 }
 
+spec fn Watcher.activity(self, at: Size) -> Activity { @unread.get(at) else Activity() }
+
+// Both before and after it was read, the file had the same stamp, and no writer was found.
+spec fn was_steady(read: Known) -> Bool {
+  routes.stamp_of.calls.size == 2
+    and readings.has_writer.calls.size == 2
+    and every routes.stamp_of returned stamp { stamp == read.stamp }
+    and every readings.has_writer returned answer { answer != true }
+}
+
 // Returns false if the input seems to be in the middle of a save, which still has time to finish.
 fn Watcher.try_reading(edit self, at: Size) -> Bool {
+  // Until a save has run out of time, a reading is only used if nothing disturbed it.
+  claim before Watcher.accept(_, _, now, heard, began) {
+    (old self).activity(at).is_overdue(began)
+      or (heard.upsets == (old self).activity(at).upsets and was_steady(now))
+  }
+
+  // An input is only up to date after a reading that no save overlapped.
+  claim if succeeds and not @unread.has(at) {
+    result
+      and any Watcher.accept(_, input, _, heard, _) returned _ {
+        input == at and heard.upsets == (old self).activity(at).upsets
+      }
+  }
+
   if tasks.is_canceled() {
     fail io.error(routes.path_of(@inputs[at].input.path), :canceled)
   }

@@ -1,7 +1,9 @@
 import file_details
+import sim
 import system { Disks, FakeDisk, FileTime }
 import unix { FakeWatch }
 import ./comments
+import ./slow_disk { SlowDisk }
 
 with Fs, Disk, Disks, FileInfo, FileControl = FakeDisk.new(), Watch = FakeWatch.new()
 
@@ -155,4 +157,126 @@ test "an input in a folder that can't be listed is still followed" {
   io.save("new", "2\n")
   io.rename("new", "site/rooms")
   expect watch(edit watcher) == [:changed]
+}
+
+// No wait ends late, so that a test can aim an edit at an exact moment.
+fn start_exactly() -> Watcher {
+  sim.set_max_delay(0ms)
+  start()
+}
+
+// Like `watch`, while `editor` runs beside it. A reading gets the file's bytes 100ms after it
+// begins, and ends 100ms later.
+fn watch_slowly(edit watcher: Watcher, editor: concurrent fn() fails io.Error) -> List<edits.Kind> {
+  tasks.all(() => with Disk = SlowDisk { delay: 100ms } { watch(edit watcher, 4s) }, editor).0
+}
+
+fn look_slowly(edit watcher: Watcher, delay: Duration = 100ms) -> List<(Size, Sighting)> {
+  watcher.catch_up()
+  with Disk = SlowDisk { delay } { watcher.look() }
+}
+
+fn pause(time: Duration) { _ = tasks.sleep(time) }
+
+// This starts a reading, and isn't a save.
+fn touch() {
+  file_details.set_times("site/rooms", FileTime.from_seconds(9), FileTime.from_seconds(9))
+}
+
+test "half of a save that overlaps a reading isn't a version" {
+  var watcher = start_exactly()
+  touch()
+  kinds = watch_slowly(edit watcher, () => {
+    pause(50ms)
+    file = io.open_to_write("site/rooms")
+    file.resize(0)
+    file.add("# note\n")
+    pause(each(70ms, 300ms))  // It ends during that reading, or after it.
+    file.add("1\n")
+    file.close()
+  })
+
+  expect kinds == [:comments_only]
+}
+
+test "nor is half of a save that only its new size gives away" {
+  var watcher = start_exactly()
+  touch()
+  kinds = watch_slowly(edit watcher, () => {
+    pause(50ms)
+    Fs.files["site/rooms"] = copy "# note\n".bytes
+    pause(70ms)
+    Fs.files["site/rooms"] = copy "# note\n1\n".bytes
+  })
+
+  expect kinds == [:comments_only]
+}
+
+// Dates are coarse, so a quick save in place can leave them as they were.
+test "nor is half of a save that only its events give away" {
+  var watcher = start_exactly()
+  io.save("site/rooms", "#\n1\n")
+  stamp = routes.stamp_of("rooms")
+  (seen, _) = tasks.all(
+    () => look_slowly(edit watcher, 400us),
+    () => {
+      pause(200us)
+      file = io.open_to_write("site/rooms")
+      file.write_at(0, "1\n")
+      pause(400us)
+      file.write_at(2, "#\n")
+      file.close()
+    },
+  )
+
+  expect routes.stamp_of("rooms") == stamp and seen.is_empty()
+  expect watch(edit watcher) == [:comments_only]
+}
+
+// The writer comes just after the watcher has asked, and Linux hasn't yet sent its event.
+test "nor is half of a save that only its open file gives away" {
+  var watcher = start_exactly()
+  touch()
+  watcher.catch_up()
+  Fs.files["site/rooms"] = []
+  file = io.open_to_write("site/rooms")
+  FileInfo.has_writer_in.answer_next(:no)
+  expect watcher.look().is_empty()
+  file.add("#\n1\n")
+  file.close()
+  expect watch(edit watcher) == [:comments_only]
+}
+
+// The same file is there before and after, so only the events show this.
+test "a change that's made and undone during a reading counts" {
+  var watcher = start_exactly()
+  is_overdue = each(false, true)
+  held = if is_overdue { some(io.open_to_write("site/rooms")) } else { none }
+  touch()
+  kinds = watch_slowly(edit watcher, () => {
+    pause(if is_overdue { 650ms } else { 150ms })
+    retarget("site/other")
+    retarget("site/rooms")
+  })
+
+  expect kinds.has(:unread) and (held is not none) == is_overdue
+}
+
+test "a save that comes during an overdue reading is read next, and no version is given till then" {
+  var watcher = start_exactly()
+  file = io.open_to_write("site/rooms")
+  file.write_at(0, "1\n#\n")
+  expect watch(edit watcher, 495ms).is_empty()
+  pause(100ms)
+  (seen, _) = tasks.all(
+    () => look_slowly(edit watcher),
+    () => {
+      pause(150ms)
+      io.save("site/rooms", "2\n")
+    },
+  )
+
+  expect seen.size == 1 and watcher.versions() is none
+  expect watch(edit watcher, 5ms) == [:changed] and watcher.versions() is not none
+  file.close()
 }

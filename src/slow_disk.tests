@@ -1,0 +1,20 @@
+// A disk whose reads take time, so that a test can edit a file in the middle of a reading.
+import system { OpenFile }
+import tasks
+
+// A read gets its bytes after `delay`, and returns after as long again.
+pub data SlowDisk { delay: Duration }
+
+pub SlowDisk is system.Disk {
+  forward open, open_like, open_to_change, open_above, save_target, draft, draft_in_turn
+  forward draft_like, create_to_replace, publish, copy_range, read_at, write_at, sync
+  forward sync_yielding, resize, reserve, truncate_and_reopen, size, stat_file, lock, is_locked
+  forward sync_parent, unlink, keep_open, free_space, close, real_path
+
+  fn read_at_yielding(self, file: OpenFile, at: Int, edit into: [u8]) -> Disk.read_at_yielding {
+    _ = tasks.sleep(@delay)
+    result = Disk.read_at_yielding(file, at, edit into)
+    _ = tasks.sleep(@delay)
+    result
+  }
+}
