@@ -139,6 +139,25 @@ test "a burst of edits causes one restart, once it has settled" {
   })
 }
 
+table Harmless | name: Str | text: Str {
+  same_bytes   | "walls"   | "2\n"
+  comment      | "rooms"   | "# hall\n5\n"
+}
+
+test "touches and comment edits don't lengthen the wait before a restart" {
+  with_tool(() => {
+    process = start("--settle 5s")
+    save("rooms", "5\n")
+    wait(4s)
+    harmless = each(Harmless.all)
+    save(harmless.name, harmless.text)
+    expect Exec.calls.size == 1
+    wait(1s)
+    expect Exec.calls.size == 2 and process.wait_for_exit(2m) == 0
+    expect manifest_in("last-good").inputs.any(entry => entry.version.sha256 == hash(harmless.text))
+  })
+}
+
 test "a change that's undone still causes a restart" {
   with_tool(() => {
     process = start()

@@ -202,7 +202,45 @@ fn Watcher.follow(edit self, at: Size) -> Route {
   route
 }
 
+spec fn has_same_meaning(a: Reading, b: Reading) -> Bool {
+  a.version()?.meaning == b.version()?.meaning
+}
+
+// Since `earlier`, one sighting has been queued, which is of this input and this reading.
+spec fn Watcher.has_reported(self, earlier: Watcher, at: Size, reading: Reading) -> Bool {
+  @seen.size == earlier.seen.size + 1
+    and @seen.last() is some((input, sighting))
+    and input == at
+    and sighting.version == reading.version()
+}
+
 fn Watcher.accept(edit self, at: Size, take now: Known, heard: Activity, read_at: MonotonicTime) {
+  require at < @inputs.size
+  claim (old @seen).is_prefix_of(@seen)
+
+  // Every new version is reported, and a change starts the wait for a restart over.
+  claim if (old @inputs)[at].known is some(was) {
+    if now.reading.version() != was.reading.version() { @has_reported(old self, at, now.reading) }
+  }
+
+  claim if (old @inputs)[at].known is some(was) and not has_same_meaning(was.reading, now.reading) {
+    any Clock.monotonic returned time { time == @last_change }
+  }
+
+  // Touches and comment edits that were read don't lengthen that wait.
+  claim if (old @inputs)[at].known is some(was) and has_same_meaning(was.reading, now.reading) {
+    if heard.missed(read_at) is :nothing and not heard.has_lost_events {
+      @last_change == old @last_change
+    }
+  }
+
+  // If events were lost, any mark on the file or on a link may hide a change that was undone.
+  claim if (old @inputs)[at].known is some(was) and now.reading is :found(_) {
+    if heard.has_lost_events and (now.stamp != was.stamp or now.links != was.links) {
+      @has_reported(old self, at, now.reading) and @seen.last()?.1.missed == :anything
+    }
+  }
+
   version = now.reading.version()
   before = replace(edit @inputs[at].known, now) else return
 

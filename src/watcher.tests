@@ -135,6 +135,16 @@ test "lost events only count against an input that shows signs of an edit" {
   expect watch(edit watcher) == [:unread]
 }
 
+test "a link that's retargeted and put back while events are lost counts as a change" {
+  var watcher = start()
+  _ = tasks.sleep(100ms)
+  retarget("site/other")
+  retarget("site/rooms")
+  expect not watcher.events.next(100ms).is_empty()  // The watcher never hears of these.
+  Watch.emit(-1, :events_lost, false, 0, [])
+  expect watch(edit watcher) == [:unread]
+}
+
 test "polling finds a save that sends no event" {
   var watcher = start()
   Fs.files["site/rooms"] = copy "22\n".bytes

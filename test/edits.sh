@@ -78,6 +78,15 @@ echo 1 > rooms
 kill -CONT $wrapper
 end 3 1
 
+begin 'a link that is put back when the queue overflows' --restarts 0 -i rooms ./calc
+kill -STOP $wrapper
+seq "$(cat /proc/sys/fs/inotify/max_queued_events)" | (cd site && xargs touch)
+mv site/latest site/kept
+ln -s june site/latest
+mv -T site/kept site/latest
+kill -CONT $wrapper
+end 3 1
+
 begin 'a change as the calculation ends' --restarts 0 -i rooms sh -c './calc; echo 5 > rooms'
 end 3 1
 expect_last_good 4
