@@ -63,9 +63,13 @@ pub fn Activity.is_overdue(self, now: MonotonicTime) -> Bool {
   @unsteady_since is some(since) and now - since >= save_time
 }
 
-// Returns what's left once a reading that began at `earlier` is accepted. A save that came during
-// the reading may not be in it, and so needs one of its own.
-pub fn Activity.since(self, earlier: Activity) -> Activity? {
+// Returns what's left once a reading is accepted, given the activity and the time as it began. A
+// save that came during the reading may not be in it, and so needs one of its own.
+pub fn Activity.since(self, earlier: Activity, began: MonotonicTime) -> Activity? {
+  // The saves before that reading have been judged, so they can't make the next one seem late.
+  claim if result is some(rest) { rest.missed(began + max_lapse) is not :anything }
+
   if @upsets == earlier.upsets { return none }
-  Activity { ..self, saves: max(@saves - earlier.saves, 1), unsteady_since: none }
+  saves = max(@saves - earlier.saves, 1)
+  Activity { ..self, saves, first_save: began, unsteady_since: none }
 }

@@ -40,9 +40,12 @@ test "a save is overdue half a second after it first got in the way" {
 
 test "a save during a reading is still to be read" {
   earlier = after(Save.renamed.events)
-  expect earlier.since(earlier) is none
-  var left = after(Save.renamed.events + Save.renamed.events).since(earlier) else panic("lost")
+  began = Clock.monotonic()
+  expect earlier.since(earlier, began) is none
+  later = after(Save.renamed.events + Save.renamed.events)
+  var left = later.since(earlier, began) else panic("lost")
   expect left.missed(Clock.monotonic()) == :nothing
   left.hear(unix.Change { id: 1, kind: :moved_here }, Clock.monotonic())
   expect left.missed(Clock.monotonic()) == :burst
+  expect left.missed(began + 1001ms) == :anything
 }

@@ -183,7 +183,12 @@ fn Watcher.try_reading(edit self, at: Size) -> Bool {
   }
 
   @accept(at, Known { reading, stamp, links: route.links }, heard, began)
-  if heard.since(earlier) is some(rest) { @unread[at] = rest } else { _ = @unread.swap_remove(at) }
+  if heard.since(earlier, began) is some(rest) {
+    @unread[at] = rest
+  } else {
+    _ = @unread.swap_remove(at)
+  }
+
   true
 }
 

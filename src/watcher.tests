@@ -175,10 +175,14 @@ fn start_exactly() -> Watcher {
   start()
 }
 
-// Like `watch`, while `editor` runs beside it. A reading gets the file's bytes 100ms after it
-// begins, and ends 100ms later.
-fn watch_slowly(edit watcher: Watcher, editor: concurrent fn() fails io.Error) -> List<edits.Kind> {
-  tasks.all(() => with Disk = SlowDisk { delay: 100ms } { watch(edit watcher, 4s) }, editor).0
+// Like `watch`, while `editor` runs beside it. A reading gets the file's bytes `delay` after it
+// begins, and ends as long after that.
+fn watch_slowly(
+  edit watcher: Watcher,
+  editor: concurrent fn() fails io.Error,
+  delay: Duration = 100ms,
+) -> List<edits.Kind> {
+  tasks.all(() => with Disk = SlowDisk { delay } { watch(edit watcher, 4s) }, editor).0
 }
 
 fn look_slowly(edit watcher: Watcher, delay: Duration = 100ms) -> List<(Size, Sighting)> {
@@ -289,4 +293,18 @@ test "a save that comes during an overdue reading is read next, and no version i
   expect seen.size == 1 and watcher.versions() is none
   expect watch(edit watcher, 5ms) == [:changed] and watcher.versions() is not none
   file.close()
+}
+
+test "comment edits that overlap every reading are ignored, however long they go on" {
+  var watcher = start_exactly()
+  kinds = watch_slowly(
+    edit watcher,
+    () => for number in 0..200 {
+      io.save("site/rooms", "# {number}\n1\n")
+      pause(15ms)
+    },
+    delay: 20ms,
+  )
+
+  expect kinds.size > 3 and kinds.all(kind => kind is :comments_only)
 }
