@@ -20,7 +20,7 @@
 - In a commented file, blank lines matter. The kind of line ending, a missing last one and a byte-order mark don't.
 - A file that's declared twice is held to the stricter declaration.
 - Touches are logged, but aren't listed in inputs.json.
-- An edit between the calculation's end and the last reading counts as during the run.
+- An edit between the calculation's end and the result's `checked` time counts as during the run, even if that input had already been read once more.
 - A calculation that fails is restarted only if a change was seen. Otherwise its output is kept until the next run.
 - A calculation has ended when all its processes have. If any outlives the program by more than the grace period, it's killed, and the calculation has failed.
 - The calculation runs in the current folder, with no standard input, and shares the wrapper's standard error.

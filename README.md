@@ -35,7 +35,7 @@ The calculation writes to standard output, or into the folder that `{out}` stand
     noise/result-0001/         stdout.txt, files/ and inputs.json
     noise/result-0002-stale/
 
-inputs.json has the label and the command. For each input, it has the real path, size, date and SHA-256 when the calculation started, and again after each edit that was seen during the run. "Current" means as of its `checked` time, when the inputs were read once more after the calculation ended.
+inputs.json has the label and the command. For each input, it has the real path, size, date and SHA-256 when the calculation started, and again after each edit that was seen during the run. "Current" means as of its `checked` time, which comes after the calculation has ended and every input has been read once more.
 
 The calculation reads your real files, so a stale result may mix the versions that it lists. And if it reads a file at the very moment that an editor rewrites it, even for a comment, it can get part of one. To rule out both, write `{copy:FILE}` in its arguments. It then reads a copy of the starting version, which is kept in the result:
 

@@ -4,6 +4,7 @@ import exec { Script }
 import file_details
 import json
 import sha256
+import sim
 import server/scenarios { CommandResult, HostProcess, main_host, run_command, start_command, wait }
 
 const inputs = "-o out --input walls --commented # rooms"
@@ -329,6 +330,34 @@ test "any series of saves ends as a simple model says" (saves: Saves, allowance:
     listed.dedup()
     reflected.dedup()
     expect listed == reflected
+  })
+}
+
+test "whenever a change comes, a current result has it, or was checked before it" {
+  set_time_limit(120s)
+  with_tool(() => {
+    Exec.register("quick", Script {})
+    operation = each(1..=260)
+    (ran, changed_at) = sim.pause_at_file_operation(
+      operation,
+      1m,
+      () => run_command("{inputs} quick \{copy:walls\}"),
+      _ => {
+        wait(10ms)
+        now = Clock.now()
+        scenarios.write_file("walls", "33\n")
+        wait(10ms)
+        now
+      },
+    )
+
+    if operation == 260 { expect changed_at is none }  // So no operation was left out.
+    expect ran.exit_code == 0
+    listed = manifest_in("last-good")
+    is_too_late = changed_at.map(time => time > listed.run.checked) else true
+    expected = if is_too_late { "2\n" } else { "33\n" }
+    expect listed.inputs[0].version.sha256 == hash(expected)
+    expect contents("out/last-good/inputs/1/walls") == expected
   })
 }
 

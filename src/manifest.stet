@@ -8,7 +8,7 @@ import ./history { Edit }
 // An input as the user declared it. `copied_to` is the place in the result for a copy of it.
 pub data Input { path: Text, comments: comments.Style? = none, copied_to: Text? = none }
 
-// How an attempt was run. Its inputs were read for the last time at `checked`.
+// How an attempt was run. Every edit of its inputs up to `checked` was read.
 pub data Run is Json {
   command: List<Text>,
   folder: Text,

@@ -120,7 +120,7 @@ fn run_attempt(
     folder: io.real_path("."),
     attempt: plan.restarts - attempt.restarts_left + 1,
     started,
-    checked: Clock.now(),
+    checked: inputs.checked,
   })
 
   // A signal mustn't come between a result and its link.

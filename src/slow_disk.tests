@@ -2,7 +2,7 @@
 import system { OpenFile }
 import tasks
 
-// A read gets its bytes after `delay`, and returns after as long again.
+// A file's first read gets its bytes after `delay`, and returns after as long again.
 pub data SlowDisk { delay: Duration }
 
 pub SlowDisk is system.Disk {
@@ -12,6 +12,7 @@ pub SlowDisk is system.Disk {
   forward sync_parent, unlink, keep_open, free_space, close, real_path
 
   fn read_at_yielding(self, file: OpenFile, at: Int, edit into: [u8]) -> Disk.read_at_yielding {
+    if at > 0 { return Disk.read_at_yielding(file, at, edit into) }
     _ = tasks.sleep(@delay)
     result = Disk.read_at_yielding(file, at, edit into)
     _ = tasks.sleep(@delay)

@@ -33,6 +33,7 @@ pub type Watcher {
   seen: List<(Size, Sighting)> = [],
   last_poll: MonotonicTime,
   pub readonly last_change: MonotonicTime,  // when a meaningful edit was last seen
+  pub readonly checked: Moment,             // every edit before this has been read
 }
 
 // Starts to watch the inputs, and reads each one.
@@ -43,6 +44,7 @@ pub fn Watcher.start(declared: [Input], scratch: Path) -> Watcher {
     inputs: declared.map(input => Watched { input }),
     last_poll: now,
     last_change: now,
+    checked: Clock.now(),
   }
 
   _ = watcher.read_all()
@@ -69,14 +71,31 @@ pub fn Watcher.look(edit self) -> List<(Size, Sighting)> {
 // an edit that left no trace in events or dates, as one through a memory map can.
 pub fn Watcher.read_all(edit self) -> List<(Size, Sighting)> {
   @catch_up()
-  var left = List.filled_by(@inputs.size, at => Size(at))
+  @read_each(List.filled_by(@inputs.size, at => Size(at)))
+
+  // One input may have been saved while another was being read.
+  @check()
+  replace(edit @seen, [])
+}
+
+// Reads each input that shows a sign of an edit so far, and waits for any save that's under way.
+// What's new is kept for the next `look`.
+fn Watcher.check(edit self) {
+  @checked = Clock.now()
+  @catch_up()
+  @poll()
+  @read_each(@unread.keys())
+}
+
+fn Watcher.read_each(edit self, take positions: List<Size>) {
+  var left = positions
   loop {
     var put_off = List<Size>()
     for at in left {
       if not @try_reading(at) { put_off.push(at) }
     }
 
-    if put_off.is_empty() { return replace(edit @seen, []) }
+    if put_off.is_empty() { return }
     left = put_off
     @wait()
   }

@@ -308,3 +308,22 @@ test "comment edits that overlap every reading are ignored, however long they go
 
   expect kinds.size > 3 and kinds.all(kind => kind is :comments_only)
 }
+
+test "reading everything finds a save to one input while the next was being read" {
+  _ = start_exactly()
+  var watcher = Watcher.start([rooms, Input { path: "site/other" }], "scratch")
+  sends_event = each(true, false)
+  (seen, _) = tasks.all(
+    () => with Disk = SlowDisk { delay: 100ms } { watcher.read_all() },
+    () => {
+      pause(300ms)
+      if sends_event {
+        io.save("site/rooms", "33\n")
+      } else {
+        Fs.files["site/rooms"] = copy "33\n".bytes
+      }
+    },
+  )
+
+  expect seen.map(((at, sighting)) => (at, sighting.version?.size)) == [(0, some(3))]
+}
