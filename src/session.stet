@@ -27,6 +27,16 @@ pub data Unsettled { problem: io.Error? }
 
 pub fn run(plan: Plan, store: Results) -> Outcome {
   claim Calculation.start.calls.size <= plan.restarts + 1
+
+  // Each attempt starts from what a wait of its own returned, and only the first wait is short.
+  claim before settle(_, _, _, quiet) { quiet == plan.settle or not run_attempt called }
+  claim before run_attempt(_, _, _, _, fresh) {
+    settle.calls.size == run_attempt.calls.size + 1
+      and last settle returned versions
+      and fresh.inputs.map(input => input.first) == versions
+  }
+
+  claim never uses Calculation.start except [run_attempt]
   claim never uses Results.publish except [run_attempt]
   claim never uses Results.point_last_good except [Results.publish]
 
@@ -49,6 +59,16 @@ pub fn run(plan: Plan, store: Results) -> Outcome {
 // Waits until every input can be read and none has changed for `quiet`, and returns their versions.
 // The draft then has the copies that were asked for.
 fn settle(plan: Plan, draft: Draft, edit inputs: Watcher, quiet: Duration) -> List<Version> {
+  // By the time that it returns, the last change that was seen is at least `quiet` ago.
+  claim if succeeds {
+    any Clock.monotonic returned now { now - inputs.last_change >= quiet }
+  }
+
+  // The copies are of the versions that it returns.
+  claim if succeeds {
+    last copies.make(_, _, copied) returned true and copied == result
+  }
+
   deadline = Clock.monotonic() + quiet + plan.max_wait
   loop {
     inputs.catch_up()
@@ -61,13 +81,23 @@ fn settle(plan: Plan, draft: Draft, edit inputs: Watcher, quiet: Duration) -> Li
     now = Clock.monotonic()
     left = inputs.last_change + quiet - now
     if left <= 0s and inputs.versions() is some(versions) {
-      if copies.make(draft, plan.inputs, versions) { return versions }
-      _ = inputs.read_all()
+      if not copies.make(draft, plan.inputs, versions) {
+        _ = inputs.read_all()
+      } else if quiet == 0s or is_still_quiet(edit inputs, quiet) {
+        return versions
+      }
     }
 
     if now >= deadline { fail Unsettled { problem: inputs.problem() } }
     inputs.wait(if left > 0s { left } else { forever })
   }
+}
+
+// Large copies take a while, and nothing is read meanwhile.
+fn is_still_quiet(edit inputs: Watcher, quiet: Duration) -> Bool {
+  now = Clock.monotonic()
+  inputs.check()
+  now - inputs.last_change >= quiet
 }
 
 spec fn no_change_was_seen() -> Bool {

@@ -80,7 +80,7 @@ pub fn Watcher.read_all(edit self) -> List<(Size, Sighting)> {
 
 // Reads each input that shows a sign of an edit so far, and waits for any save that's under way.
 // What's new is kept for the next `look`.
-fn Watcher.check(edit self) {
+pub fn Watcher.check(edit self) {
   @checked = Clock.now()
   @catch_up()
   @poll()

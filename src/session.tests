@@ -1,0 +1,79 @@
+import cli
+import clock { FakeRandom }
+import sim
+import system { Disks, FakeDisk, FakeEnv }
+import unix { FakeWatch }
+import ./comments
+import ./slow_disk { SlowDisk }
+
+with Fs, Disk, Disks, FileInfo, FileControl = FakeDisk.new(), Watch = FakeWatch.new()
+with Random = FakeRandom.new(), Env = FakeEnv { arguments: ["calc"], trusts_arguments: true }
+
+data Command { program: cli.Setting }
+
+Command is cli.Cli { program as "PROGRAM" }
+
+// The calculation asks for a copy of walls.
+fn copying_plan() -> Plan {
+  sim.set_max_delay(0ms)  // The tests aim edits at exact moments.
+  io.save("walls", "1\n")
+  io.save("rooms", "1\n")
+  Plan {
+    inputs: [
+      Input { path: "walls", copied_to: "inputs/1/walls" },
+      Input { path: "rooms", comments: comments.Style { marker: "#", placement: :own_line } },
+    ],
+    calculation: Calculation {
+      program: cli.read<Command>("freshrun").program,
+      arguments: [],
+      grace: 5s,
+    },
+    restarts: 3,
+    settle: 2s,
+    max_wait: 1m,
+  }
+}
+
+data Settled { after: Duration, sizes: List<Int>, unlisted: List<Int?> }
+
+// Saves rooms while the copy for a restart is being made, from 2s to 2.4s.
+fn settle_with_late_save(text: Str) -> Settled {
+  plan = copying_plan()
+  store = Results.open("out")
+  draft = store.new_draft()
+  began = Clock.monotonic()
+  var inputs = Watcher.start(plan.inputs, store.scratch())
+  (versions, _) = tasks.all(
+    () => with Disk = SlowDisk { delay: 200ms } { settle(plan, draft, edit inputs, plan.settle) },
+    () => {
+      _ = tasks.sleep(2100ms)
+      io.save("rooms", text)
+    },
+  )
+
+  Settled {
+    after: Clock.monotonic() - began,
+    sizes: versions.map(version => version.size),
+    unlisted: inputs.look().map(((_, sighting)) => sighting.version?.size),
+  }
+}
+
+test "a change while the copies are being made starts the wait over" {
+  settled = settle_with_late_save("22\n")
+  expect settled.after >= 4100ms and settled.sizes == [2, 3] and settled.unlisted.is_empty()
+}
+
+test "a comment edit then doesn't, and is kept for the attempt to list" {
+  settled = settle_with_late_save("#\n1\n")
+  expect settled.after < 3s and settled.sizes == [2, 2] and settled.unlisted == [some(4)]
+}
+
+test "a change that only the copy shows is read, and copied again" {
+  plan = copying_plan()
+  store = Results.open("out")
+  draft = store.new_draft()
+  var inputs = Watcher.start(plan.inputs, store.scratch())
+  Fs.files["walls"] = copy "22\n".bytes
+  expect settle(plan, draft, edit inputs, 0s)[0].size == 3
+  expect io.read_text("{draft.path}/inputs/1/walls") == "22\n"
+}
