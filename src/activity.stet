@@ -13,6 +13,8 @@ pub type Activity {
   pub readonly upsets: Int = 0,           // the events that would spoil a reading in progress
   pub readonly has_lost_events: Bool = false,
   saves: Int = 0,
+  // the latest save began with one, and its file hasn't been heard of
+  has_new_folder: Bool = false,
   first_save: MonotonicTime? = none,
   unsteady_since: MonotonicTime? = none,
 }
@@ -32,15 +34,16 @@ pub fn Activity.hear(edit self, change: unix.Change, date: MonotonicTime) {
       if not @is_writing { @saves += 1 }
       @is_writing = true
     }
-    :created => if not change.is_folder {
-      @saves += 1
-      @is_writing = true
+    :created | :moved_here => {
+      // A new folder isn't watched yet, so it's all that may be heard of a save into it.
+      if not @has_new_folder { @saves += 1 }
+      @has_new_folder = change.kind is :created and change.is_folder
+      @is_writing = change.kind is :created and not change.is_folder
     }
-    :moved_here => {
-      @saves += 1
+    :removed | :moved_away => {
+      @has_new_folder = false
       @is_writing = false
     }
-    :removed | :moved_away => @is_writing = false
     :events_lost => @has_lost_events = true
   }
 

@@ -118,6 +118,36 @@ test "a change that's undone before it can be read still counts" {
   expect watch(edit watcher) == [:unread]
 }
 
+test "so does a folder that's made anew with other values, and then undone" {
+  var watcher = start()
+  io.rename("site", "kept")
+  io.make_folders("site")
+  io.save("site/rooms", "2\n")
+  io.remove_tree("site")
+  if each(true, false) {
+    io.rename("kept", "site")
+  } else {
+    io.make_folders("site")
+    io.save("site/rooms", "1\n")
+  }
+
+  expect watch(edit watcher) == [:unread]
+}
+
+test "a folder that's made anew with the same values is one save" {
+  var watcher = start()
+  io.remove_tree("site")
+  io.make_folders("site")
+  expect watch(edit watcher, 100ms).is_empty()
+  if each(true, false) {
+    io.save("site/rooms", "1\n")
+  } else {
+    io.open_to_write("site/rooms").add("1\n")
+  }
+
+  expect watch(edit watcher) == [:touched]
+}
+
 test "a burst of comment edits is ignored, unless the watch was behind" {
   var watcher = start()
   for text in ["#\n1\n", "##\n1\n"] { io.save("site/rooms", text) }

@@ -70,6 +70,15 @@ kill -CONT $wrapper
 end 3 1
 expect_last_good 4
 
+begin 'a folder that is remade and put back meanwhile' --restarts 0 -i rooms ./calc
+kill -STOP $wrapper
+mv site/may site/kept
+cp -r site/june site/may
+rm -r site/may
+mv site/kept site/may
+kill -CONT $wrapper
+end 3 1
+
 begin 'a change that is lost when the queue overflows' --restarts 0 -i rooms ./calc
 kill -STOP $wrapper
 seq "$(cat /proc/sys/fs/inotify/max_queued_events)" | (cd site && xargs touch)
