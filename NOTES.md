@@ -18,6 +18,7 @@
 - A file that a program keeps open for writing is read as it stands, half a second after a write.
 - If Linux drops events, that counts as a change to each input whose file or links have new dates.
 - In a commented file, blank lines matter. The kind of line ending, a missing last one and a byte-order mark don't.
+- After a quote that may be an apostrophe or an inch mark, or that follows a backslash, a marker isn't an inline comment if the same kind of quote comes both before and after it.
 - A file that's declared twice is held to the stricter declaration.
 - Touches are logged, but aren't listed in inputs.json.
 - An edit between the calculation's end and the result's `checked` time counts as during the run, even if that input had already been read once more.

@@ -20,6 +20,14 @@ spec fn is_comment(line: [u8], marker: [u8], start: Int, at: Int) -> Bool {
     and every i in start..at { line[i] == ' ' or line[i] == '\t' }
 }
 
+spec fn is_plain_comment(line: [u8], marker: [u8], at: Int) -> Bool {
+  is_comment(line, marker, at - 1, at) and every i in 0..at { line[i] != '"' and line[i] != '\'' }
+}
+
+spec fn has_only_double_quotes(line: [u8]) -> Bool {
+  every byte in line { byte != '\'' and byte != '\\' }
+}
+
 // Returns the line without its comment, or none if the whole line is a comment.
 pub fn Style.strip(self, line: [u8]) -> [u8]? {
   // Nothing is left out but blanks, and then the marker and the rest of its line.
@@ -28,6 +36,18 @@ pub fn Style.strip(self, line: [u8]) -> [u8]? {
     @placement is :inline
       and line.starts_with(code)
       and any at in 0..line.size { is_comment(line, @marker, code.size, at) }
+  }
+
+  // A marker after a blank always begins a comment if no quote comes before it.
+  claim if @placement is :inline and result is some(code) {
+    every at in 1..line.size {
+      if is_plain_comment(line, @marker, at) { code.size < at }
+    }
+  }
+
+  // It never does between double quotes, in a line that has no other kind and no backslash.
+  claim if result is some(code) and code != line and has_only_double_quotes(line) {
+    code.count(byte => byte == '"') % 2 == 0
   }
 
   indent = line.find_where(byte => not is_blank(byte)) else return line
@@ -40,21 +60,44 @@ pub fn Style.strip(self, line: [u8]) -> [u8]? {
 
 // Returns where the blanks before a comment begin, or the line's size if it has no comment. In
 // doubt, as after an inch mark that looks like an open quote, the text isn't a comment.
-fn value_end(line: [u8], marker: [u8]) -> Size {
+fn value_end(line: [u8], marker: Marker) -> Size {
   claim result == line.size or any at in 0..line.size { is_comment(line, marker, result, at) }
+  claim every at in 1..line.size {
+    if is_plain_comment(line, marker, at) { result < at }
+  }
 
-  var end: Size = 0, quote: u8? = none, is_escaped = false
+  claim if result < line.size and has_only_double_quotes(line) {
+    line[..result].count(byte => byte == '"') % 2 == 0
+  }
+
+  var end: Size = 0, quote: u8? = none, is_escaped = false, is_in_doubt = false
   for at, byte in line {
     invariant end <= at and every i in end..at { is_blank(line[i]) }
+    invariant if every i in 0..at { line[i] != '"' and line[i] != '\'' } {
+      quote is none and not is_in_doubt and (end == 0 or not is_blank(line[end - 1]))
+    }
+
+    invariant every earlier in 1..at { not is_plain_comment(line, marker, earlier) }
+    invariant if has_only_double_quotes(line) {
+      not is_escaped
+        and (quote is none or quote == '"')
+        and line[..at].count(byte => byte == '"') % 2 == (if quote is none { 0 } else { 1 })
+        and line[..end].count(byte => byte == '"') == line[..at].count(byte => byte == '"')
+    }
 
     if quote is some(closing) {
-      if byte == closing and not is_escaped { quote = none }
+      if byte == closing {
+        if is_escaped or not is_separator(line.get(at + 1)) { is_in_doubt = true }
+        if not is_escaped { quote = none }
+      }
+
       is_escaped = byte == '\\' and not is_escaped
     } else if is_blank(byte) {
       continue
     } else if end < at and line[at..].starts_with(marker) {
-      return end
+      return if is_in_doubt and is_between_quotes(line, at) { line.size } else { end }
     } else if byte == '"' or byte == '\'' {
+      if not is_separator(line.get(at - 1)) { is_in_doubt = true }
       quote = byte
     }
 
@@ -62,4 +105,14 @@ fn value_end(line: [u8], marker: [u8]) -> Size {
   }
 
   line.size
+}
+
+const separators = ascii_set(" \t,;:=()[]\{\}\"'")
+
+// A quote with anything else on its outer side may be an apostrophe or an inch mark, and then the
+// quotes after it may have been paired up wrongly.
+fn is_separator(neighbor: u8?) -> Bool { neighbor.map(byte => separators.has(byte)) else true }
+
+fn is_between_quotes(line: [u8], at: Size) -> Bool {
+  "\"'".bytes.any(quote => line[..at].has(quote) and line[at..].has(quote))
 }

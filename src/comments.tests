@@ -24,5 +24,42 @@ test "a marker inside quotes is data" {
   expect stripped(:inline, `"C:\\" # note`) == `"C:\\"`
 }
 
+test "an apostrophe, an inch mark or a backslash doesn't turn a quoted marker into a comment" {
+  line = each(`Bob's,"Ann's room #3",45`, `6" slab,"Room #3",45`, `"C:\","Room #3",45`)
+  expect stripped(:inline, line) == line
+}
+
+test "a comment may follow those, or have quotes of its own" {
+  expect stripped(:inline, `6" x 8" slab # Bob's`) == `6" x 8" slab`
+  expect stripped(:inline, `"Room 1",45 # was "Room 2", 6" off`) == `"Room 1",45`
+  expect stripped(:inline, `"a ""b"" c" # say "d"`) == `"a ""b"" c"`
+}
+
+// A field of a row, as someone might write it. None of these has a comment.
+table Field  | text: Str      | is_clear: Bool {
+  number     | "0.35"         | true
+  joined     | "room#3"       | true
+  quoted     | `"Room #3"`    | true
+  single     | `'Room #3'`    | true
+  nested     | `"Ann's #3"`   | true
+  doubled    | `"a ""b"" #3"` | true
+  marked     | `"#2 and #3"`  | true
+  escaped    | `"a \" #3"`    | false
+  folder     | `"C:\"`        | false
+  inches     | `6"`           | false
+  spaced     | `6 "`          | false
+  apostrophe | "Bob's"        | false
+  plural     | "halls'"       | false
+}
+
+test "no field of a row is ever left out, and a comment after clear ones always is" {
+  fields = [each(Field.all), each(Field.all), each(Field.all)]
+  row = fields.map(field => field.text).join(each(",", " "))
+  expect stripped(:inline, row) == row
+  kept = stripped(:inline, "{row} # {each("note", `"it's"`)}") else panic("it's all left out")
+  expect kept.starts_with(row)
+  if fields.all(field => field.is_clear) { expect kept == row }
+}
+
 expect Marker.of("") is none
 expect Marker.of("# ") is none
