@@ -54,9 +54,12 @@ fn CodeHash.add(edit self, piece: [u8]) {
   @line.extend(rest)
 }
 
+fn CodeHash.text_start(self) -> Size {
+  if @is_first_line and @line.starts_with(byte_order_mark) { 3 } else { 0 }
+}
+
 fn CodeHash.end_line(edit self) {
-  start = if @is_first_line and @line.starts_with(byte_order_mark) { 3 } else { 0 }
-  if @style.strip(@line[start..]) is some(code) {
+  if @style.strip(@line[@text_start()..]) is some(code) {
     @hash.add(code)
     @hash.add("\n")
   }
@@ -66,6 +69,6 @@ fn CodeHash.end_line(edit self) {
 }
 
 fn CodeHash.finish(edit self) -> Text {
-  if not @line.is_empty() { @end_line() }
+  if @line.size > @text_start() { @end_line() }
   codec.hex(@hash.digest())
 }

@@ -51,3 +51,36 @@ test "the meaning is the hash of the code, however the file is cut up" (
 
   expect digest(text, hash_comments, Int(cut) + 1).meaning == codec.hex(sha256.sha256(code))
 }
+
+table Piece | text: Str {
+  value     | "1"
+  marker    | "#"
+  blank     | " "
+  lf        | "\n"
+  cr        | "\r"
+  mark      | "\u{feff}"
+}
+
+// The lines that don't begin with #, as NOTES.md has the rules.
+fn plain_code(text: Str) -> Text {
+  var lines = text.trim_prefix("\u{feff}")
+    .replace("\r\n", "\n")
+    .replace("\r", "\n")
+    .split('\n')
+    .map(line => Text(line))
+  if lines.last() == "" { _ = lines.pop() }
+  lines.filter(line => not line.trim_start().starts_with("#")).map(line => "{line}\n").join("")
+}
+
+test "any mix of line endings, marks and comments means what a plain version says" (
+  pieces: List<Piece>,
+  cut: u8,
+) {
+  text = pieces.map(piece => piece.text).join("")
+  style = comments.Style { marker: "#", placement: :own_line }
+  expect digest(text, style, Int(cut) % 5 + 1).meaning == codec.hex(sha256.sha256(plain_code(text)))
+}
+
+test "a byte-order mark is all that's left when the only comment is removed" {
+  expect meaning("\u{feff}") == meaning("\u{feff}# a")
+}
