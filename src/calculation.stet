@@ -46,6 +46,10 @@ pub fn Process.wait(self) { _ = Exec.wait_without_reaping(@child) }
 
 // Returns how a process that has ended did so, or none if the task is canceled.
 pub fn Process.finish(self) -> Ending? {
+  claim if result is some(:succeeded) {
+    exec.wait_for_end returned :exited(0) and exec.wait_and_kill_leftovers returned some(false)
+  }
+
   had_leftovers = try exec.wait_and_kill_leftovers(@child)
   match exec.wait_for_end(@child) {
     :exited(0) => if had_leftovers { :left_processes } else { :succeeded }

@@ -30,7 +30,7 @@ pub spec fn agrees(first: Version, sighting: Sighting) -> Bool {
 
 spec fn is_same(a: Version, b: Version) -> Bool { a.sha256 == b.sha256 and a.file == b.file }
 
-spec fn is_listed(first: Version, listed: [Edit], version: Version) -> Bool {
+pub spec fn is_listed(first: Version, listed: [Edit], version: Version) -> Bool {
   is_same(first, version)
     or any each in listed { each.version is some(other) and is_same(other, version) }
 }

@@ -102,6 +102,12 @@ fn describe(ending: Ending) -> LogLine {
 }
 
 fn report(outcome: Outcome) -> u8 {
+  claim result == match outcome {
+    :current(_) => 0
+    :failed(_, _) => 1
+    :stale(_) => 3
+  }
+
   match outcome {
     :current(path) => {
       Console.print("current {path.display()}")

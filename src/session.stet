@@ -6,6 +6,7 @@ import ./attempts { Attempt }
 import ./calculation { Calculation, Ending, Process }
 import ./copies
 import ./edits { Sighting, Version }
+import ./history
 import ./manifest { Input, Manifest }
 import ./results { Draft, Results }
 import ./watcher { Watcher }
@@ -104,6 +105,17 @@ spec fn no_change_was_seen() -> Bool {
   every Attempt.record returned kind { not kind.is_meaningful }
 }
 
+// The list has each version that was seen, and is only current if they all mean the same.
+spec fn reflects(listed: Manifest, seen: [(Size, Sighting)]) -> Bool {
+  every (at, sighting) in seen {
+    listed.inputs.get(at) is some(entry)
+      and (listed.label is not :current or history.agrees(entry.version, sighting))
+      and if sighting.version is some(version) {
+        history.is_listed(entry.version, entry.edits, version)
+      }
+  }
+}
+
 // Returns none if the attempt was abandoned for a restart.
 fn run_attempt(
   plan: Plan,
@@ -125,6 +137,26 @@ fn run_attempt(
   // It's only called current if no edit during the run was found to be meaningful.
   claim before Results.publish(_, _, listed) {
     if listed.label is :current { no_change_was_seen() }
+  }
+
+  // The result accounts for the starting versions, and for all that the watcher reported.
+  claim before Results.publish(_, _, listed) {
+    listed.inputs.size == fresh.inputs.size
+      and every at, entry in listed.inputs { entry.version == fresh.inputs[at].first }
+      and Watcher.read_all returned _
+      and every Watcher.look returned seen { reflects(listed, seen) }
+      and every Watcher.read_all returned seen { reflects(listed, seen) }
+  }
+
+  // Without a meaningful edit, nothing is restarted or made stale.
+  claim if succeeds and result is none | some(:stale(_)) {
+    fresh.verdict() is not :current or not no_change_was_seen()
+  }
+
+  // The outcome has the label that was published.
+  claim if succeeds {
+    (result is some(:current(_)))
+      == any Results.publish(_, _, listed) returned _ { listed.label is :current }
   }
 
   var attempt = fresh
@@ -159,13 +191,28 @@ fn run_attempt(
 }
 
 spec fn remembers_changes(earlier: Attempt, later: Attempt) -> Bool {
-  if later.verdict() is :current { earlier.verdict() is :current and no_change_was_seen() }
+  (later.verdict() is :current) == (earlier.verdict() is :current and no_change_was_seen())
+}
+
+spec fn extends(earlier: Attempt, later: Attempt) -> Bool {
+  later.inputs.size == earlier.inputs.size and every at, was in earlier.inputs {
+    later.inputs[at].first == was.first and was.sightings.is_prefix_of(later.inputs[at].sightings)
+  }
+}
+
+spec fn has_recorded(attempt: Attempt, seen: [(Size, Sighting)]) -> Bool {
+  every (at, sighting) in seen {
+    at < attempt.inputs.size and attempt.inputs[at].sightings.has(sighting)
+  }
 }
 
 // Records the edits until the calculation has ended, and then reads every input once more. Returns
 // none, with the calculation still running, if a restart is called for or the task is canceled.
 fn supervise(plan: Plan, process: Process, edit inputs: Watcher, edit attempt: Attempt) -> Ending? {
   claim remembers_changes(old attempt, attempt)
+  claim extends(old attempt, attempt)
+  claim every Watcher.look returned seen { has_recorded(attempt, seen) }
+  claim every Watcher.read_all returned seen { has_recorded(attempt, seen) }
   claim if succeeds and result is not none {
     after Process.finish returned _ { Watcher.read_all returned _ }
   }
@@ -185,6 +232,7 @@ fn supervise(plan: Plan, process: Process, edit inputs: Watcher, edit attempt: A
 fn record(plan: Plan, sightings: [(Size, Sighting)], edit attempt: Attempt) {
   claim remembers_changes(old attempt, attempt)
   claim Attempt.record.calls.size == sightings.size
+  claim extends(old attempt, attempt) and has_recorded(attempt, sightings)
 
   for (at, sighting) in sightings {
     kind = attempt.record(at, sighting)
