@@ -49,3 +49,32 @@ test "a save during a reading is still to be read" {
   expect left.missed(Clock.monotonic()) == :burst
   expect left.missed(began + 1001ms) == :anything
 }
+
+test "a burst is dated from its first save" {
+  start = Clock.monotonic()
+  var activity = Activity {}
+  for delay in [0s, 900ms] {
+    activity.hear(unix.Change { id: 1, kind: :moved_here }, start + delay)
+  }
+
+  expect activity.missed(start + 1001ms) == :anything
+}
+
+test "a write to the file that takes another's place is a save of its own" {
+  expect after([:written, each(:removed, :moved_away), :written]).missed(Clock.monotonic())
+    == :burst
+}
+
+test "what's left after a reading has its own time to finish, and remembers lost events" {
+  start = Clock.monotonic()
+  var earlier = after([:written])
+  earlier.put_off(start)
+  var later = copy earlier
+  later.hear(unix.Change { id: -1, kind: :events_lost }, start)
+  var left = later.since(earlier, start) else panic("lost")
+  expect left.has_lost_events and not left.is_overdue(start + 1s)
+
+  // The save that was under way hasn't been read whole, so another would hide it.
+  left.hear(unix.Change { id: 1, kind: :moved_here }, start)
+  expect left.missed(start) == :burst
+}

@@ -46,3 +46,27 @@ test "a wait with no events ends at its limit" {
   var events = watch_rooms()
   expect events.next(500ms).is_empty() and not events.is_behind()
 }
+
+test "a fence is only passed at its own event" {
+  var events = watch_rooms()
+  Watch.emit(events.scratch_watch, :removed, false, 0, "fence-0")
+  folder = events.follow("rooms").steps[0].watch
+  Watch.emit(folder, :created, false, 0, "fence-1")
+  early = events.next(100ms)
+  for change in early { Watch.read.answer_next(:ok([change])) }
+  io.save("rooms", "2")
+  expect early.size == 2 and saves_heard(edit events) == [0s]
+}
+
+test "a fence that was lost is made again" {
+  var events = watch_rooms()
+  Watch.read.answer_next(:ok([unix.Change { id: -1, kind: :events_lost }]))
+  expect saves_heard(edit events).is_empty() and events.fences == 2
+}
+
+test "catching up slowly is a lapse too" {
+  var events = watch_rooms()
+  io.save("rooms", "2")
+  events.catch_up((_, _) => _ = tasks.sleep(2s))
+  expect events.is_behind()
+}

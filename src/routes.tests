@@ -1,4 +1,5 @@
 import system { Disks, FakeDisk }
+import tasks
 import unix { FakeWatch }
 
 with Fs, Disk, Disks, FileInfo, FileControl = FakeDisk.new(), Watch = FakeWatch.new()
@@ -16,6 +17,7 @@ test "every name on the way is watched, through relative and absolute links" {
   file_details.make_symlink("/here/site/latest/rooms", "rooms")
   expect watched("./site//may/rooms") == "site may rooms *"
   expect watched("rooms") == "rooms here site latest may rooms *"
+  expect watched("/here/site/may/rooms") == "here site may rooms *"
 }
 
 test "a parent is taken from where a link led" {
@@ -40,4 +42,20 @@ test "running out of watches is a failure" {
   Fs.files["site/rooms"] = []
   Fs.max_watches = 1
   expect watched("site/rooms") fails CannotWatch { reason: :full, .. }
+}
+
+test "a folder that this user may not watch is passed over" {
+  Fs.files["site/rooms"] = []
+  Watch.add.answer_next(:failed(:denied))
+  expect watched("site/rooms") == "rooms *"
+}
+
+test "a stamp tells apart files of the same size and date, and a date that was set back" {
+  Fs.files["rooms"] = []
+  Fs.files["twin"] = []
+  first = stamp_of("rooms") else panic("it's there")
+  expect stamp_of("twin") != first
+  _ = tasks.sleep(1s)
+  file_details.set_times("rooms", first.modified, first.modified)
+  expect stamp_of("rooms") != first
 }

@@ -42,6 +42,12 @@ fn retarget(target: Path) {
   io.rename("new-link", "rooms")
 }
 
+// The watcher never hears of the events so far, only that some were lost.
+fn lose_events(edit watcher: Watcher) {
+  watcher.events.catch_up((_, _) => {})
+  Watch.emit(-1, :events_lost, false, 0, [])
+}
+
 test "a replaced file is judged by its contents, and is still watched" {
   var watcher = start()
   for (text, kind) in [("1\n", edits.Kind.touched), ("#\n1\n", :comments_only), ("2\n", :changed)] {
@@ -88,6 +94,26 @@ test "the middle of a short save isn't a change" {
   expect watch(edit watcher, 400ms).is_empty()
   io.save("site/rooms", "1\n")
   expect watch(edit watcher) == [:comments_only]
+}
+
+test "a save of another user's file lasts until the event for its close" {
+  var watcher = start()
+  Fs.user = 1000
+  expect readings.has_writer(rooms) is none
+  file = io.open_to_write("site/rooms")
+  file.resize(0)
+  expect watch(edit watcher, 400ms).is_empty()
+  file.add("# note\n1\n")
+  file.close()
+  expect watch(edit watcher, 50ms) == [:comments_only]
+}
+
+test "an input that can be read again is found, even with no event or new date" {
+  var watcher = start()
+  Fs.denied.push("rooms")
+  expect watcher.read_all().size == 1 and watcher.problem()?.reason == :denied
+  Fs.denied.clear()
+  expect watch(edit watcher, 600ms) == [:changed]
 }
 
 test "a file that's kept open is read as it stands" {
@@ -170,8 +196,7 @@ test "a link that's retargeted and put back while events are lost counts as a ch
   _ = tasks.sleep(100ms)
   retarget("site/other")
   retarget("site/rooms")
-  expect not watcher.events.next(100ms).is_empty()  // The watcher never hears of these.
-  Watch.emit(-1, :events_lost, false, 0, [])
+  lose_events(edit watcher)
   expect watch(edit watcher) == [:unread]
 }
 
@@ -356,4 +381,73 @@ test "reading everything finds a save to one input while the next was being read
   )
 
   expect seen.map(((at, sighting)) => (at, sighting.version?.size)) == [(0, some(3))]
+}
+
+type Target = rooms | other
+
+// A step that's undone leaves nothing for polling to find.
+type Action =
+  | change(Target)
+  | comment(Target)
+  | change_and_undo(Target, loses_events: Bool)
+  | swap_folder_and_undo
+  | relink
+
+type Actions = List<Action> where it.size <= 8
+
+test "inputs that share folders and files each get just their own changes" (actions: Actions) {
+  _ = start()
+  io.make_folders("spare")
+  paths = ["rooms", "/here/site/rooms", "site/other"]
+  var watcher = Watcher.start(paths.map(path => Input { ..rooms, path }), "scratch")
+  var values = [1, 2], linked = Target.rooms
+  for number, action in actions {
+    pause(50ms)
+    var changed = List<Target>()
+    match action {
+      :change(target) => {
+        values[Int(target)] += 2
+        io.save("site/{target.name}", "{values[Int(target)]}\n")
+        changed.push(target)
+      }
+      :comment(target) => io.save("site/{target.name}", "# {number}\n{values[Int(target)]}\n")
+      :change_and_undo(target, loses_events) => {
+        text = io.read_text("site/{target.name}")
+        io.save("site/{target.name}", "0\n")
+        io.save("site/{target.name}", text)
+        if loses_events { lose_events(edit watcher) }
+        changed.push(target)
+      }
+      :swap_folder_and_undo => {
+        swap_folders()
+        swap_folders()
+        changed = [:rooms, :other]
+      }
+      :relink => {
+        linked = if linked is :rooms { :other } else { :rooms }
+        retarget(if linked is :rooms { "site/rooms" } else { "site/other" })
+      }
+    }
+
+    expected = [changed.has(linked) or action is :relink, changed.has(:rooms), changed.has(:other)]
+    expect changes_found(edit watcher) == expected
+  }
+}
+
+fn swap_folders() {
+  io.rename("site", "moved")
+  io.rename("spare", "site")
+  io.rename("moved", "spare")
+}
+
+// Returns whether each input has a meaningful edit to report.
+fn changes_found(edit watcher: Watcher) -> List<Bool> {
+  before = watcher.inputs.map(watched => watched.known?.reading.version())
+  watcher.catch_up()
+  var found = List.filled(before.size, false)
+  for (at, sighting) in watcher.look() {
+    found[at] = edits.classify(before[at], sighting).is_meaningful
+  }
+
+  found
 }
