@@ -1,5 +1,6 @@
 import clock { FakeRandom }
 import system { FakeDisk }
+import ./comments
 import ./results { Results }
 
 with Fs, Disk, FileInfo, FileControl = FakeDisk.new(), Random = FakeRandom.new()
@@ -33,5 +34,24 @@ test "a copy has the expected version, or isn't used" {
   expect io.read_text("{draft.path}/inputs/1/walls") == "1"
   expect file_details.metadata("{draft.path}/inputs/1/walls", follow: true)?.mode == 0o400
   io.remove("walls")
+  expect not make(draft, inputs, versions)
+}
+
+test "inputs with the same name each get a copy of their own exact bytes, comments and all" {
+  style = comments.Style { marker: "#", placement: :own_line }
+  paths = ["april/rooms", "may/rooms", "june/rooms"]
+  var inputs = paths.map(path => Input { path, comments: style })
+  for path in paths { Fs.files[path] = copy "# {path}\n1".bytes }
+  assign(edit inputs, inputs.map(input => placeholder(input)))
+  versions = inputs.map(input => readings.read_version(input, _ => {}))
+  draft = Results.open("out").new_draft()
+
+  expect make(draft, inputs, versions)
+  for input in inputs {
+    copied = fill_in(placeholder(input), inputs, draft.path.display())
+    expect io.read_text(routes.path_of(copied)) == "# {input.path}\n1"
+  }
+
+  Fs.files["june/rooms"] = copy "# edited\n1".bytes
   expect not make(draft, inputs, versions)
 }

@@ -5,6 +5,7 @@ import file_details
 import json
 import sha256
 import sim
+import unix
 import server/scenarios { CommandResult, HostProcess, main_host, run_command, start_command, wait }
 
 const inputs = "-o out --input walls --commented # rooms"
@@ -56,6 +57,16 @@ test "an undisturbed run is current, and lists its inputs" {
     expect listed.label == :current and listed.run.command == ["calc", "-x"]
     expect listed.inputs.map(entry => entry.version.file) == ["/here/walls", "/here/rooms"]
     expect listed.inputs.map(entry => entry.version.sha256) == [hash("2\n"), hash("1\n")]
+  })
+}
+
+test "the list says how each input was declared, and when the calculation ran" {
+  with_tool(() => {
+    expect run_command("{inputs} calc \{copy:rooms\}").exit_code == 0
+    listed = manifest_in("last-good")
+    expect listed.inputs.map(entry => entry.comments?.marker) == [none, some("#")]
+    expect listed.inputs.map(entry => entry.copied_to) == [none, some("inputs/2/rooms")]
+    expect listed.run.checked - listed.run.started >= 1m
   })
 }
 
@@ -191,6 +202,63 @@ test "a calculation that ignores SIGTERM is killed, and edits meanwhile are wait
     save("rooms", "6\n")
     expect process.wait_for_exit(2m) == 0 and Exec.signals.has(:kill) and Exec.calls.size == 2
     expect rooms_in("last-good") == [hash("6\n")]
+  })
+}
+
+test "a signal gives the calculation its whole grace period, and makes no result" {
+  with_tool(() => {
+    Exec.register("stubborn", Script { steps: [:sleep(1h)], ignores_signals: true })
+    process = start_command("{inputs} --grace 30s stubborn")
+    wait(10s)
+    (signal, code) = each((unix.SignalKind.hup, 129), (:int, 130), (:term, 143))
+    process.signal(signal)
+    wait(29s)
+    expect Exec.signals.has(:term) and not Exec.signals.has(:kill) and process.exit_code() is none
+    expect process.wait_for_exit(2s) == code and Exec.signals.has(:kill)
+    expect contents("out/result-0001/inputs.json") is none
+  })
+}
+
+test "whenever a signal comes, there's no result, or else it's the last good one" {
+  set_time_limit(120s)
+  with_tool(() => {
+    Exec.register("quick", Script {})
+    operation = each(1..=220)
+    process = start_command("{inputs} quick")
+    (code, signaled) = sim.pause_at_file_operation(
+      operation,
+      1m,
+      () => process.wait_for_exit(1m),
+      _ => {
+        process.signal(:term)
+        wait(10ms)
+      },
+    )
+
+    if operation == 220 { expect signaled is none }  // So no operation was left out.
+    expect code == if signaled is none { 0 } else { 143 }
+    expect contents("out/last-good/inputs.json") == contents("out/result-0001/inputs.json")
+  })
+}
+
+test "a calculation that fails is restarted if a change is only found after its end" {
+  with_tool(() => {
+    Exec.register_once("calc", Script { steps: [:sleep(10200ms)], code: 7 })
+    process = start()
+    scenarios.remove_file("rooms")
+    wait(1s)
+    save("rooms", "5\n")
+    expect process.wait_for_exit(2m) == 0 and Exec.calls.size == 2
+  })
+}
+
+test "the time to settle doesn't count against the longest wait" {
+  with_tool(() => {
+    process = start("--settle 20s --max-wait 5s")
+    save("rooms", "5\n")
+    wait(4s)
+    save("rooms", "6\n")
+    expect process.wait_for_exit(2m) == 0 and Exec.calls.size == 2
   })
 }
 

@@ -41,6 +41,8 @@ pub fn Manifest.new(attempt: Attempt, declared: [Input], take run: Run) -> Manif
   claim result.inputs.size == declared.size
   claim every at, entry in result.inputs {
     entry.path == declared[at].path
+      and entry.comments == declared[at].comments
+      and entry.copied_to == declared[at].copied_to
       and entry.version == attempt.inputs[at].first
       and entry.edits == attempt.inputs[at].edits
   }

@@ -48,6 +48,14 @@ test "the next run removes a draft that was left behind" {
   expect io.list_names(Results.open("out").scratch()).is_empty()
 }
 
+test "a process that outlives its abandoned attempt can't write into the next" {
+  results = Results.open("out")
+  abandoned = results.new_draft()
+  results.discard(abandoned)
+  _ = results.new_draft()
+  expect io.save("{abandoned.files()}/answer", "late") fails io.Error { reason: :missing, .. }
+}
+
 test "whenever the power fails, the last good result is whole" {
   _ = publish("old")
   changes = each(0..=40)

@@ -153,6 +153,14 @@ fn run_attempt(
     fresh.verdict() is not :current or not no_change_was_seen()
   }
 
+  // A failure is final only if no restart was called for.
+  claim if succeeds and result is some(:failed(_, _)) {
+    fresh.restarts_left == 0 or no_change_was_seen()
+  }
+
+  // However it ends, the calculation has finished or been told to stop.
+  claim Calculation.start never returned _ or Process.stop called or Process.finish returned some(_)
+
   // The outcome has the label that was published.
   claim if succeeds {
     (result is some(:current(_)))

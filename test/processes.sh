@@ -15,6 +15,7 @@ mv rooms away
 wait_for logged 'gave up'
 end 4 1
 expect_last_good 1
+test -z "$(grep -rl partial out)" || fail 'its output was kept'
 mv away rooms
 
 echo 2 > rooms
@@ -30,6 +31,10 @@ end 143 2
 expect_last_good 1
 
 begin 'a calculation that fails' -i rooms sh -c './calc; exit 7'
+end 1 1
+expect_last_good 1
+
+begin 'a calculation that is killed' -i rooms sh -c './calc; kill -KILL $$'
 end 1 1
 expect_last_good 1
 
