@@ -110,9 +110,9 @@ test "a save of another user's file lasts until the event for its close" {
 
 test "an input that can be read again is found, even with no event or new date" {
   var watcher = start()
-  Fs.denied.push("rooms")
-  expect watcher.read_all().size == 1 and watcher.problem()?.reason == :denied
-  Fs.denied.clear()
+  file_details.chmod("site/rooms", 0)
+  expect watch(edit watcher) == [:gone] and watcher.problem()?.reason == :denied
+  Fs.ignores_modes = true
   expect watch(edit watcher, 600ms) == [:changed]
 }
 
