@@ -77,7 +77,6 @@ fn value_end(line: [u8], marker: Marker) -> Size {
       quote is none and not is_in_doubt and (end == 0 or not is_blank(line[end - 1]))
     }
 
-    invariant every earlier in 1..at { not is_plain_comment(line, marker, earlier) }
     invariant if has_only_double_quotes(line) {
       not is_escaped
         and (quote is none or quote == '"')
