@@ -54,13 +54,34 @@ freshrun -o noise -i rooms.csv sort -o '{out}/sorted.csv' '{copy:rooms.csv}'
 Another machine's saves to a network disk send no events. They're found by looking twice a second, and at the end, so one that's undone between two looks isn't seen.
 
 ## What's proved
-These are about the readings of the inputs that the watcher reports. Taking those, and passing over one that caught the middle of a save, is only tested.
-- Once a reading differs in meaning from the starting version, or finds an input gone, that attempt's result is never labeled current, whatever is read later.
+A *reading* is one look at an input. Most of these start from the readings that the watcher reports. Noticing that one is needed, taking it and handing it on are only tested.
+
+**Labels and lists**
+- A result is never labeled current if any reading during its run differed in meaning from that input's starting version, or found it gone, whatever was read later.
 - A reading with the same meaning, and no unread save before it, causes no restart and makes nothing stale.
-- Nothing is left out of a line as a comment but blanks, the marker and the rest of that line. Telling a quoted marker from a comment, splitting lines and hashing them are only tested.
-- Only a calculation that wasn't stopped, and that succeeded, makes a result, and only a result that's labeled current becomes the last good one. Telling success from how its processes ended is only tested.
-- The calculation is started at most once more than the number of restarts allowed.
-- An attempt's list has the starting version of each input, and every other version that was read during it. Writing that list as JSON is only tested.
+- A result's list has the starting version of each input, and every other version that was reported during its run. Writing that list as JSON is only tested.
+- Only a calculation that wasn't stopped, that exited with 0 and that left no process to be killed makes a result, and only a result that's labeled current becomes the last good one.
+
+**Restarts**
+- The calculation is started at most once more than `--restarts` allows.
+- Each restart waits until `--settle` has passed since the last change that was read. A reading with a new meaning starts that wait over. One with the same meaning doesn't, if no save went unread and no event was lost. That the restart then does come is only tested.
+
+**Readings**
+- Until a save has run out of time, a reading is used only if no save was heard during it, the file's size and dates stayed the same, and no writer was found before or after it.
+- Trying to read an input only takes it off the list of those to read if no save was heard during that reading.
+- If events were lost, new dates on an input's file or links count as an unread save.
+
+Counting saves from events, and telling when one has run out of time, are only tested.
+
+**Comments**
+- Each input gets the marker and the kind of comments that its option asked for. Parsing the command line is only tested.
+- Nothing is left out of a line as a comment but blanks, the marker and the rest of that line, and a value's line is only cut short under `--inline-commented`.
+- There, a marker after a blank is always a comment if no quote comes before it. It never is between double quotes, in a line with no single quote or backslash. Other quoting, splitting lines and hashing them are only tested.
+
+## What's checked at run time
+Each copy is hashed as it's made, and is used only if it has the starting version's bytes. Indexes and sums that the compiler couldn't prove safe are checked as they run, and a failed check ends the run.
 
 ## What's only tested
-Noticing edits, waiting for them to settle, making copies, stopping processes, and keeping the last good result whole through a crash, a power cut or a failing disk. The tests in src/ use a simulated machine, and compare whole runs with a simple model. The scripts in test/ use real files, links, processes and signals. Network disks and other users' files haven't been tried for real.
+Besides the jobs named above: following links and folders, stopping processes, signals, and keeping the last good result whole through a crash, a power cut or a failing disk.
+
+The tests in src/ use a simulated machine. They compare whole runs, and several inputs at once, with simple models. They also make an edit in the middle of a reading or a copy, and a change or a signal at each file operation of a run. The scripts in test/ use real files, links, processes and signals. Network disks and other users' files haven't been tried for real.
