@@ -84,3 +84,7 @@ test "any mix of line endings, marks and comments means what a plain version say
 test "a byte-order mark is all that's left when the only comment is removed" {
   expect meaning("\u{feff}") == meaning("\u{feff}# a")
 }
+
+test "a marker is data on any line of a quoted field" {
+  expect meaning("\"Hall\nRoom #3\",45\n") != meaning("\"Hall\nRoom #3\",46\n")
+}
