@@ -88,3 +88,40 @@ test "a byte-order mark is all that's left when the only comment is removed" {
 test "a marker is data on any line of a quoted field" {
   expect meaning("\"Hall\nRoom #3\",45\n") != meaning("\"Hall\nRoom #3\",46\n")
 }
+
+// What a spreadsheet's cell may hold.
+table CellPart | text: Str {
+  word         | "a"
+  blank        | " "
+  marker       | "#"
+  comma        | ","
+  quote        | `"`
+  apostrophe   | "'"
+  line_break   | "\n"
+}
+
+fn quoted_cell(parts: [CellPart]) -> Text {
+  text = parts.map(part => part.text).join("")
+  "\"{text.replace(`"`, `""`)}\""
+}
+
+test "all of a quoted cell matters, and no comment around it does" (
+  before: List<CellPart>,
+  after: List<CellPart>,
+  delimiter: Delimiter,
+) {
+  rows = ["1", "2"].map(value => {
+    cell = quoted_cell(before + [:word] + after)
+    "7{delimiter.text}{cell}{delimiter.text}{value}"
+  })
+
+  expect meaning(rows[0]) != meaning(rows[1])
+  expect meaning(quoted_cell(before + [:word] + after)) != meaning(quoted_cell(before + after))
+  expect meaning("# \"a\n{rows[0]} # \"b\n# c\n{rows[1]}") == meaning("{rows[0]}\n{rows[1]}")
+}
+
+table Delimiter | text: Str {
+  comma         | ","
+  semicolon     | ";"
+  tab           | "\t"
+}
