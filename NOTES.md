@@ -21,6 +21,7 @@
 - If Linux drops events, that counts as a change to each input whose file or links have new dates. A folder that's swapped and put back in that time isn't seen.
 - In a commented file, blank lines matter. The kind of line ending, a missing last one and a byte-order mark don't.
 - After a quote that may be an apostrophe or an inch mark, or that follows a backslash, a marker isn't an inline comment if the same kind of quote comes both before and after it.
+- Under `--inline-commented`, a field that begins with a double quote goes on over line breaks until that's closed, and nothing in it is a comment. Single quotes only last until the end of their line.
 - A file that's declared twice is held to the stricter declaration.
 - Touches are logged, but aren't listed in inputs.json.
 - An edit between the calculation's end and the result's `checked` time counts as during the run, even if that input had already been read once more.

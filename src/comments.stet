@@ -115,3 +115,27 @@ fn is_separator(neighbor: u8?) -> Bool { neighbor.map(byte => separators.has(byt
 fn is_between_quotes(line: [u8], at: Size) -> Bool {
   "\"'".bytes.any(quote => line[..at].has(quote) and line[at..].has(quote))
 }
+
+// Whether the next line goes on with a field in double quotes, as it does after a line break in a
+// spreadsheet's cell. `code` is a line without its comment.
+pub fn Style.leaves_field_open(self, code: [u8]) -> Bool {
+  if @placement is :own_line { return false }
+  var rest: Size = 0, is_open = false
+  while code[rest..].find('"') is some(offset) {
+    at = rest + offset
+    is_doubled = is_open and code.get(at + 1) == '"' and code.get(at - 1) != '\\'
+    if not is_doubled { is_open = not is_open and begins_field(code, at) }
+    rest = if is_doubled { at + 2 } else { at + 1 }
+  }
+
+  is_open
+}
+
+const field_starts = ascii_set("\t,;:=([\{")
+
+// A quote that stands alone after a space is an inch mark or a ditto mark.
+fn begins_field(code: [u8], at: Size) -> Bool {
+  before = code.get(at - 1) else return true
+  after = code.get(at + 1)
+  if before == ' ' { after == '"' or not is_separator(after) } else { field_starts.has(before) }
+}

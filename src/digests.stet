@@ -35,6 +35,7 @@ type CodeHash {
   line: List<u8> = [],
   is_first_line: Bool = true,
   follows_return: Bool = false,
+  is_in_field: Bool = false,  // an earlier line opened a quoted field
 }
 
 // A lone CR ends a line too, or a file of such lines could be taken for one long comment.
@@ -59,9 +60,12 @@ fn CodeHash.text_start(self) -> Size {
 }
 
 fn CodeHash.end_line(edit self) {
+  // The rest of a quoted field is read as if it began on this line.
+  if @is_in_field { @line.insert(0, '"') }
   if @style.strip(@line[@text_start()..]) is some(code) {
     @hash.add(code)
     @hash.add("\n")
+    @is_in_field = @style.leaves_field_open(code)
   }
 
   @line.clear()

@@ -125,3 +125,14 @@ table Delimiter | text: Str {
   semicolon     | ";"
   tab           | "\t"
 }
+
+test "a stray quote doesn't turn the comments on later lines into data" {
+  line = each(`6" slab`, `6 " slab`, `6 "`, `6""`, `"6\""`, `"C:\"`, `""`, `'"'`, "Bob's", "'90s")
+  expect meaning("{line}\n# a\n1 # b") == meaning("{line}\n1")
+}
+
+test "a string in triple quotes may have line breaks too" {
+  quotes = `"""`
+  expect meaning("a = {quotes}\n# 1\n{quotes} # c") != meaning("a = {quotes}\n# 2\n{quotes} # c")
+  expect meaning("a = {quotes}\nb\n{quotes} # c") == meaning("a = {quotes}\nb\n{quotes}")
+}
