@@ -63,3 +63,8 @@ test "no field of a row is ever left out, and a comment after clear ones always 
 
 expect Marker.of("") is none
 expect Marker.of("# ") is none
+
+test "a comment may follow a single apostrophe or inch mark" {
+  value = each("St Mary's,0.35", `6" slab,0.35`)
+  expect stripped(:inline, "{value} # checked") == value
+}
