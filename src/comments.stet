@@ -20,8 +20,23 @@ spec fn is_comment(line: [u8], marker: [u8], start: Int, at: Int) -> Bool {
     and every i in start..at { line[i] == ' ' or line[i] == '\t' }
 }
 
+spec fn has_no_quotes(line: [u8], from: Int, to: Int) -> Bool {
+  every i in from..to { line[i] != '"' and line[i] != '\'' }
+}
+
+// Any quote before `to` follows a letter or a digit, as an apostrophe or an inch mark does.
+spec fn has_only_marks(line: [u8], to: Int) -> Bool {
+  every i in 0..to {
+    if line[i] == '"' or line[i] == '\'' {
+      i > 0 and (line[i - 1].is_letter() or line[i - 1].is_digit())
+    }
+  }
+}
+
 spec fn is_plain_comment(line: [u8], marker: [u8], at: Int) -> Bool {
-  is_comment(line, marker, at - 1, at) and every i in 0..at { line[i] != '"' and line[i] != '\'' }
+  is_comment(line, marker, at - 1, at)
+    and has_only_marks(line, at)
+    and (has_no_quotes(line, 0, at) or has_no_quotes(line, at, line.size))
 }
 
 spec fn has_only_double_quotes(line: [u8]) -> Bool {
@@ -38,7 +53,8 @@ pub fn Style.strip(self, line: [u8]) -> [u8]? {
       and any at in 0..line.size { is_comment(line, @marker, code.size, at) }
   }
 
-  // A marker after a blank always begins a comment if no quote comes before it.
+  // A marker after a blank always begins a comment if no quote comes before it, or if only
+  // apostrophes and inch marks do, and none comes after it.
   claim if @placement is :inline and result is some(code) {
     every at in 1..line.size {
       if is_plain_comment(line, @marker, at) { code.size < at }
