@@ -12,6 +12,7 @@ pub type Placement =
 pub data Style is Json { marker: Marker, placement: Placement }
 
 fn is_blank(byte: u8) -> Bool { byte == ' ' or byte == '\t' }
+fn is_quote(byte: u8) -> Bool { byte == '"' or byte == '\'' }
 
 // The line from `start` on is a comment that has its marker at `at`.
 spec fn is_comment(line: [u8], marker: [u8], start: Int, at: Int) -> Bool {
@@ -43,6 +44,11 @@ spec fn has_only_double_quotes(line: [u8]) -> Bool {
   every byte in line { byte != '\'' and byte != '\\' }
 }
 
+// The double quotes before `at` are in pairs, or there's none after it to close the last.
+spec fn is_outside_quotes(line: [u8], at: Int) -> Bool {
+  line[..at].count(byte => byte == '"') % 2 == 0 or every i in at..line.size { line[i] != '"' }
+}
+
 // Returns the line without its comment, or none if the whole line is a comment.
 pub fn Style.strip(self, line: [u8]) -> [u8]? {
   // Nothing is left out but blanks, and then the marker and the rest of its line.
@@ -62,8 +68,8 @@ pub fn Style.strip(self, line: [u8]) -> [u8]? {
   }
 
   // It never does between double quotes, in a line that has no other kind and no backslash.
-  claim if result is some(code) and code != line and has_only_double_quotes(line) {
-    code.count(byte => byte == '"') % 2 == 0
+  claim if result is some(code) and has_only_double_quotes(line) {
+    is_outside_quotes(line, code.size)
   }
 
   indent = line.find_where(byte => not is_blank(byte)) else return line
@@ -75,25 +81,26 @@ pub fn Style.strip(self, line: [u8]) -> [u8]? {
 }
 
 // Returns where the blanks before a comment begin, or the line's size if it has no comment. In
-// doubt, as after an inch mark that looks like an open quote, the text isn't a comment.
+// doubt, as between two inch marks that look like a pair of quotes, the text isn't a comment.
 fn value_end(line: [u8], marker: Marker) -> Size {
   claim result == line.size or any at in 0..line.size { is_comment(line, marker, result, at) }
   claim every at in 1..line.size {
     if is_plain_comment(line, marker, at) { result < at }
   }
 
-  claim if result < line.size and has_only_double_quotes(line) {
-    line[..result].count(byte => byte == '"') % 2 == 0
-  }
+  claim if has_only_double_quotes(line) { is_outside_quotes(line, result) }
 
-  var end: Size = 0, quote: u8? = none, is_escaped = false, is_in_doubt = false
+  var end: Size = 0, quote: u8? = none, is_escaped = false
+  var is_in_doubt = false, data_until: Size = 0
   for at, byte in line {
     invariant end <= at and every i in end..at { is_blank(line[i]) }
-    invariant if every i in 0..at { line[i] != '"' and line[i] != '\'' } {
-      quote is none and not is_in_doubt and (end == 0 or not is_blank(line[end - 1]))
+    invariant if has_only_marks(line, at) {
+      quote is none and (end == 0 or not is_blank(line[end - 1]))
     }
 
-    invariant if has_only_double_quotes(line) {
+    invariant if has_no_quotes(line, 0, at) { not is_in_doubt and data_until == 0 }
+    invariant data_until == 0 or (data_until <= line.size and is_quote(line[data_until - 1]))
+    invariant if has_only_double_quotes(line) and not is_in_doubt {
       not is_escaped
         and (quote is none or quote == '"')
         and line[..at].count(byte => byte == '"') % 2 == (if quote is none { 0 } else { 1 })
@@ -109,11 +116,11 @@ fn value_end(line: [u8], marker: Marker) -> Size {
       is_escaped = byte == '\\' and not is_escaped
     } else if is_blank(byte) {
       continue
-    } else if end < at and line[at..].starts_with(marker) {
-      return if is_in_doubt and is_between_quotes(line, at) { line.size } else { end }
-    } else if byte == '"' or byte == '\'' {
-      if not is_separator(line.get(at - 1)) { is_in_doubt = true }
-      quote = byte
+    } else if end < at and data_until <= at and line[at..].starts_with(marker) {
+      if not is_in_doubt { return end }
+      data_until = end_of_quotes_around(line, at) else return end
+    } else if is_quote(byte) {
+      if is_separator(line.get(at - 1)) { quote = byte } else { is_in_doubt = true }
     }
 
     end = at + 1
@@ -128,8 +135,15 @@ const separators = ascii_set(" \t,;:=()[]\{\}\"'")
 // quotes after it may have been paired up wrongly.
 fn is_separator(neighbor: u8?) -> Bool { neighbor.map(byte => separators.has(byte)) else true }
 
-fn is_between_quotes(line: [u8], at: Size) -> Bool {
-  "\"'".bytes.any(quote => line[..at].has(quote) and line[at..].has(quote))
+// If a kind of quote comes both before and after `at`, returns where the last one ends.
+fn end_of_quotes_around(line: [u8], at: Size) -> Size? {
+  has_double = line[..at].has('"')
+  has_single = line[..at].has('\'')
+  last = try line.find_last_where(byte => {
+    (has_double and byte == '"') or (has_single and byte == '\'')
+  })
+
+  if last >= at { last + 1 } else { none }
 }
 
 // Whether the next line goes on with a field in double quotes, as it does after a line break in a

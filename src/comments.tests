@@ -18,7 +18,7 @@ test "a marker after a value is data, unless inline comments were asked for" {
 }
 
 test "a marker inside quotes is data" {
-  line = each(`"Room #3",45`, `'Room #3'`, `"a \" #3"`, `"it's #3"`, `6" slab # open quote`)
+  line = each(`"Room #3",45`, `'Room #3'`, `"a \" #3"`, `"it's #3"`, `"Room #3`)
   expect stripped(:inline, line) == line
   expect stripped(:inline, `"Room #3",45 # note`) == `"Room #3",45`
   expect stripped(:inline, `"C:\\" # note`) == `"C:\\"`
@@ -31,6 +31,7 @@ test "an apostrophe, an inch mark or a backslash doesn't turn a quoted marker in
 
 test "a comment may follow those, or have quotes of its own" {
   expect stripped(:inline, `6" x 8" slab # Bob's`) == `6" x 8" slab`
+  expect stripped(:inline, `r"Room #3" # note`) == `r"Room #3"`
   expect stripped(:inline, `"Room 1",45 # was "Room 2", 6" off`) == `"Room 1",45`
   expect stripped(:inline, `"a ""b"" c" # say "d"`) == `"a ""b"" c"`
 }

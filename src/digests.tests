@@ -136,3 +136,7 @@ test "a string in triple quotes may have line breaks too" {
   expect meaning("a = {quotes}\n# 1\n{quotes} # c") != meaning("a = {quotes}\n# 2\n{quotes} # c")
   expect meaning("a = {quotes}\nb\n{quotes} # c") == meaning("a = {quotes}\nb\n{quotes}")
 }
+
+test "an inch mark doesn't hide the start of a quoted field" {
+  expect meaning("6\" slab,\"Room #3\nwest\",45") != meaning("6\" slab,\"Room #4\nwest\",45")
+}
