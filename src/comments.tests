@@ -69,3 +69,7 @@ test "a comment may follow a single apostrophe or inch mark" {
   value = each("St Mary's,0.35", `6" slab,0.35`)
   expect stripped(:inline, "{value} # checked") == value
 }
+
+test "a comment can be deleted without the space before it" {
+  expect stripped(:inline, "0.35 ") == stripped(:inline, "0.35 # old")
+}
