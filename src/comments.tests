@@ -62,6 +62,12 @@ test "no field of a row is ever left out, and a comment after clear ones always 
   if fields.all(field => field.is_clear) { expect kept == row }
 }
 
+test "a row means the same with or without a comment, however it's spaced" {
+  clear = Field.all.filter(field => field.is_clear or field is :inches | :apostrophe | :plural)
+  row = "{each(clear).text},{each(clear).text}"
+  expect stripped(:inline, row + each(" ", "   ", " #", "  # note ", "\t# note")) == row
+}
+
 expect Marker.of("") is none
 expect Marker.of("# ") is none
 
