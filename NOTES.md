@@ -19,7 +19,7 @@
 - An input has to be a regular file, or lead to one. One that's found missing or unreadable for over half a second has changed.
 - A file that a program keeps open for writing is read as it stands, half a second after a write.
 - If Linux drops events, that counts as a change to each input whose file or links have new dates. A folder that's swapped and put back in that time isn't seen.
-- In a commented file, blank lines matter. The kind of line ending, a missing last one and a byte-order mark don't.
+- In a commented file, blank lines matter. The kind of line ending, a missing last one and a byte-order mark don't. Under `--inline-commented`, nor do unquoted spaces after a line's last value, though a tab there does.
 - After a quote that may be an apostrophe or an inch mark, or that follows a backslash, a marker isn't an inline comment if the same kind of quote comes both before and after it. A quote at the start of a word, as in `'90s`, counts as open, even if it's never closed.
 - Under `--inline-commented`, a field that begins with a double quote goes on over line breaks until that's closed, and nothing in it is a comment. Single quotes only last until the end of their line.
 - A file that's declared twice is held to the stricter declaration.

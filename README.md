@@ -75,7 +75,7 @@ Counting saves from events, and telling when one has run out of time, are only t
 
 **Comments**
 - Each input gets the marker and the kind of comments that its option asked for. Parsing the command line is only tested.
-- Nothing is left out of a line as a comment but blanks, the marker and the rest of that line, and a value's line is only cut short under `--inline-commented`.
+- Nothing is left out of a line as a comment but blanks, the marker and the rest of that line, or spaces at its end, and a value's line is only cut short under `--inline-commented`.
 - There, a marker after a blank is always a comment if no quote comes before it, or if only apostrophes and inch marks do and no quote follows. It never is between double quotes, in a line with no single quote or backslash. Other quoting, splitting lines and hashing them are only tested.
 
 ## What's checked at run time

@@ -21,6 +21,11 @@ spec fn is_comment(line: [u8], marker: [u8], start: Int, at: Int) -> Bool {
     and every i in start..at { line[i] == ' ' or line[i] == '\t' }
 }
 
+spec fn is_meaningless(line: [u8], marker: [u8], start: Int) -> Bool {
+  (every i in start..line.size { line[i] == ' ' })
+    or any at in 0..line.size { is_comment(line, marker, start, at) }
+}
+
 spec fn has_no_quotes(line: [u8], from: Int, to: Int) -> Bool {
   every i in from..to { line[i] != '"' and line[i] != '\'' }
 }
@@ -51,12 +56,10 @@ spec fn is_outside_quotes(line: [u8], at: Int) -> Bool {
 
 // Returns the line without its comment, or none if the whole line is a comment.
 pub fn Style.strip(self, line: [u8]) -> [u8]? {
-  // Nothing is left out but blanks, and then the marker and the rest of its line.
+  // Nothing is left out but blanks, the marker and the rest of its line, or spaces at its end.
   claim (result is none) == any at in 0..line.size { is_comment(line, @marker, 0, at) }
   claim if result is some(code) and code != line {
-    @placement is :inline
-      and line.starts_with(code)
-      and any at in 0..line.size { is_comment(line, @marker, code.size, at) }
+    @placement is :inline and line.starts_with(code) and is_meaningless(line, @marker, code.size)
   }
 
   // A marker after a blank always begins a comment if no quote comes before it, or if only
@@ -80,10 +83,10 @@ pub fn Style.strip(self, line: [u8]) -> [u8]? {
   }
 }
 
-// Returns where the blanks before a comment begin, or the line's size if it has no comment. In
+// Returns where the blanks before a comment begin, or else the spaces at the end of the line. In
 // doubt, as between two inch marks that look like a pair of quotes, the text isn't a comment.
 fn value_end(line: [u8], marker: Marker) -> Size {
-  claim result == line.size or any at in 0..line.size { is_comment(line, marker, result, at) }
+  claim result <= line.size and is_meaningless(line, marker, result)
   claim every at in 1..line.size {
     if is_plain_comment(line, marker, at) { result < at }
   }
@@ -126,7 +129,9 @@ fn value_end(line: [u8], marker: Marker) -> Size {
     end = at + 1
   }
 
-  line.size
+  // Deleting a comment often leaves the space before it. A tab may stand for an empty last field.
+  if quote is not none { return line.size }
+  line.find_last_where(byte => byte != ' ').map(last => Size(last + 1)) else 0
 }
 
 const separators = ascii_set(" \t,;:=()[]\{\}\"'")

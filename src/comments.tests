@@ -12,6 +12,11 @@ test "a line with no comment is kept exactly" {
   expect stripped(each(Placement.all), line, each("#", "//")) == line
 }
 
+test "spaces at the end of a line matter inside quotes, or without inline comments" {
+  expect stripped(:inline, `1,"Hall `) == `1,"Hall `
+  expect stripped(:own_line, "0.35 ") == "0.35 "
+}
+
 test "a marker after a value is data, unless inline comments were asked for" {
   expect stripped(:own_line, "Room #3,45") == "Room #3,45"
   expect stripped(:inline, "rt60 = 0.8 \t# measured # twice") == "rt60 = 0.8"
