@@ -68,6 +68,25 @@ test "a comment edit then doesn't, and is kept for the attempt to list" {
   expect settled.after < 3s and settled.sizes == [2, 2] and settled.unlisted == [some(4)]
 }
 
+test "comment edits while the first copies are being made are ignored" {
+  plan = copying_plan()
+  io.save("walls", "0.35\n".repeat(600))
+  store = Results.open("out")
+  draft = store.new_draft()
+  var inputs = Watcher.start(plan.inputs, store.scratch())
+  (versions, _) = tasks.all(
+    () => with Disk = SlowDisk { crawls: true } { settle(plan, draft, edit inputs, 0s) },
+    () => for text in ["#\n1\n", "##\n1\n"] {
+      _ = tasks.sleep(1s)
+      io.save("rooms", text)
+    },
+  )
+
+  var attempt = Attempt.new(versions, 1)
+  record(plan, inputs.read_all(), edit attempt)
+  expect attempt.verdict() == :current and not attempt.inputs[1].edits.is_empty()
+}
+
 test "a change that only the copy shows is read, and copied again" {
   plan = copying_plan()
   store = Results.open("out")

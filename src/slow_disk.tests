@@ -2,8 +2,9 @@
 import system { OpenFile }
 import tasks
 
-// A file's first read gets its bytes after `delay`, and returns after as long again.
-pub data SlowDisk { delay: Duration }
+// A file's first read gets its bytes after `delay`, and returns after as long again. If it
+// `crawls`, each read gets ten bytes and takes 10ms, so 3,000 bytes can stand for a large file.
+pub data SlowDisk { delay: Duration = 0s, crawls: Bool = false }
 
 pub SlowDisk is system.Disk {
   forward open, open_like, open_to_change, open_above, save_target, draft, draft_in_turn
@@ -12,6 +13,11 @@ pub SlowDisk is system.Disk {
   forward sync_parent, unlink, keep_open, free_space, close, real_path
 
   fn read_at_yielding(self, file: OpenFile, at: Int, edit into: [u8]) -> Disk.read_at_yielding {
+    if @crawls {
+      _ = tasks.sleep(10ms)
+      return Disk.read_at_yielding(file, at, edit into[..min(into.size, 10)])
+    }
+
     if at > 0 { return Disk.read_at_yielding(file, at, edit into) }
     _ = tasks.sleep(@delay)
     result = Disk.read_at_yielding(file, at, edit into)

@@ -451,3 +451,63 @@ fn changes_found(edit watcher: Watcher) -> List<Bool> {
 
   found
 }
+
+const survey = Input { path: "survey", comments: rooms.comments }
+
+// Watches rooms and a survey that takes three seconds to read, while `editor` runs. Returns whether
+// each had a meaningful edit.
+fn changes_beside_survey(is_touched: Bool, editor: concurrent fn() fails io.Error) -> List<Bool> {
+  _ = start_exactly()
+  io.save("survey", "0.35\n".repeat(600))
+  var watcher = Watcher.start([rooms, survey], "scratch")
+  var latest = watcher.inputs.map(watched => watched.known?.reading.version())
+  var changed = [false, false]
+  if is_touched {
+    file_details.set_times("survey", FileTime.from_seconds(9), FileTime.from_seconds(9))
+  }
+
+  end = Clock.monotonic() + 10s
+  _ = tasks.all(
+    () => with Disk = SlowDisk { crawls: true } {
+      while Clock.monotonic() < end {
+        watcher.wait()
+        for (at, sighting) in watcher.look() {
+          if edits.classify(latest[at], sighting).is_meaningful { changed[at] = true }
+          latest[at] = sighting.version
+        }
+      }
+    },
+    () => {
+      pause(100ms)
+      editor()
+    },
+  )
+
+  copy changed[..]
+}
+
+fn move_away(path: Path, time: Duration) {
+  io.rename(path, "away")
+  pause(time)
+  io.rename("away", path)
+}
+
+test "an input that's gone for long has changed, even while another is being read" {
+  expect changes_beside_survey(true, () => move_away("site/rooms", 2s)) == [true, false]
+}
+
+test "so has one that's gone during its own reading" {
+  expect changes_beside_survey(true, () => move_away("survey", 2s)) == [false, true]
+}
+
+test "comment edits are ignored, even while another input is being read" {
+  changed = changes_beside_survey(
+    true,
+    () => for text in ["#\n1\n", "##\n1\n"] {
+      io.save("site/rooms", text)
+      pause(1200ms)
+    },
+  )
+
+  expect changed == [false, false]
+}
