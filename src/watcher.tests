@@ -511,3 +511,57 @@ test "comment edits are ignored, even while another input is being read" {
 
   expect changed == [false, false]
 }
+
+// Something that's done to rooms, and leaves it meaning what it did.
+table Episode    | is_change: Bool {
+  short_absence  | false
+  short_save     | false
+  comment_edits  | false
+  long_absence   | true
+  long_save      | true
+  undone         | true
+  relinked_fixed | true
+  eventless      | true
+}
+
+fn Episode.play(self) {
+  match self {
+    :short_absence => move_away("site/rooms", 300ms)
+    :long_absence => move_away("site/rooms", 700ms)
+    :short_save | :long_save => {
+      file = io.open_to_write("site/rooms")
+      file.resize(0)
+      pause(if self is :short_save { 300ms } else { 700ms })
+      file.add("1\n")
+      file.close()
+    }
+    :comment_edits | :undone => {
+      io.save("site/rooms", if self is :undone { "2\n" } else { "#\n1\n" })
+      pause(100ms)
+      io.save("site/rooms", "##\n1\n")
+    }
+    :relinked_fixed => {
+      retarget("site/other")
+      pause(100ms)
+      io.save("site/other", "1\n")
+    }
+    :eventless => {
+      Fs.files["site/rooms"] = copy "22\n".bytes
+      pause(600ms)
+      Fs.files["site/rooms"] = copy "1\n".bytes
+    }
+  }
+}
+
+test "an edit is judged the same whenever it comes, and whether or not the watch is busy" {
+  set_time_limit(120s)
+  is_busy = each(false, true)
+  episode = each(Episode.all)
+  delay = each(0ms, 450ms, 900ms, 2700ms)
+  changed = changes_beside_survey(is_busy, () => {
+    pause(delay)
+    episode.play()
+  })
+
+  expect changed == [episode.is_change, false]
+}
