@@ -3,7 +3,7 @@
 ## Open questions about the spec
 - **What if a save is overwritten before it can be read?** Linux says that a file was saved, and not what it held, so "even one later undone" and "comment-only edits don't cause restarts" can pull against each other. Saves that come too fast to read one by one are judged by how they end. If they end in edited comments, they're taken for comment edits. If they end in the same bytes as before, they're taken for a change that was undone. If the wrapper had fallen over a second behind, they always count as a change.
 - **Is the middle of a save a change?** Many editors empty the file, or move it aside, for a moment. Counting that would make their comment edits cause restarts, so a save gets half a second to finish. A calculation that reads the file in that moment could still get part of it, unless it's given a copy.
-- **What of a gap that the wrapper wasn't there to time?** Events carry no time. If an input is emptied or moved away, and comes back meaning the same, all while the wrapper is suspended or busy with a large file, that looks just like an editor's save and is ignored, however long it lasted. Counting it would make comment edits cause restarts. A copy is safe from this too.
+- **What of a gap that the wrapper wasn't there to time?** Events carry no time. If an input is emptied or moved away, and comes back meaning the same, all while the wrapper is suspended, that looks just like an editor's save and is ignored, however long it lasted. Counting it would make comment edits cause restarts. A copy is safe from this too.
 - **Is a stale result a good one?** Here it isn't. It's kept under its own name, and the last good result stays.
 
 ## Rules that must always hold
@@ -17,6 +17,7 @@
 - The first attempt starts at once. Only restarts wait for edits to settle, and touches and comment edits don't lengthen that wait.
 - A change that comes while the copies for a restart are being made starts the wait over.
 - An input has to be a regular file, or lead to one. One that's found missing or unreadable for over half a second has changed.
+- While one input is being read or copied, those of up to 4 MiB are still looked at, and so is any that's missing or emptied. Larger ones wait their turn, and a restart waits for the reading to end.
 - A file that a program keeps open for writing is read as it stands, half a second after a write.
 - If Linux drops events, that counts as a change to each input whose file or links have new dates. A folder that's swapped and put back in that time isn't seen.
 - In a commented file, blank lines matter. The kind of line ending, a missing last one and a byte-order mark don't. Under `--inline-commented`, nor do unquoted spaces after a line's last value, though a tab there does.

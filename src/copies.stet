@@ -43,14 +43,20 @@ pub fn names_unknown_input(argument: Str, inputs: [Input]) -> Bool {
   fill_in(argument, inputs, "").contains(opening)
 }
 
-// Returns false if an input no longer has the version that's given for it.
-pub fn make(draft: Draft, inputs: [Input], versions: [Version]) -> Bool {
+// Returns false if an input no longer has the version that's given for it. Calls `meanwhile`
+// after each piece that's copied.
+pub fn make<E>(
+  draft: Draft,
+  inputs: [Input],
+  versions: [Version],
+  meanwhile: fn() fails E | io.Error,
+) -> Bool {
   folder = io.Folder.open_to_edit(draft.path)
   folder.remove_tree("inputs", durable: false)
   for at, input in inputs {
     place = input.copied_to else continue
     folder.make_folders(place.cut_last('/').0, durable: false)
-    copied = write_copy(input, folder.create_new(place, none)) catch io.Error {
+    copied = write_copy(input, folder.create_new(place, none), meanwhile) catch io.Error {
       reason: :missing | :busy,
       ..,
     } {
@@ -64,10 +70,14 @@ pub fn make(draft: Draft, inputs: [Input], versions: [Version]) -> Bool {
 }
 
 // The copy is read-only, and no more public than the input.
-fn write_copy(input: Input, take file: io.File) -> Version {
+fn write_copy<E>(input: Input, take file: io.File, meanwhile: fn() fails E | io.Error) -> Version {
   original = file_details.open_regular_file(routes.path_of(input.path))
   _ = file_details.copy_permissions(original, file, mask: 0o555)
-  version = readings.read_version(input, piece => file.add(piece))
+  version = readings.read_version(input, piece => {
+    file.add(piece)
+    meanwhile()
+  })
+
   file.close()
   version
 }

@@ -28,13 +28,13 @@ test "a copy has the expected version, or isn't used" {
   draft = Results.open("out").new_draft()
 
   Fs.files["walls"] = copy "2".bytes
-  expect not make(draft, inputs, versions)
+  expect not make(draft, inputs, versions, () => {})
   Fs.files["walls"] = copy "1".bytes
-  expect make(draft, inputs, versions)
+  expect make(draft, inputs, versions, () => {})
   expect io.read_text("{draft.path}/inputs/1/walls") == "1"
   expect file_details.metadata("{draft.path}/inputs/1/walls", follow: true)?.mode == 0o400
   io.remove("walls")
-  expect not make(draft, inputs, versions)
+  expect not make(draft, inputs, versions, () => {})
 }
 
 test "inputs with the same name each get a copy of their own exact bytes, comments and all" {
@@ -46,12 +46,12 @@ test "inputs with the same name each get a copy of their own exact bytes, commen
   versions = inputs.map(input => readings.read_version(input, _ => {}))
   draft = Results.open("out").new_draft()
 
-  expect make(draft, inputs, versions)
+  expect make(draft, inputs, versions, () => {})
   for input in inputs {
     copied = fill_in(placeholder(input), inputs, draft.path.display())
     expect io.read_text(routes.path_of(copied)) == "# {input.path}\n1"
   }
 
   Fs.files["june/rooms"] = copy "# edited\n1".bytes
-  expect not make(draft, inputs, versions)
+  expect not make(draft, inputs, versions, () => {})
 }

@@ -405,7 +405,7 @@ test "whenever a change comes, a current result has it, or was checked before it
   set_time_limit(120s)
   with_tool(() => {
     Exec.register("quick", Script {})
-    operation = each(1..=260)
+    operation = each(1..=300)
     (ran, changed_at) = sim.pause_at_file_operation(
       operation,
       1m,
@@ -419,7 +419,7 @@ test "whenever a change comes, a current result has it, or was checked before it
       },
     )
 
-    if operation == 260 { expect changed_at is none }  // So no operation was left out.
+    if operation == 300 { expect changed_at is none }  // So no operation was left out.
     expect ran.exit_code == 0
     listed = manifest_in("last-good")
     is_too_late = changed_at.map(time => time > listed.run.checked) else true

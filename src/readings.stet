@@ -8,7 +8,7 @@ import ./manifest { Input }
 import ./routes
 
 // Passes each piece to `keep` too. Fails with :not_file for a pipe or a device.
-pub fn read_version(input: Input, keep: fn([u8]) fails io.Error) -> Version {
+pub fn read_version<E>(input: Input, keep: fn([u8]) fails E | io.Error) -> Version {
   path = routes.path_of(input.path)
   file = file_details.open_regular_file(path)
   modified = file.stat().modified.moment()

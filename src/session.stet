@@ -61,13 +61,13 @@ pub fn run(plan: Plan, store: Results) -> Outcome {
 // The draft then has the copies that were asked for.
 fn settle(plan: Plan, draft: Draft, edit inputs: Watcher, quiet: Duration) -> List<Version> {
   // By the time that it returns, the last change that was seen is at least `quiet` ago.
-  claim if succeeds {
+  claim if succeeds and quiet > 0s {
     any Clock.monotonic returned now { now - inputs.last_change >= quiet }
   }
 
   // The copies are of the versions that it returns.
   claim if succeeds {
-    last copies.make(_, _, copied) returned true and copied == result
+    last copies.make(_, _, copied, _) returned true and copied == result
   }
 
   deadline = Clock.monotonic() + quiet + plan.max_wait
@@ -82,9 +82,9 @@ fn settle(plan: Plan, draft: Draft, edit inputs: Watcher, quiet: Duration) -> Li
     now = Clock.monotonic()
     left = inputs.last_change + quiet - now
     if left <= 0s and inputs.versions() is some(versions) {
-      if not copies.make(draft, plan.inputs, versions) {
+      if not copies.make(draft, plan.inputs, versions, () => inputs.attend()) {
         _ = inputs.read_all()
-      } else if quiet == 0s or is_still_quiet(edit inputs, quiet) {
+      } else if quiet == 0s or is_still_quiet(edit inputs, now - quiet) {
         return versions
       }
     }
@@ -94,11 +94,10 @@ fn settle(plan: Plan, draft: Draft, edit inputs: Watcher, quiet: Duration) -> Li
   }
 }
 
-// Large copies take a while, and nothing is read meanwhile.
-fn is_still_quiet(edit inputs: Watcher, quiet: Duration) -> Bool {
-  now = Clock.monotonic()
+// Large copies take a while, and only the small inputs are read meanwhile.
+fn is_still_quiet(edit inputs: Watcher, since: MonotonicTime) -> Bool {
   inputs.check()
-  now - inputs.last_change >= quiet
+  inputs.last_change <= since
 }
 
 spec fn no_change_was_seen() -> Bool {

@@ -87,6 +87,23 @@ test "comment edits while the first copies are being made are ignored" {
   expect attempt.verdict() == :current and not attempt.inputs[1].edits.is_empty()
 }
 
+test "a restart doesn't begin from a version that changed early in a long copy" {
+  plan = copying_plan()
+  io.save("walls", "0.35\n".repeat(600))
+  store = Results.open("out")
+  draft = store.new_draft()
+  var inputs = Watcher.start(plan.inputs, store.scratch())
+  (versions, _) = tasks.all(
+    () => with Disk = SlowDisk { crawls: true } { settle(plan, draft, edit inputs, plan.settle) },
+    () => {
+      _ = tasks.sleep(2100ms)
+      io.save("rooms", "22\n")
+    },
+  )
+
+  expect versions[1].size == 3 and inputs.look().is_empty()
+}
+
 test "a change that only the copy shows is read, and copied again" {
   plan = copying_plan()
   store = Results.open("out")

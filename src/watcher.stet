@@ -14,6 +14,9 @@ import ./routes { Route, Stamp, Step }
 const poll_interval = 500ms
 const retry_interval = 10ms
 
+// An input of this size can be read in the middle of other work, in a few hundredths of a second.
+const max_small_size = 4 * 1024 * 1024
+
 type Reading = found(Version) | failed(io.Error)
 
 fn Reading.version(self) -> Version? {
@@ -32,6 +35,7 @@ pub type Watcher {
   unread: Map<Size, Activity> = Map(),  // the inputs that have to be read again
   seen: List<(Size, Sighting)> = [],
   last_poll: MonotonicTime,
+  next_attention: MonotonicTime,
   pub readonly last_change: MonotonicTime,  // when a meaningful edit was last seen
   pub readonly checked: Moment,             // every edit before this has been read
 }
@@ -43,6 +47,7 @@ pub fn Watcher.start(declared: [Input], scratch: Path) -> Watcher {
     events: Events.open(scratch),
     inputs: declared.map(input => Watched { input }),
     last_poll: now,
+    next_attention: now,
     last_change: now,
     checked: Clock.now(),
   }
@@ -63,7 +68,11 @@ pub fn Watcher.wait(edit self, limit: Duration = forever) {
 pub fn Watcher.look(edit self) -> List<(Size, Sighting)> {
   if @events.is_behind() { @catch_up() }
   if Clock.monotonic() - @last_poll >= poll_interval { @poll() }
-  for at in @unread.keys() { _ = @try_reading(at) }
+  for position, at in @unread.keys() {
+    if position > 0 { @attend() }
+    if @unread.has(at) { _ = @try_reading(at) }
+  }
+
   replace(edit @seen, [])
 }
 
@@ -91,7 +100,8 @@ fn Watcher.read_each(edit self, take positions: List<Size>) {
   var left = positions
   loop {
     var put_off = List<Size>()
-    for at in left {
+    for position, at in left {
+      if position > 0 { @attend() }
       if not @try_reading(at) { put_off.push(at) }
     }
 
@@ -139,8 +149,8 @@ pub fn Watcher.catch_up(edit self) {
 
 fn Watcher.poll(edit self) {
   for at, watched in @inputs {
-    is_as_read = watched.known is some(known)
-      and known.reading is :found(_)
+    known = watched.known else continue  // Its first reading is still to come.
+    is_as_read = known.reading is :found(_)
       and known.stamp == routes.stamp_of(routes.path_of(watched.input.path))
     if not is_as_read and not @unread.has(at) { @unread[at] = Activity() }
   }
@@ -148,30 +158,59 @@ fn Watcher.poll(edit self) {
   @last_poll = Clock.monotonic()
 }
 
-spec fn Watcher.activity(self, at: Size) -> Activity { @unread.get(at) else Activity() }
+// Call this often during long work, which would otherwise hide how long a small input was gone, and
+// let saves and events pile up. What's new is kept for the next `look`.
+pub fn Watcher.attend(edit self, except: Size? = none) {
+  began = Clock.monotonic()
+  if began < @next_attention { return }
+  @catch_up()
+  if began - @last_poll >= poll_interval { @poll() }
+  for at in @unread.keys() {
+    // Many touched inputs mustn't hold up one that's being saved.
+    is_due = @unread[at].upsets > 0 or Clock.monotonic() - began < retry_interval
+    if at != except and is_due and is_small(@inputs[at].input) and @begin(at) is some(pass) {
+      _ = @conclude(pass, take_reading(pass.input, () => {}))
+    }
+  }
 
-// Both before and after it was read, the file had the same stamp, and no writer was found.
-spec fn was_steady(read: Known) -> Bool {
-  routes.stamp_of.calls.size == 2
-    and readings.has_writer.calls.size == 2
-    and every routes.stamp_of returned stamp { stamp == read.stamp }
-    and every readings.has_writer returned answer { answer != true }
+  @next_attention = Clock.monotonic() + retry_interval
+}
+
+fn is_small(input: Input) -> Bool {
+  (routes.stamp_of(routes.path_of(input.path))?.size else 0) <= max_small_size
 }
 
 // Returns false if the input seems to be in the middle of a save, which still has time to finish.
 fn Watcher.try_reading(edit self, at: Size) -> Bool {
-  // Until a save has run out of time, a reading is only used if nothing disturbed it.
-  claim before Watcher.accept(_, _, now, heard, began) {
-    (old self).activity(at).is_overdue(began)
-      or (heard.upsets == (old self).activity(at).upsets and was_steady(now))
+  pass = @begin(at) else return false
+  reading = take_reading(pass.input, () => @pause(pass)) catch WatchFailure { error } { fail error }
+  @conclude(pass, reading)
+}
+
+// A reading that's under way, with how things stood as it began.
+type Pass {
+  at: Size,
+  input: Input,
+  began: MonotonicTime,
+  earlier: Activity,
+  stamp: Stamp?,
+  links: List<Stamp>,
+}
+
+// The watch's own trouble in the middle of a reading, which mustn't be blamed on the input.
+type WatchFailure { error: io.Error }
+
+// Returns none if the reading is put off.
+fn Watcher.begin(edit self, at: Size) -> Pass? {
+  claim if succeeds and result is some(pass) {
+    pass.at == at
+      and pass.earlier == ((old @unread).get(at) else Activity())
+      and any routes.stamp_of returned stamp { stamp == pass.stamp }
   }
 
-  // An input is only up to date after a reading that no save overlapped.
-  claim if succeeds and not @unread.has(at) {
-    result
-      and any Watcher.accept(_, input, _, heard, _) returned _ {
-        input == at and heard.upsets == (old self).activity(at).upsets
-      }
+  // Until a save has run out of time, no reading begins while the file has a writer.
+  claim if succeeds and result is some(pass) and not pass.earlier.is_overdue(pass.began) {
+    any readings.has_writer returned answer { answer != true }
   }
 
   if tasks.is_canceled() {
@@ -181,27 +220,77 @@ fn Watcher.try_reading(edit self, at: Size) -> Bool {
   earlier = copy @unread.get_or_insert(at, Activity())
   route = @follow(at)
   input = copy @inputs[at].input
-  path = routes.path_of(input.path)
   began = Clock.monotonic()
-  can_wait = not earlier.is_overdue(began)
-  if can_wait and (readings.has_writer(input) else earlier.is_writing) { return @put_off(at) }
+  if not earlier.is_overdue(began) and is_being_written(input, earlier) {
+    @put_off(at)
+    return none
+  }
 
-  stamp = routes.stamp_of(path)
-  reading = Reading.found(readings.read_version(input, _ => {})) catch error {
+  stamp = routes.stamp_of(routes.path_of(input.path))
+  Pass { at, input, began, earlier, stamp, links: route.links }
+}
+
+fn is_being_written(input: Input, heard: Activity) -> Bool {
+  readings.has_writer(input) else heard.is_writing
+}
+
+fn take_reading<E>(input: Input, meanwhile: fn() fails E | io.Error) -> Reading {
+  Reading.found(readings.read_version(input, _ => meanwhile())) catch io.Error(error) {
     if error.reason is :canceled { fail error }
     Reading.failed(error)
   }
+}
+
+// Attends to the other inputs in the middle of a long reading. If this one is being saved, the
+// reading fails, so that the save is timed like any other.
+fn Watcher.pause(edit self, pass: Pass) {
+  if Clock.monotonic() < max(pass.began + retry_interval, @next_attention) { return }
+  @attend(except: pass.at) catch io.Error(error) { fail WatchFailure { error } }
+  heard = @unread[pass.at]
+  if heard.upsets == pass.earlier.upsets or pass.earlier.is_overdue(pass.began) { return }
+  path = routes.path_of(pass.input.path)
+  if routes.stamp_of(path) is none or is_being_written(pass.input, heard) {
+    fail io.error(path, :busy)
+  }
+}
+
+// After it was read, the file had the same stamp as before, and no writer was found.
+spec fn was_steady(pass: Pass) -> Bool {
+  (any routes.stamp_of returned stamp { stamp == pass.stamp })
+    and any readings.has_writer returned answer { answer != true }
+}
+
+// Accepts the reading, or else puts it off and returns false.
+fn Watcher.conclude(edit self, pass: Pass, take reading: Reading) -> Bool {
+  // Until a save has run out of time, a reading is only used if nothing disturbed it.
+  claim before Watcher.accept(_, _, _, heard, _) {
+    pass.earlier.is_overdue(pass.began)
+      or (heard.upsets == pass.earlier.upsets and was_steady(pass))
+  }
+
+  // An input is only up to date after a reading that no save overlapped.
+  claim if succeeds and not @unread.has(pass.at) {
+    result
+      and any Watcher.accept(_, input, _, heard, _) returned _ {
+        input == pass.at and heard.upsets == pass.earlier.upsets
+      }
+  }
+
+  Pass { at, input, began, earlier, stamp, links } = pass
 
   // A writer empties a file before the event is sent, so ask about writers before catching up.
-  is_steady = readings.has_writer(input) != true and routes.stamp_of(path) == stamp
+  is_steady =
+    readings.has_writer(input) != true and routes.stamp_of(routes.path_of(input.path)) == stamp
   @catch_up()
   heard = copy (@unread.get(at) else panic("only an accepted reading removes an entry"))
   has_vanished = reading is :failed(_) and @inputs[at].known?.reading is not some(:failed(_))
-  if can_wait and (not is_steady or heard.upsets != earlier.upsets or has_vanished) {
-    return @put_off(at)
+  is_disturbed = not is_steady or heard.upsets != earlier.upsets or has_vanished
+  if is_disturbed and not earlier.is_overdue(began) {
+    @put_off(at)
+    return false
   }
 
-  @accept(at, Known { reading, stamp, links: route.links }, heard, began)
+  @accept(at, Known { reading, stamp, links }, heard, began)
   if heard.since(earlier, began) is some(rest) {
     @unread[at] = rest
   } else {
@@ -211,9 +300,8 @@ fn Watcher.try_reading(edit self, at: Size) -> Bool {
   true
 }
 
-fn Watcher.put_off(edit self, at: Size) -> Bool {
+fn Watcher.put_off(edit self, at: Size) {
   @unread.get_or_insert(at, Activity()).put_off(Clock.monotonic())
-  false
 }
 
 fn Watcher.follow(edit self, at: Size) -> Route {

@@ -10,6 +10,15 @@ echo '# checked' >> survey
 end 0 1
 grep -q "$(sha256sum survey | cut -d' ' -f1)" out/last-good/inputs.json
 
+truncate -s 1G recording
+begin 'an input is away while a large one is read' --restarts 0 -i recording -i rooms ./calc
+touch recording
+sleep 0.1
+mv rooms away
+wait_for logged 'rooms: is missing'
+mv away rooms
+end 3 1
+
 mkdir site
 seq -f 'site/%g' 2000 | xargs touch
 begin 'many inputs' $(seq -f '--input=site/%g' 2000) ./calc
