@@ -565,3 +565,14 @@ test "an edit is judged the same whenever it comes, and whether or not the watch
 
   expect changed == [episode.is_change, false]
 }
+
+test "a change that was read counts, though it was replaced before the reading ended" {
+  var watcher = start_exactly()
+  io.save("site/rooms", "2\n")
+  kinds = watch_slowly(edit watcher, () => {
+    pause(150ms)
+    io.save("site/rooms", "#\n1\n")
+  })
+
+  expect kinds == [:changed, :changed]
+}
