@@ -576,3 +576,42 @@ test "a change that was read counts, though it was replaced before the reading e
 
   expect kinds == [:changed, :changed]
 }
+
+type Replacement = renamed | with_backup | relinked | folder_swapped
+
+fn Replacement.make(self, text: Str) {
+  match self {
+    :renamed => io.save("site/rooms", text)
+    :with_backup => {
+      io.rename("site/rooms", "backup")
+      io.open_to_write("site/rooms").add(text)
+    }
+    :relinked => {
+      io.save("site/other", text)
+      retarget("site/other")
+    }
+    :folder_swapped => {
+      io.make_folders("spare")
+      io.save("spare/rooms", text)
+      swap_folders()
+    }
+  }
+}
+
+test "a version that's replaced while it's read is reported if it's a change, and only then" {
+  var watcher = start_exactly()
+  is_change = each(false, true)
+  text = if is_change { "22\n" } else { "#\n1\n" }
+  io.save("site/rooms", text)
+  (seen, _) = tasks.all(
+    () => look_slowly(edit watcher),
+    () => {
+      pause(each(1ms, 99ms, 101ms, 199ms))
+      each(Replacement.all).make("##\n1\n")
+    },
+  )
+
+  expect seen.map(((_, sighting)) => (sighting.version?.size, sighting.version?.file))
+    == if is_change { [(some(3), some("/here/site/rooms"))] } else { [] }
+  expect watch(edit watcher) == [if is_change { :changed } else { :comments_only }]
+}
