@@ -67,7 +67,7 @@ A *reading* is one look at an input. Most of these start from the readings that 
 - Each restart waits until `--settle` has passed since the last change that was read. A reading with a new meaning starts that wait over. One with the same meaning doesn't, if no save went unread and no event was lost. That the restart then does come is only tested.
 
 **Readings**
-- Until a save has run out of time, a reading is used only if no save was heard during it, the file's size and dates stayed the same, and no writer was found before or after it.
+- Until a save has run out of time, a reading is used only if no save was heard during it, the file's size and dates stayed the same, and no writer was found before or after it. The exception is a file with a new meaning that was read whole and replaced meanwhile, which always counts. Finding that it was replaced is only tested.
 - Trying to read an input only takes it off the list of those to read if no save was heard during that reading.
 - If events were lost, new dates on an input's file or links count as an unread save.
 

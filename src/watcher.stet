@@ -17,10 +17,10 @@ const retry_interval = 10ms
 // An input of this size can be read in the middle of other work, in a few hundredths of a second.
 const max_small_size = 4 * 1024 * 1024
 
-type Reading = found(Version) | failed(io.Error)
+type Reading = found(readings.Found) | failed(io.Error)
 
 fn Reading.version(self) -> Version? {
-  if self is :found(version) { version } else { none }
+  if self is :found(found) { found.version } else { none }
 }
 
 // An input as it was last read.
@@ -235,7 +235,7 @@ fn is_being_written(input: Input, heard: Activity) -> Bool {
 }
 
 fn take_reading<E>(input: Input, meanwhile: fn() fails E | io.Error) -> Reading {
-  Reading.found(readings.read_version(input, _ => meanwhile())) catch io.Error(error) {
+  Reading.found(readings.find(input, _ => meanwhile())) catch io.Error(error) {
     if error.reason is :canceled { fail error }
     Reading.failed(error)
   }
@@ -260,12 +260,28 @@ spec fn was_steady(pass: Pass) -> Bool {
     and any readings.has_writer returned answer { answer != true }
 }
 
+// The reading is of a whole version with a new meaning, which has been replaced since.
+fn Watcher.is_past_change(self, at: Size, reading: Reading) -> Bool {
+  reading is :found(found)
+    and found.was_replaced
+    and @inputs[at].known is some(was)
+    and was.reading.version()?.meaning != found.version.meaning
+}
+
 // Accepts the reading, or else puts it off and returns false.
 fn Watcher.conclude(edit self, pass: Pass, take reading: Reading) -> Bool {
-  // Until a save has run out of time, a reading is only used if nothing disturbed it.
+  // Until a save has run out of time, a reading is only used if nothing disturbed it, or if it
+  // shows a change that would otherwise be lost. Such a change is always used.
   claim before Watcher.accept(_, _, _, heard, _) {
     pass.earlier.is_overdue(pass.began)
       or (heard.upsets == pass.earlier.upsets and was_steady(pass))
+      or (old self).is_past_change(pass.at, reading)
+  }
+
+  claim if succeeds and (old self).is_past_change(pass.at, reading) {
+    any Watcher.accept(_, input, now, _, _) returned _ {
+      input == pass.at and now.reading.version() == reading.version()
+    }
   }
 
   // An input is only up to date after a reading that no save overlapped.
@@ -277,6 +293,7 @@ fn Watcher.conclude(edit self, pass: Pass, take reading: Reading) -> Bool {
   }
 
   Pass { at, input, began, earlier, stamp, links } = pass
+  is_past_change = @is_past_change(at, reading)
 
   // A writer empties a file before the event is sent, so ask about writers before catching up.
   is_steady =
@@ -285,7 +302,7 @@ fn Watcher.conclude(edit self, pass: Pass, take reading: Reading) -> Bool {
   heard = copy (@unread.get(at) else panic("only an accepted reading removes an entry"))
   has_vanished = reading is :failed(_) and @inputs[at].known?.reading is not some(:failed(_))
   is_disturbed = not is_steady or heard.upsets != earlier.upsets or has_vanished
-  if is_disturbed and not earlier.is_overdue(began) {
+  if is_disturbed and not earlier.is_overdue(began) and not is_past_change {
     @put_off(at)
     return false
   }
