@@ -615,3 +615,25 @@ test "a version that's replaced while it's read is reported if it's a change, an
     == if is_change { [(some(3), some("/here/site/rooms"))] } else { [] }
   expect watch(edit watcher) == [if is_change { :changed } else { :comments_only }]
 }
+
+// Rewrites rooms in place, with a new comment.
+fn save_slowly(time: Duration) {
+  file = io.open_to_write("site/rooms")
+  file.resize(0)
+  pause(time)
+  file.add("#\n1\n")
+  file.close()
+}
+
+test "a touch of a file that's kept open doesn't use up the time for its next save" {
+  var watcher = start_exactly()
+  held = io.open_to_write("site/rooms")
+  touch()
+  kinds = watch_slowly(edit watcher, () => {
+    pause(450ms)
+    save_slowly(100ms)
+  }, delay: 1ms)
+
+  expect kinds == [:comments_only]
+  held.close()
+}
