@@ -637,3 +637,16 @@ test "a touch of a file that's kept open doesn't use up the time for its next sa
   expect kinds == [:comments_only]
   held.close()
 }
+
+test "a save gets its half second, whenever it begins after a touch" {
+  var watcher = start_exactly()
+  held = if each(false, true) { some(io.open_to_write("site/rooms")) } else { none }
+  touch()
+  kinds = watch_slowly(edit watcher, () => {
+    pause(50ms * each(0..16) + 5ms)
+    save_slowly(each(10ms, 200ms, 450ms))
+  })
+
+  expect kinds.filter(kind => kind is not :touched) == [:comments_only]
+  _ = held
+}
