@@ -47,6 +47,8 @@ pub fn Activity.hear(edit self, change: unix.Change, date: MonotonicTime) {
     :events_lost => @has_lost_events = true
   }
 
+  // Any waiting before this was for a save that hadn't begun.
+  if @upsets == 0 { @unsteady_since = none }
   @upsets += 1
   if @saves > 0 and @first_save is none { @first_save = date }
 }

@@ -247,7 +247,7 @@ fn Watcher.pause(edit self, pass: Pass) {
   if Clock.monotonic() < max(pass.began + retry_interval, @next_attention) { return }
   @attend(except: pass.at) catch io.Error(error) { fail WatchFailure { error } }
   heard = @unread[pass.at]
-  if heard.upsets == pass.earlier.upsets or pass.earlier.is_overdue(pass.began) { return }
+  if heard.upsets == pass.earlier.upsets or heard.is_overdue(pass.began) { return }
   path = routes.path_of(pass.input.path)
   if routes.stamp_of(path) is none or is_being_written(pass.input, heard) {
     fail io.error(path, :busy)
@@ -273,7 +273,7 @@ fn Watcher.conclude(edit self, pass: Pass, take reading: Reading) -> Bool {
   // Until a save has run out of time, a reading is only used if nothing disturbed it, or if it
   // shows a change that would otherwise be lost. Such a change is always used.
   claim before Watcher.accept(_, _, _, heard, _) {
-    pass.earlier.is_overdue(pass.began)
+    heard.is_overdue(pass.began)
       or (heard.upsets == pass.earlier.upsets and was_steady(pass))
       or (old self).is_past_change(pass.at, reading)
   }
@@ -302,7 +302,7 @@ fn Watcher.conclude(edit self, pass: Pass, take reading: Reading) -> Bool {
   heard = copy (@unread.get(at) else panic("only an accepted reading removes an entry"))
   has_vanished = reading is :failed(_) and @inputs[at].known?.reading is not some(:failed(_))
   is_disturbed = not is_steady or heard.upsets != earlier.upsets or has_vanished
-  if is_disturbed and not earlier.is_overdue(began) and not is_past_change {
+  if is_disturbed and not heard.is_overdue(began) and not is_past_change {
     @put_off(at)
     return false
   }
