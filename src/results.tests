@@ -48,6 +48,16 @@ test "the next run removes a draft that was left behind" {
   expect io.list_names(Results.open("out").scratch()).is_empty()
 }
 
+test "an abandoned attempt is discarded, even with a read-only folder in its output" {
+  results = Results.open("out")
+  draft = results.new_draft()
+  io.make_folders("{draft.files()}/reference")
+  io.save("{draft.files()}/reference/rooms", "1")
+  file_details.chmod("{draft.files()}/reference", 0o555)
+  results.discard(draft)
+  expect io.list_names(results.scratch()).is_empty()
+}
+
 test "a process that outlives its abandoned attempt can't write into the next" {
   results = Results.open("out")
   abandoned = results.new_draft()
