@@ -58,6 +58,27 @@ test "an abandoned attempt is discarded, even with a read-only folder in its out
   expect io.list_names(results.scratch()).is_empty()
 }
 
+test "a draft is removed whatever the modes of its folders, and nothing outside it is changed" {
+  io.make_folders("outside")
+  file_details.chmod("outside", 0o555)
+  is_abandoned = each(true, false)
+  left = leave_draft([each(0o755, 0o555, 0o311, 0), each(0o755, 0o555, 0o600, 0)], is_abandoned)
+  expect (if is_abandoned { left } else { io.list_names(Results.open("out").scratch()) }).is_empty()
+  expect file_details.metadata("outside", follow: false)?.mode == 0o555
+}
+
+// Makes a draft with two levels of folders, and returns what's then in the scratch folder.
+fn leave_draft(modes: [Int; 2], is_abandoned: Bool) -> List<Text> {
+  results = Results.open("out")
+  draft = results.new_draft()
+  io.make_folders("{draft.files()}/inner")
+  file_details.make_symlink("/here/outside", "{draft.files()}/inner/link")
+  file_details.chmod("{draft.files()}/inner", modes[1])
+  file_details.chmod(draft.files(), modes[0])
+  if is_abandoned { results.discard(draft) }
+  io.list_names(results.scratch())
+}
+
 test "a process that outlives its abandoned attempt can't write into the next" {
   results = Results.open("out")
   abandoned = results.new_draft()
