@@ -27,7 +27,7 @@ pub fn Results.open(top: Path) -> Results {
   folder.make_folders(".freshrun")
   lock = folder.open_to_write(".freshrun/lock")
   lock.lock(0s)
-  folder.remove_tree(scratch, durable: false)
+  remove_output(folder, scratch)
   folder.make_folders(scratch)
   Results { top, folder, _lock: lock }
 }
@@ -44,7 +44,20 @@ pub fn Results.new_draft(self) -> Draft {
   Draft { name: "{scratch}/{name}", path: "{@scratch()}/{name}" }
 }
 
-pub fn Results.discard(self, draft: Draft) { @folder.remove_tree(draft.name, durable: false) }
+pub fn Results.discard(self, draft: Draft) { remove_output(@folder, draft.name) }
+
+// A calculation may leave folders that are read-only, as a copy of a read-only folder is.
+fn remove_output(folder: io.Folder, name: Str) {
+  folder.remove_tree(name, durable: false) catch io.Error { reason: :denied, .. } {
+    file_details.set_metadata(folder, name, mode: 0o700)
+    _ = folder.walk(name, below => {
+      file_details.set_metadata(folder, "{name}/{below}", mode: 0o700)
+      true
+    })
+
+    folder.remove_tree(name, durable: false)
+  }
+}
 
 // Makes a finished draft into a result, and returns its path.
 pub fn Results.publish(self, draft: Draft, listed: Manifest) -> Path {
