@@ -55,3 +55,21 @@ test "inputs with the same name each get a copy of their own exact bytes, commen
   Fs.files["june/rooms"] = copy "# edited\n1".bytes
   expect not make(draft, inputs, versions, () => {})
 }
+
+// Returns the mode of a copy of a file that has this mode, and a group that the user may be in.
+fn mode_of_copy(mode: Int, is_in_group: Bool) -> Int {
+  Fs.user = 1000
+  Fs.group = 77
+  io.save("/tmp/walls", "1")
+  file_details.chmod("/tmp/walls", mode)
+  if not is_in_group { Fs.group = 1000 }
+  inputs = [Input { path: "/tmp/walls", copied_to: "inputs/1/walls" }]
+  versions = [readings.read_version(inputs[0], _ => {})]
+  draft = Results.open("/tmp/out").new_draft()
+  expect make(draft, inputs, versions, () => {})
+  file_details.metadata("{draft.path}/inputs/1/walls", follow: true)?.mode else panic("it's made")
+}
+
+test "a copy is private if it can't be given the input's group" {
+  expect mode_of_copy(0o640, false) == 0o400
+}
