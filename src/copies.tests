@@ -73,3 +73,13 @@ fn mode_of_copy(mode: Int, is_in_group: Bool) -> Int {
 test "a copy is private if it can't be given the input's group" {
   expect mode_of_copy(0o640, false) == 0o400
 }
+
+test "a copy can be read by its owner, written by nobody, and is no more public than its input" {
+  mode = 0o600 | (each(0, 4, 6, 7) << 3) | each(0, 4, 6)
+  is_in_group = each(true, false)
+  copied = mode_of_copy(mode, is_in_group)
+  expect copied & 0o400 != 0 and copied & 0o222 == 0 and copied & ~mode == 0
+
+  // The members of another group count as everyone else.
+  if not is_in_group { expect (copied >> 3) & 7 & ~mode == 0 }
+}
