@@ -56,10 +56,11 @@ pub fn make<E>(
   for at, input in inputs {
     place = input.copied_to else continue
     folder.make_folders(place.cut_last('/').0, durable: false)
-    copied = write_copy(input, folder.create_new(place, none), meanwhile) catch io.Error {
-      reason: :missing | :busy,
-      ..,
-    } {
+    copied = write_copy(
+      input,
+      folder.create_new(place, none, mode: 0o400),
+      meanwhile,
+    ) catch io.Error { reason: :missing | :busy, .. } {
       return false
     }
 
@@ -69,7 +70,8 @@ pub fn make<E>(
   true
 }
 
-// The copy is read-only, and no more public than the input.
+// The copy is read-only, and no more public than the input. `file` is private, and stays so if it
+// can't be given the input's group.
 fn write_copy<E>(input: Input, take file: io.File, meanwhile: fn() fails E | io.Error) -> Version {
   original = file_details.open_regular_file(routes.path_of(input.path))
   _ = file_details.copy_permissions(original, file, mask: 0o555)
