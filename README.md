@@ -60,15 +60,17 @@ A *reading* is one look at an input. Most of these start from the readings that 
 - A result is never labeled current if any reading during its run differed in meaning from that input's starting version, or found it gone, whatever was read later.
 - A reading with the same meaning, and no unread save before it, causes no restart and makes nothing stale.
 - A result's list has the starting version of each input, and every other version that was reported during its run. Writing that list as JSON is only tested.
+- Each attempt writes to a draft that was made for it alone, and that's the one that becomes its result.
 - Only a calculation that wasn't stopped, that exited with 0 and that left no process to be killed makes a result, and only a result that's labeled current becomes the last good one.
 
 **Restarts**
-- The calculation is started at most once more than `--restarts` allows.
+- The calculation is started at most once more than `--restarts` allows, and each attempt is given all of the allowance that's left.
 - Each restart waits until `--settle` has passed since the last change that was read. A reading with a new meaning starts that wait over. One with the same meaning doesn't, if no save went unread and no event was lost. That the restart then does come is only tested.
 
 **Readings**
 - Until a save has run out of time, a reading is used only if no save was heard during it, the file's size and dates stayed the same, and no writer was found before or after it. The exception is a file with a new meaning that was read whole and replaced meanwhile, which always counts. Finding that it was replaced is only tested.
 - Trying to read an input only takes it off the list of those to read if no save was heard during that reading.
+- If saves went unread before a reading, that's reported, even if the input has the bytes that it had.
 - If events were lost, new dates on an input's file or links count as an unread save.
 
 Counting saves from events, and telling when one has run out of time, are only tested.

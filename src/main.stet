@@ -74,6 +74,7 @@ fn plan_of(options: Options) -> Plan {
   }
 
   claim result.restarts == options.restarts and result.settle == options.settle
+  claim result.max_wait == options.max_wait and result.calculation.grace == options.grace
 
   var inputs = options.input.map(file => Input { path: file.text() })
   inputs += marked_inputs(options.commented, :own_line)

@@ -37,6 +37,18 @@ pub fn run(plan: Plan, store: Results) -> Outcome {
       and fresh.inputs.map(input => input.first) == versions
   }
 
+  // Each attempt gets a new draft, so no result has any output of an abandoned one.
+  claim before run_attempt(_, _, draft, _, _) {
+    Results.new_draft.calls.size == run_attempt.calls.size + 1
+      and last Results.new_draft returned made
+      and identical(made, draft)
+  }
+
+  // It may be restarted as long as the allowance lasts.
+  claim before run_attempt(_, _, _, _, fresh) {
+    fresh.restarts_left == plan.restarts - run_attempt.calls.size
+  }
+
   claim never uses Calculation.start except [run_attempt]
   claim never uses Results.publish except [run_attempt]
   claim never uses Results.point_last_good except [Results.publish]
@@ -47,6 +59,7 @@ pub fn run(plan: Plan, store: Results) -> Outcome {
   var restarts: Size = 0
   loop {
     invariant restarts <= plan.restarts and Calculation.start.calls.size <= restarts
+    invariant Results.new_draft.calls.size == restarts and run_attempt.calls.size == restarts
 
     draft = store.new_draft()
     versions = settle(plan, draft, edit inputs, if restarts == 0 { 0s } else { plan.settle })
@@ -132,6 +145,10 @@ fn run_attempt(
       and Process.stop never called
       and last Process.finish returned some(:succeeded)
   }
+
+  // That result is the draft that the calculation wrote to.
+  claim before Calculation.start(_, given, _) { identical(given, draft) }
+  claim before Results.publish(_, given, _) { identical(given, draft) }
 
   // It's only called current if no edit during the run was found to be meaningful.
   claim before Results.publish(_, _, listed) {

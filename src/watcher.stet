@@ -202,6 +202,7 @@ type WatchFailure { error: io.Error }
 
 // Returns none if the reading is put off.
 fn Watcher.begin(edit self, at: Size) -> Pass? {
+  claim if succeeds { @unread.has(at) }
   claim if succeeds and result is some(pass) {
     pass.at == at
       and pass.earlier == ((old @unread).get(at) else Activity())
@@ -360,6 +361,14 @@ fn Watcher.accept(edit self, at: Size, take now: Known, heard: Activity, read_at
   claim if (old @inputs)[at].known is some(was) and has_same_meaning(was.reading, now.reading) {
     if heard.missed(read_at) is :nothing and not heard.has_lost_events {
       @last_change == old @last_change
+    }
+  }
+
+  // Saves that went unread are reported, even if they ended in the version that was known.
+  claim if (old @inputs)[at].known is not none and now.reading is :found(_) {
+    if heard.missed(read_at) is not :nothing {
+      @has_reported(old self, at, now.reading)
+        and (@seen.last()?.1.missed == heard.missed(read_at) or @seen.last()?.1.missed == :anything)
     }
   }
 
