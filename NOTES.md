@@ -1,9 +1,11 @@
 # Notes
 
 ## Open questions about the spec
-- **What if a save is overwritten before it can be read?** Linux says that a file was saved, and not what it held, so "even one later undone" and "comment-only edits don't cause restarts" can pull against each other. Saves that come too fast to read one by one are judged by how they end. If they end in edited comments, they're taken for comment edits. If they end in the same bytes as before, they're taken for a change that was undone. If the wrapper had fallen over a second behind, they always count as a change.
-- **Is the middle of a save a change?** Many editors empty the file, or move it aside, for a moment. Counting that would make their comment edits cause restarts, so a save gets half a second to finish. A calculation that reads the file in that moment could still get part of it, unless it's given a copy.
-- **What of a gap that the wrapper wasn't there to time?** Events carry no time. If an input is emptied or moved away, and comes back meaning the same, all while the wrapper is suspended, that looks just like an editor's save and is ignored, however long it lasted. Counting it would make comment edits cause restarts. A copy is safe from this too.
+- **What if a save is overwritten before it can be read?** Linux says that a file was saved, and not what it held, so "even one later undone" and "comment-only edits don't cause restarts" can pull against each other. Saves that come too fast to read one by one are judged by how they end. If they end in edited comments, they're taken for comment edits, though a value may have differed for up to a second. If they end in the same bytes as before, they're taken for a change that was undone, though two quick runs of `touch -m` look the same. If the first went unread for over a second, as it can in an input of hundreds of megabytes, they always count as a change. The alternative is to count them all as changes, or none.
+- **Is the middle of a save a change?** Many editors empty the file, or move it aside, for a moment. Counting that would make their comment edits cause restarts, so a save gets half a second to finish, and saves with no pause between them share it. A slower comment edit is a change. A value that's written and put back within that time, by a program that keeps the file open, isn't. A calculation that reads the file in that moment could still get part of it, unless it's given a copy. The alternative is an option for that time.
+- **What of a gap that the wrapper wasn't there to time?** Events carry no time, and Ctrl-Z suspends the wrapper but not the calculation. If meanwhile an input is emptied or moved away and comes back meaning the same, or is relinked to another file that's then edited to match, that looks just like an editor's save and is ignored, however long it lasted. If Linux also drops events, a folder that's swapped and put back isn't seen at all. A copy is safe from these. The alternative is to count any save or dropped event during a suspension as a change, even if only comments were edited.
+- **Do blank lines matter in a commented file?** Here they do, since they may separate blocks of data. So typing a comment on a blank line, or adding a blank line with one, causes a restart. The alternative is to ignore them.
+- **Under `--commented`, is a line a comment even inside a quoted field?** Here it is, since only `--inline-commented` looks at quotes. So if a spreadsheet's cell has a line break and then the marker, a change to the rest of that row is ignored. The alternative is to follow quotes there too, and then one stray quote can turn comments into data.
 - **Is a stale result a good one?** Here it isn't. It's kept under its own name, and the last good result stays.
 
 ## Rules that must always hold
@@ -19,7 +21,9 @@
 - An input has to be a regular file, or lead to one. One that's found missing or unreadable for over half a second has changed.
 - While one input is being read or copied, those of up to 4 MiB are still looked at, and so is any that's missing or emptied. Larger ones wait their turn, and a restart waits for the reading to end.
 - A file that a program keeps open for writing is read as it stands, half a second after a write.
-- If Linux drops events, that counts as a change to each input whose file or links have new dates. A folder that's swapped and put back in that time isn't seen.
+- Asking Linux whether an input has a writer takes a brief lease on it. A program that opens it for writing at that instant, without blocking, is told to try again.
+- If the working folder is moved, an input whose path begins with `..` is only found to have changed by the look twice a second.
+- If Linux drops events, that counts as a change to each input whose file or links have new dates.
 - In a commented file, blank lines matter. The kind of line ending, a missing last one and a byte-order mark don't. Under `--inline-commented`, nor do unquoted spaces after a line's last value, though a tab there does.
 - After a quote that may be an apostrophe or an inch mark, or that follows a backslash, a marker isn't an inline comment if the same kind of quote comes both before and after it. A quote at the start of a word, as in `'90s`, counts as open, even if it's never closed.
 - Under `--inline-commented`, a field that begins with a double quote goes on over line breaks until that's closed, and nothing in it is a comment. Single quotes only last until the end of their line.
@@ -31,5 +35,5 @@
 - The calculation runs in the current folder, with no standard input, and shares the wrapper's standard error.
 - SIGINT, SIGTERM and SIGHUP stop the calculation, and then end the wrapper by that signal, with no result.
 - Results are never removed. A crash can leave a whole result that last-good doesn't yet lead to.
-- The results folder has to be on a disk that has symbolic links.
+- The results folder has to be on a disk that has symbolic links. If it's moved during a run, the result goes with it, but its old path is printed.
 - A copy of an input is read-only, and no more public than the input.

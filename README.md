@@ -50,14 +50,15 @@ freshrun -o noise -i rooms.csv sort -o '{out}/sorted.csv' '{copy:rooms.csv}'
 | 2 | A wrong option, an input that can't be read at the start, or other trouble of freshrun's own |
 | 3 | The result is stale |
 | 4 | The inputs didn't settle in time |
+| 101 | The result was made but its name couldn't be printed, or a run-time check failed |
 
-Another machine's saves to a network disk send no events. They're found by looking twice a second, and at the end, so one that's undone between two looks isn't seen.
+Another machine's saves to a network disk send no events. They're found by looking twice a second, and at the end, so one that's undone between two looks isn't seen. A write through a memory map sends none either, and one that's undone before the end may never be seen.
 
 ## What's proved
-A *reading* is one look at an input. Most of these start from the readings that the watcher reports. Noticing that one is needed, taking it and handing it on are only tested.
+A *reading* is one look at an input. Most of these start from the readings that the watcher reports, and one that a save overlaps is usually dropped and taken again. Noticing that one is needed, taking it and handing it on are only tested.
 
 **Labels and lists**
-- A result is never labeled current if any reading during its run differed in meaning from that input's starting version, or found it gone, whatever was read later.
+- A result is never labeled current if any reading that was reported during its run differed in meaning from that input's starting version, or found it gone, whatever was read later.
 - A reading with the same meaning, and no unread save before it, causes no restart and makes nothing stale.
 - A result's list has the starting version of each input, and every other version that was reported during its run. Writing that list as JSON is only tested.
 - Each attempt writes to a draft that was made for it alone, and that's the one that becomes its result.
@@ -78,12 +79,12 @@ Counting saves from events, and telling when one has run out of time, are only t
 **Comments**
 - Each input gets the marker and the kind of comments that its option asked for. Parsing the command line is only tested.
 - Nothing is left out of a line as a comment but blanks, the marker and the rest of that line, or spaces at its end, and a value's line is only cut short under `--inline-commented`.
-- There, a marker after a blank is always a comment if no quote comes before it, or if only apostrophes and inch marks do and no quote follows. It never is between double quotes, in a line with no single quote or backslash. Other quoting, splitting lines and hashing them are only tested.
+- There, unless the line is inside a quoted field, a marker after a blank is always a comment if no quote comes before it, or if only apostrophes and inch marks do and no quote follows. It never is between double quotes, in a line with no single quote or backslash. Other quoting, fields that span lines, splitting lines and hashing them are only tested.
 
 ## What's checked at run time
 Each copy is hashed as it's made, and is used only if it has the starting version's bytes. Indexes and sums that the compiler couldn't prove safe are checked as they run, and a failed check ends the run.
 
 ## What's only tested
-Besides the jobs named above: following links and folders, stopping processes, signals, and keeping the last good result whole through a crash, a power cut or a failing disk.
+Besides the jobs named above: following links and folders, watching small inputs while a large one is read, stopping processes, signals, and keeping the last good result whole through a crash, a power cut or a failing disk.
 
-The tests in src/ use a simulated machine. They compare whole runs, and several inputs at once, with simple models. They also make an edit in the middle of a reading or a copy, and a change or a signal at each file operation of a run. The scripts in test/ use real files, links, processes and signals. Network disks and other users' files haven't been tried for real.
+The tests in src/ use a simulated machine. They compare whole runs, and several inputs at once, with simple models. They also make an edit in the middle of a reading or a copy, and a change or a signal at each file operation of a run. The scripts in test/ use real files, links, processes and signals. Network disks, other users' files and modes that deny access haven't been tried for real.
