@@ -108,6 +108,32 @@ test "an input has only the comments that every declaration of it allows" {
   })
 }
 
+// An edit of one word in rooms, which is declared with --commented.
+table Retyping | text: Str                           | is_change: Bool {
+  rest_of_row  | "# site A\n\"Hall\n#3 east\",old\n" | true
+  later_note   | "# site A\n\"Hall\n#3 east\",45\n# old note\nward,38\n" | false
+  in_cell      | "hall,\"the \"\"big\"\" one\r\n# old door\r\nshut\",45\r\n" | true
+  stray_quotes | "5/8\" gypsum,0.10\nSt Mary's,0.35\n# see,\"Table 2\n# old" | false
+  never_closed | "\"Hall,45\n# old note\nward,38\n"  | true
+  after_value  | "hall,45 # old note\n"              | true
+}
+
+test "a line that begins with the marker is a comment, unless it's in a quoted cell" {
+  with_tool(() => {
+    retyping = each(Retyping.all)
+    restarts = each(0, 1)
+    save("rooms", retyping.text)
+    process = start("--restarts {restarts}")
+    edited = retyping.text.replace("old", "new")
+    save("rooms", edited)
+    is_stale = retyping.is_change and restarts == 0
+    expect process.wait_for_exit(2m) == if is_stale { 3 } else { 0 }
+    expect process.stderr().contains("ignored") == not retyping.is_change
+    expect Exec.calls.size == if retyping.is_change { restarts + 1 } else { 1 }
+    expect rooms_in(if is_stale { "result-0001-stale" } else { "last-good" }).last() == hash(edited)
+  })
+}
+
 test "unless options say otherwise, there are three restarts, each after two quiet seconds" {
   with_tool(() => {
     process = start()
