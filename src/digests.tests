@@ -6,7 +6,9 @@ fn digest(text: [u8], style: comments.Style?, piece_size: Size = 4096) -> Digest
   digester.finish()
 }
 
-fn meaning(text: [u8]) -> Text { digest(text, hash_comments).meaning }
+fn meaning(text: [u8], placement: comments.Placement = :inline) -> Text {
+  digest(text, comments.Style { ..hash_comments, placement }).meaning
+}
 
 test "an unmarked file means its exact bytes" {
   abc = "ba7816bf8f01cfea414140de5dae2223b00361a396177a9cb410ff61f20015ad"
@@ -98,6 +100,7 @@ table CellPart | text: Str {
   quote        | `"`
   apostrophe   | "'"
   line_break   | "\n"
+  marked_line  | "\n#a"
 }
 
 fn quoted_cell(parts: [CellPart]) -> Text {
@@ -129,6 +132,7 @@ table Delimiter | text: Str {
 test "a stray quote doesn't turn the comments on later lines into data" {
   line = each(`6" slab`, `6 " slab`, `6 "`, `6""`, `"6\""`, `"C:\"`, `""`, `'"'`, "Bob's", "'90s")
   expect meaning("{line}\n# a\n1 # b") == meaning("{line}\n1")
+  expect meaning("{line}\n# a\n1", :own_line) == meaning("{line}\n1", :own_line)
 }
 
 test "a string in triple quotes may have line breaks too" {
@@ -139,4 +143,52 @@ test "a string in triple quotes may have line breaks too" {
 
 test "an inch mark doesn't hide the start of a quoted field" {
   expect meaning("6\" slab,\"Room #3\nwest\",45") != meaning("6\" slab,\"Room #4\nwest\",45")
+}
+
+type Cell = number | inches | apostrophe | quoted(List<CellPart>)
+type SheetLine = row(List<Cell>) | comment(List<CellPart>)
+type Sheet = List<SheetLine> where it.size <= 6
+
+fn Cell.text(self) -> Text {
+  match self {
+    :number => "a"
+    :inches => `a6" slab`
+    :apostrophe => "Mary's"
+    :quoted(parts) => quoted_cell(parts)
+  }
+}
+
+fn SheetLine.text(self, delimiter: Delimiter) -> Text {
+  match self {
+    :row(cells) => cells.map(cell => cell.text()).join(delimiter.text)
+    :comment(parts) => "#{parts.map(part => part.text).join("").replace("\n", "")}"
+  }
+}
+
+test "retyping any letter of a sheet changes its meaning, unless it's in a comment line" (
+  sheet: Sheet,
+  delimiter: Delimiter,
+  ending: Ending,
+  placement: comments.Placement,
+) {
+  lines = sheet.map(line => line.text(delimiter).replace("\n", ending.text) + ending.text)
+  text = lines.join("")
+  before = meaning(text, placement)
+  var start: Size = 0
+  for number, line in lines {
+    for at in start..start + line.size {
+      if text[at] != 'a' { continue }
+      retyped = concat([text.bytes[..at], "b", text.bytes[at + 1..]])
+      expect (meaning(retyped, placement) == before) == (sheet[number] is :comment(_))
+    }
+
+    start += line.size
+  }
+}
+
+test "a field's later lines are data, even if the marker is a double quote" {
+  style = comments.Style { marker: `"`, placement: each(comments.Placement.all) }
+  line = each("west", `" west`)
+  expect digest("1,\"Hall\n{line}\",45", style).meaning
+    != digest("1,\"Hall\n{line}\",52", style).meaning
 }
