@@ -5,7 +5,6 @@
 - **Is the middle of a save a change?** Many editors empty the file, or move it aside, for a moment. Counting that would make their comment edits cause restarts, so a save gets half a second to finish, and saves with no pause between them share it. A slower comment edit is a change. A value that's written and put back within that time, by a program that keeps the file open, isn't. A calculation that reads the file in that moment could still get part of it, unless it's given a copy. The alternative is an option for that time.
 - **What of a gap that the wrapper wasn't there to time?** Events carry no time, and Ctrl-Z suspends the wrapper but not the calculation. If meanwhile an input is emptied or moved away and comes back meaning the same, or is relinked to another file that's then edited to match, that looks just like an editor's save and is ignored, however long it lasted. If Linux also drops events, a folder that's swapped and put back isn't seen at all. A copy is safe from these. The alternative is to count any save or dropped event during a suspension as a change, even if only comments were edited.
 - **Do blank lines matter in a commented file?** Here they do, since they may separate blocks of data. So typing a comment on a blank line, or adding a blank line with one, causes a restart. The alternative is to ignore them.
-- **Under `--commented`, is a line a comment even inside a quoted field?** Here it is, since only `--inline-commented` looks at quotes. So if a spreadsheet's cell has a line break and then the marker, a change to the rest of that row is ignored. The alternative is to follow quotes there too, and then one stray quote can turn comments into data.
 - **Is a stale result a good one?** Here it isn't. It's kept under its own name, and the last good result stays.
 
 ## Rules that must always hold
@@ -14,6 +13,7 @@
 3. An attempt that was abandoned, failed or went stale never replaces my last good result, and nor does a crash damage it.
 4. My calculation is never restarted more often than I allowed, or before my edits have settled.
 5. Every result comes with a list of the exact input versions that it reflects.
+6. A change inside a quoted cell, or in the rest of its row, is never taken for a comment edit.
 
 ## Other rules
 - The first attempt starts at once. Only restarts wait for edits to settle, and touches and comment edits don't lengthen that wait.
@@ -26,7 +26,7 @@
 - If Linux drops events, that counts as a change to each input whose file or links have new dates.
 - In a commented file, blank lines matter. The kind of line ending, a missing last one and a byte-order mark don't. Under `--inline-commented`, nor do unquoted spaces after a line's last value, though a tab there does.
 - After a quote that may be an apostrophe or an inch mark, or that follows a backslash, a marker isn't an inline comment if the same kind of quote comes both before and after it. A quote at the start of a word, as in `'90s`, counts as open, even if it's never closed.
-- Under `--inline-commented`, a field that begins with a double quote goes on over line breaks until that's closed, and nothing in it is a comment. Single quotes only last until the end of their line.
+- A double quote begins a field at the start of a line, after one of `, ; : = ( [ {` or a tab, or at the start of a word. Single quotes only last until the end of their line.
 - A file that's declared twice is held to the stricter declaration.
 - Touches are logged, but aren't listed in inputs.json.
 - An edit between the calculation's end and the result's `checked` time counts as during the run, even if that input had already been read once more.

@@ -28,6 +28,8 @@ Options come first, and then the calculation's program and arguments. Repeat an 
 
 A new date, a save of the same bytes, a link to an identical file and an edit of comments are ignored. Anything else is a change, even if it's undone later, whether it comes by a save, a replacement, a removal, a retargeted link or a swapped folder. A change stops the calculation at once, along with all that it started, and it's run again when the edits have settled. If no restart is left, it's allowed to finish, and its result is labeled stale.
 
+In either kind of commented file, a field that begins with a double quote goes on over line breaks until it's closed, and nothing in it is a comment. Inch marks, apostrophes and quotes in comments open no field. A field that's never closed makes the rest of the file data, so editing a comment there is a change.
+
 ## Results
 The calculation writes to standard output, or into the folder that `{out}` stands for in its arguments, which is also in `$FRESHRUN_OUT`. What it writes anywhere else isn't protected.
 

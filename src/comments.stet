@@ -153,8 +153,7 @@ fn end_of_quotes_around(line: [u8], at: Size) -> Size? {
 
 // Whether the next line goes on with a field in double quotes, as it does after a line break in a
 // spreadsheet's cell. `code` is a line without its comment.
-pub fn Style.leaves_field_open(self, code: [u8]) -> Bool {
-  if @placement is :own_line { return false }
+pub fn leaves_field_open(code: [u8]) -> Bool {
   var rest: Size = 0, is_open = false
   while code[rest..].find('"') is some(offset) {
     at = rest + offset

@@ -60,12 +60,15 @@ fn CodeHash.text_start(self) -> Size {
 }
 
 fn CodeHash.end_line(edit self) {
-  // The rest of a quoted field is read as if it began on this line.
+  // The rest of a quoted field is read as if it began on this line, with a quote that's no marker.
   if @is_in_field { @line.insert(0, '"') }
-  if @style.strip(@line[@text_start()..]) is some(code) {
+  line = @line[@text_start()..]
+  stripped = @style.strip(line)
+  if stripped is not none or @is_in_field {
+    code = stripped else line
     @hash.add(code)
     @hash.add("\n")
-    @is_in_field = @style.leaves_field_open(code)
+    @is_in_field = comments.leaves_field_open(code)
   }
 
   @line.clear()
