@@ -192,3 +192,9 @@ test "a field's later lines are data, even if the marker is a double quote" {
   expect digest("1,\"Hall\n{line}\",45", style).meaning
     != digest("1,\"Hall\n{line}\",52", style).meaning
 }
+
+test "a backslash or a bar doesn't hide a cell that goes on to the next line" {
+  row = each(`"C:\""` + "\n#3\",45", `"C:\","Room #3` + "\nwest\",45", "1|\"Hall\n#3\"|45")
+  placement = each(comments.Placement.all)
+  expect meaning(row, placement) != meaning(row.replace("#3", "#4"), placement)
+}
