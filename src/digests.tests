@@ -158,20 +158,25 @@ fn Cell.text(self) -> Text {
   }
 }
 
-fn SheetLine.text(self, delimiter: Delimiter) -> Text {
+fn SheetLine.text(self, delimiter: Str) -> Text {
   match self {
-    :row(cells) => cells.map(cell => cell.text()).join(delimiter.text)
+    :row(cells) => cells.map(cell => cell.text()).join(delimiter)
     :comment(parts) => "#{parts.map(part => part.text).join("").replace("\n", "")}"
   }
 }
 
 test "retyping any letter of a sheet changes its meaning, unless it's in a comment line" (
   sheet: Sheet,
-  delimiter: Delimiter,
   ending: Ending,
   placement: comments.Placement,
+  has_backslashes: Bool,
 ) {
-  lines = sheet.map(line => line.text(delimiter).replace("\n", ending.text) + ending.text)
+  delimiter = each(",", ";", "\t", "|")
+  lines = sheet.map(line => {
+    written = line.text(delimiter).replace("\n", ending.text) + ending.text
+    if has_backslashes { written.replace("'", `\`) } else { written }
+  })
+
   text = lines.join("")
   before = meaning(text, placement)
   var start: Size = 0
@@ -179,7 +184,11 @@ test "retyping any letter of a sheet changes its meaning, unless it's in a comme
     for at in start..start + line.size {
       if text[at] != 'a' { continue }
       retyped = concat([text.bytes[..at], "b", text.bytes[at + 1..]])
-      expect (meaning(retyped, placement) == before) == (sheet[number] is :comment(_))
+      is_ignored = meaning(retyped, placement) == before
+      if sheet[number] is :row(_) { expect not is_ignored }
+
+      // These three may end a string or be part of a cell, which leaves later comments in doubt.
+      if sheet[number] is :comment(_) and not text.contains(`\""`) { expect is_ignored }
     }
 
     start += line.size
@@ -197,4 +206,21 @@ test "a backslash or a bar doesn't hide a cell that goes on to the next line" {
   row = each(`"C:\""` + "\n#3\",45", `"C:\","Room #3` + "\nwest\",45", "1|\"Hall\n#3\"|45")
   placement = each(comments.Placement.all)
   expect meaning(row, placement) != meaning(row.replace("#3", "#4"), placement)
+}
+
+test "in any two short cells, a marker and the rest of its row are data" {
+  start = each(`\`, `""`, ",", " ") + each(`\`, `""`, "a")
+  first = "\"{start}{each(`\`, `""`, ",", "\n")}\""
+  second = "\"{start}{each(" ", "\n")}#a\n\""
+  row = [first, second, "1"].join(each(",", ";", "\t", "|"))
+  placement = each(comments.Placement.all)
+  expect meaning(row, placement) != meaning(row.replace("#a", "#b"), placement)
+  expect meaning(row, placement) != meaning(row.replace("1", "2"), placement)
+}
+
+test "comments after a string that ends in an escaped quote are still comments" {
+  size = `size = "6\""`
+  rest = each("", "1", `name = "Hall"`, size)
+  expect meaning("{size} # a\n# b\n{rest}\n") == meaning("{size}\n{rest}\n")
+  expect meaning("{size}\n# b\n{rest}\n", :own_line) == meaning("{size}\n{rest}\n", :own_line)
 }
