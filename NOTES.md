@@ -26,7 +26,8 @@
 - If Linux drops events, that counts as a change to each input whose file or links have new dates.
 - In a commented file, blank lines matter. The kind of line ending, a missing last one and a byte-order mark don't. Under `--inline-commented`, nor do unquoted spaces after a line's last value, though a tab there does.
 - After a quote that may be an apostrophe or an inch mark, or that follows a backslash, a marker isn't an inline comment if the same kind of quote comes both before and after it. A quote at the start of a word, as in `'90s`, counts as open, even if it's never closed.
-- A double quote begins a field at the start of a line, after one of `, ; : = ( [ {` or a tab, or at the start of a word. Single quotes only last until the end of their line.
+- A double quote begins a field at the start of a line, after one of `, ; | : = ( [ {` or a tab, or at the start of a word. Single quotes only last until the end of their line.
+- A backslash doesn't keep a field open. A file with `\""` in it is read both as if that ended a string, and as a spreadsheet's export if it could be one. A comment then has to be one both ways.
 - A file that's declared twice is held to the stricter declaration.
 - Touches are logged, but aren't listed in inputs.json.
 - An edit between the calculation's end and the result's `checked` time counts as during the run, even if that input had already been read once more.

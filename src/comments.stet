@@ -152,12 +152,13 @@ fn end_of_quotes_around(line: [u8], at: Size) -> Size? {
 }
 
 // Whether the next line goes on with a field in double quotes, as it does after a line break in a
-// spreadsheet's cell. `code` is a line without its comment.
-pub fn leaves_field_open(code: [u8]) -> Bool {
+// spreadsheet's cell. `code` is a line without its comment. In a sheet, a backslash escapes
+// nothing.
+pub fn leaves_field_open(code: [u8], is_sheet: Bool) -> Bool {
   var rest: Size = 0, is_open = false
   while code[rest..].find('"') is some(offset) {
     at = rest + offset
-    is_doubled = is_open and code.get(at + 1) == '"' and code.get(at - 1) != '\\'
+    is_doubled = is_open and code.get(at + 1) == '"' and (is_sheet or code.get(at - 1) != '\\')
     if not is_doubled { is_open = not is_open and begins_field(code, at) }
     rest = if is_doubled { at + 2 } else { at + 1 }
   }
@@ -165,7 +166,15 @@ pub fn leaves_field_open(code: [u8]) -> Bool {
   is_open
 }
 
-const field_starts = ascii_set("\t,;:=([\{")
+const field_starts = ascii_set("\t,;|:=([\{")
+const cell_ends = ascii_set(" \t,;|")
+
+// Whether a spreadsheet could have written this line after a line break in a cell.
+pub fn may_continue_cell(line: [u8]) -> Bool {
+  undoubled = line.replace(`""`, "")
+  closing = undoubled.find('"') else return true
+  undoubled.get(closing + 1).map(byte => cell_ends.has(byte)) else true
+}
 
 // A quote that stands alone after a space is an inch mark or a ditto mark.
 fn begins_field(code: [u8], at: Size) -> Bool {
