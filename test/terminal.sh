@@ -38,3 +38,50 @@ enter fg
 wait_for logged 'current out/result-0001'
 expect_last_good 2
 close_terminal
+
+# It takes a while to clean up, and has to be resumed to do that.
+cat > tidy <<'END'
+trap 'sleep 0.5; touch tidied; exit 0' TERM
+./calc &
+wait
+END
+
+open_terminal 'a suspended job is killed' 'bash --norc -i'
+enter '"$PROGRAM" -o out -i rooms sh tidy'
+wait_for has_started 1
+press_ctrl_z
+wait_for logged Stopped
+enter 'set -b; kill %1'
+wait_for logged Terminated
+test -e tidied || fail 'it could not clean up'
+test ! -e out/last-good || fail 'it made a result'
+close_terminal
+
+open_terminal 'a suspended job goes on in the background' 'bash --norc -i'
+enter '"$PROGRAM" -o out -i rooms ./calc'
+wait_for has_started 1
+press_ctrl_z
+wait_for logged Stopped
+touch finish
+enter 'bg; wait'
+wait_for logged 'current out/result-0001'
+close_terminal
+
+# In these two there would be no prompt to type fg at.
+ignores_ctrl_z() {
+  wait_for has_started 1
+  press_ctrl_z
+  sleep 0.5
+  touch finish
+  wait_for logged 'current out/result-0001'
+}
+
+open_terminal 'Ctrl-Z in a substitution' 'sh -c "bash --norc -i; true"'
+enter 'echo "$("$PROGRAM" -o out -i rooms ./calc)"'
+ignores_ctrl_z
+close_terminal
+
+open_terminal 'Ctrl-Z with no shell' '"$PROGRAM" -o out -i rooms ./calc'
+ignores_ctrl_z
+wait $wrapper
+wrapper=
