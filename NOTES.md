@@ -3,7 +3,7 @@
 ## Open questions about the spec
 - **What if a save is overwritten before it can be read?** Linux says that a file was saved, and not what it held, so "even one later undone" and "comment-only edits don't cause restarts" can pull against each other. Saves that come too fast to read one by one are judged by how they end. If they end in edited comments, they're taken for comment edits, though a value may have differed for up to a second. If they end in the same bytes as before, they're taken for a change that was undone, though two quick runs of `touch -m` look the same. If the first went unread for over a second, as it can in an input of hundreds of megabytes, they always count as a change. The alternative is to count them all as changes, or none.
 - **Is the middle of a save a change?** Many editors empty the file, or move it aside, for a moment. Counting that would make their comment edits cause restarts, so a save gets half a second to finish, and saves with no pause between them share it. A slower comment edit is a change. A value that's written and put back within that time, by a program that keeps the file open, isn't. A calculation that reads the file in that moment could still get part of it, unless it's given a copy. The alternative is an option for that time.
-- **What of a gap that the wrapper wasn't there to time?** Events carry no time, and Ctrl-Z suspends the wrapper but not the calculation. If meanwhile an input is emptied or moved away and comes back meaning the same, or is relinked to another file that's then edited to match, that looks just like an editor's save and is ignored, however long it lasted. If Linux also drops events, a folder that's swapped and put back isn't seen at all. A copy is safe from these. The alternative is to count any save or dropped event during a suspension as a change, even if only comments were edited.
+- **What of a gap that the wrapper wasn't there to time?** If Linux drops events, a folder that's swapped and put back isn't seen at all. A copy is safe from this.
 - **Do blank lines matter in a commented file?** Here they do, since they may separate blocks of data. So typing a comment on a blank line, or adding a blank line with one, causes a restart. The alternative is to ignore them.
 - **Is a stale result a good one?** Here it isn't. It's kept under its own name, and the last good result stays.
 
@@ -14,6 +14,8 @@
 4. My calculation is never restarted more often than I allowed, or before my edits have settled.
 5. Every result comes with a list of the exact input versions that it reflects.
 6. A change inside a quoted cell, or in the rest of its row, is never taken for a comment edit.
+7. While Ctrl-Z has my run suspended, my calculation is suspended too.
+8. Suspending and resuming, with no edit, never costs me a restart.
 
 ## Other rules
 - The first attempt starts at once. Only restarts wait for edits to settle, and touches and comment edits don't lengthen that wait.
@@ -35,6 +37,9 @@
 - A calculation has ended when all its processes have. If any outlives the program by more than the grace period, it's killed, and the calculation has failed.
 - The calculation runs in the current folder, with no standard input, and shares the wrapper's standard error.
 - SIGINT, SIGTERM and SIGHUP stop the calculation, and then end the wrapper by that signal, with no result.
+- Ctrl-Z suspends the calculation by SIGSTOP, so it can't refuse. That includes one that's cleaning up after SIGTERM.
+- Time that's spent suspended doesn't count against `--grace` or `--max-wait`. But once the wrapper has itself been told to end, it has only `--grace` and five more seconds, suspended or not.
+- Ctrl-Z does nothing where no shell would offer `fg`: inside `$(…)`, or if the wrapper's job leads its terminal's session, as under `ssh -t`.
 - Results are never removed. A crash can leave a whole result that last-good doesn't yet lead to.
 - The results folder has to be on a disk that has symbolic links. If it's moved during a run, the result goes with it, but its old path is printed.
 - A copy of an input is read-only, and no more public than the input.

@@ -30,6 +30,13 @@ A new date, a save of the same bytes, a link to an identical file and an edit of
 
 In either kind of commented file, a field that begins with a double quote goes on over line breaks until it's closed, and nothing in it is a comment. Inch marks, apostrophes and quotes in comments open no field. A field that's never closed makes the rest of the file data, so editing a comment there is a change.
 
+## Suspending a run
+Ctrl-Z suspends the calculation, with the rest of its process group, as well as freshrun, and `fg` or `bg` resumes both. Between attempts, no new one starts until then. `kill %1` ends a suspended run, and the calculation gets its grace period.
+
+Edits that were made meanwhile are judged on resuming. An input that was moved away and back, or one save of edited comments, causes no restart. A new value does, and several saves of one input may.
+
+SIGSTOP can't be caught, so it suspends freshrun alone, as a write to the terminal from the background does under `stty tostop`. A process that has left the calculation's group isn't suspended. Either can then read an input that's away or half written without that being seen, unless it's given a copy.
+
 ## Results
 The calculation writes to standard output, or into the folder that `{out}` stands for in its arguments, which is also in `$FRESHRUN_OUT`. What it writes anywhere else isn't protected.
 
@@ -87,6 +94,6 @@ Counting saves from events, and telling when one has run out of time, are only t
 Each copy is hashed as it's made, and is used only if it has the starting version's bytes. Indexes and sums that the compiler couldn't prove safe are checked as they run, and a failed check ends the run.
 
 ## What's only tested
-Besides the jobs named above: following links and folders, watching small inputs while a large one is read, stopping processes, signals, and keeping the last good result whole through a crash, a power cut or a failing disk.
+Besides the jobs named above: following links and folders, watching small inputs while a large one is read, stopping and suspending processes, signals, and keeping the last good result whole through a crash, a power cut or a failing disk.
 
-The tests in src/ use a simulated machine. They compare whole runs, and several inputs at once, with simple models. They also make an edit in the middle of a reading or a copy, and a change or a signal at each file operation of a run. The scripts in test/ use real files, links, processes and signals. Network disks, other users' files and modes that deny access haven't been tried for real.
+The tests in src/ use a simulated machine. They compare whole runs, and several inputs at once, with simple models. They also make an edit in the middle of a reading or a copy, and a change or a signal at each file operation of a run. The scripts in test/ use real files, links, processes, signals and terminals. Network disks, other users' files and modes that deny access haven't been tried for real.

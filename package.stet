@@ -5,5 +5,5 @@ limits src/main.stet
   may read anything
   may edit $--results
   may run $1 *
-  only src/calculation may use programs
+  only src/calculation, src/suspension may use programs
   only src/calculation may use exec.any_program

@@ -2,9 +2,12 @@
 import cli
 import exec
 import io
+import tasks
+import unix
 import ./copies
 import ./manifest { Input }
 import ./results { Draft }
+import ./suspension
 
 // `grace` is how long its processes get to exit before they're killed.
 pub data Calculation { program: cli.Setting, arguments: List<Text>, grace: Duration }
@@ -26,13 +29,13 @@ pub fn Calculation.start(self, draft: Draft, inputs: [Input]) -> Process {
   options = exec.Start {
     output: :file(draft.stdout(), :append),
     error: :inherit,
-    group: :tree(@grace),
+    group: :tree(forever),  // Its time would run on in a suspension, so `limit_leftovers` keeps it.
     env: [exec.Variable { name: "FRESHRUN_OUT", value: out }],
   }
 
   folder = io.real_path(draft.path)
   arguments = @arguments.map(word => copies.fill_in(word.replace(`{out}`, out), inputs, folder))
-  match exec.start(exec.any_program(@program.setting(), arguments), options) {
+  match suspension.start(exec.any_program(@program.setting(), arguments), options) {
     :started(child) => Process { child, grace: @grace }
     :not_runnable => fail CannotStart { reason: "it isn't a program" }
     :failed(reason) => fail CannotStart { reason: "{reason}" }
@@ -43,6 +46,24 @@ pub fn Process.has_ended(self) -> Bool { Exec.has_ended(@child) }
 
 // Waits for the program and all that it started. It loses nothing if it's canceled.
 pub fn Process.wait(self) { _ = Exec.wait_without_reaping(@child) }
+
+// Runs `work`. Meanwhile, if any process outlives the program by the grace period, all are killed.
+pub fn Process.limit_leftovers<R, E>(self, work: fn() -> R fails E) -> R fails E {
+  tasks.cancel_when(work, () => {
+    if @wait_for_program() and suspension.sleep(@grace) { _ = Exec.signal(@child, :kill, true) }
+    _ = tasks.sleep(forever)
+  })
+}
+
+// Waits for the program alone. Returns false if its end wasn't seen.
+fn Process.wait_for_program(self) -> Bool {
+  pid = Exec.pid(@child)
+  match Machine.process(pid) {
+    :ok(info) =>
+      info.start_time is some(time) and ProcessControl.wait_for_exit(pid, time) is :exited
+    :failed(reason) => reason is :missing
+  }
+}
 
 // Returns how a process that has ended did so, or none if the task is canceled.
 pub fn Process.finish(self) -> Ending? {
@@ -61,4 +82,12 @@ pub fn Process.finish(self) -> Ending? {
 }
 
 // However it then exits, its output is of no use.
-pub fn Process.stop(self) { _ = exec.stop(@child, :term, @grace) }
+pub fn Process.stop(self) {
+  _ = Exec.signal(@child, :term, true)
+  _ = Exec.signal(@child, :cont, true)  // Something else may have stopped it.
+  tasks.uncanceled(
+    forever,
+    () => tasks.cancel_when(() => @wait(), () => _ = suspension.sleep(@grace)),
+  )
+  _ = exec.stop(@child, :kill, 0s)
+}

@@ -10,6 +10,7 @@ import ./manifest { Input }
 import ./results { Results }
 import ./session { Outcome, Plan }
 import ./routes
+import ./suspension
 
 // Runs a calculation, and watches its input files for edits. The calculation writes to standard
 // output, or to the folder that {out} stands for in its arguments. There, {copy:FILE} stands for a
@@ -167,8 +168,10 @@ fn main() -> u8 {
   options = cli.read<Options>("freshrun") catch error { return cli.report(error) }
 
   // A signal cancels the run, which then needs long enough to stop the calculation.
-  (code, received) =
+  (code, received) = suspension.allow(() => {
     sockets.until_signal([:int, :term, :hup], options.grace + 5s, () => run(options))
+  })
+
   if received is some(signal) { Signals.exit_with_signal(signal) }
   code
 }

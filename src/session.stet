@@ -9,6 +9,7 @@ import ./edits { Sighting, Version }
 import ./history
 import ./manifest { Input, Manifest }
 import ./results { Draft, Results }
+import ./suspension
 import ./watcher { Watcher }
 
 pub data Plan {
@@ -83,7 +84,7 @@ fn settle(plan: Plan, draft: Draft, edit inputs: Watcher, quiet: Duration) -> Li
     last copies.make(_, _, copied, _) returned true and copied == result
   }
 
-  deadline = Clock.monotonic() + quiet + plan.max_wait
+  deadline = suspension.running_time() + quiet + plan.max_wait
   loop {
     inputs.catch_up()
 
@@ -93,6 +94,7 @@ fn settle(plan: Plan, draft: Draft, edit inputs: Watcher, quiet: Duration) -> Li
     }
 
     now = Clock.monotonic()
+    is_late = suspension.running_time() >= deadline
     left = inputs.last_change + quiet - now
     if left <= 0s and inputs.versions() is some(versions) {
       if not copies.make(draft, plan.inputs, versions, () => inputs.attend()) {
@@ -102,7 +104,7 @@ fn settle(plan: Plan, draft: Draft, edit inputs: Watcher, quiet: Duration) -> Li
       }
     }
 
-    if now >= deadline { fail Unsettled { problem: inputs.problem() } }
+    if is_late { fail Unsettled { problem: inputs.problem() } }
     inputs.wait(if left > 0s { left } else { forever })
   }
 }
@@ -186,7 +188,9 @@ fn run_attempt(
   var attempt = fresh
   started = Clock.now()
   process = plan.calculation.start(draft, plan.inputs)
-  ended = supervise(plan, process, edit inputs, edit attempt) catch error {
+  ended = process.limit_leftovers(
+    () => supervise(plan, process, edit inputs, edit attempt)
+  ) catch error {
     process.stop()
     fail error
   }

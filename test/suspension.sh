@@ -34,9 +34,20 @@ done
 end 0 1
 
 begin 'SIGCONT straight after SIGTSTP' --restarts 0 -i rooms sh -c "$stubborn"
-for _ in $(seq 20); do kill -TSTP $wrapper; kill -CONT $wrapper; done
-sleep 0.5
-! is_stopped $wrapper || fail 'it was left suspended'
+for burst in 1 2 3 5 10 20 20 20 20 20; do
+  for _ in $(seq $burst); do kill -TSTP $wrapper; kill -CONT $wrapper; done
+  sleep 0.1
+  ! is_stopped $wrapper || fail 'it was left suspended'
+done
+end 0 1
+
+begin 'SIGTSTP straight after SIGCONT' --restarts 0 -i rooms sh -c "$stubborn"
+suspend_run
+for _ in $(seq 10); do
+  kill -CONT $wrapper
+  suspend_run
+done
+resume_run
 end 0 1
 
 # edit_suspended COMMAND STARTS: runs it during a suspension that's too long for a burst of saves.
@@ -95,7 +106,7 @@ sleep 0.2
 end 0 1
 expect_last_good "$(printf '4\nmore')"
 
-truncate -s 1G recording
+truncate -s 400M recording
 begin 'while a large input is read' --restarts 0 -i recording -i rooms sh -c "$stubborn"
 touch recording
 sleep 0.1
