@@ -650,3 +650,30 @@ test "a save gets its half second, whenever it begins after a touch" {
   expect kinds.filter(kind => kind is not :touched) == [:comments_only]
   _ = held
 }
+
+// Each note takes 50ms to read, so rooms would be back long before its turn came.
+test "an input's absence is timed, however many touched inputs are waiting to be read" {
+  _ = start_exactly()
+  notes = List.filled_by(60, number => Input { ..rooms, path: "note-{number}" })
+  for note in notes { io.save(routes.path_of(note.path), "0.35\n".repeat(8)) }
+  var watcher = Watcher.start([Input { path: "rooms" }] + notes, "scratch")
+  for note in notes {
+    date = FileTime.from_seconds(9)
+    file_details.set_times(routes.path_of(note.path), date, date)
+  }
+
+  absence = each(300ms, 700ms, 1s)
+  (seen, _) = tasks.all(
+    () => with Disk = SlowDisk { crawls: true } {
+      watcher.catch_up()
+      watcher.look() + watcher.read_all()
+    },
+    () => {
+      pause(each(5ms, 100ms, 130ms, 1s))
+      move_away("site/rooms", absence)
+    },
+  )
+
+  gone = seen.filter(((_, sighting)) => sighting.version is none).map(((at, _)) => at)
+  expect gone == if absence > 500ms { [0] } else { [] }
+}
