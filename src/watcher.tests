@@ -677,3 +677,13 @@ test "an input's absence is timed, however many touched inputs are waiting to be
   gone = seen.filter(((_, sighting)) => sighting.version is none).map(((at, _)) => at)
   expect gone == if absence > 500ms { [0] } else { [] }
 }
+
+// A read's time limit runs on while the run is suspended.
+test "a read that times out isn't a change, even if its file has no time left" {
+  var watcher = start_exactly()
+  held = io.open_to_write("site/rooms")
+  touch()
+  Disk.read_at_yielding.answer_next(:timed_out)
+  expect watch(edit watcher) == [:touched]
+  held.close()
+}
