@@ -1,11 +1,7 @@
 # Notes
 
 ## Open questions about the spec
-- **What if a save is overwritten before it can be read?** Linux says that a file was saved, and not what it held, so "even one later undone" and "comment-only edits don't cause restarts" can pull against each other. Saves that come too fast to read one by one are judged by how they end. If they end in edited comments, they're taken for comment edits, though a value may have differed for up to a second. If they end in the same bytes as before, they're taken for a change that was undone, though two quick runs of `touch -m` look the same. If the first went unread for over a second, as it can in an input of hundreds of megabytes, they always count as a change. The alternative is to count them all as changes, or none.
-- **Is the middle of a save a change?** Many editors empty the file, or move it aside, for a moment. Counting that would make their comment edits cause restarts, so a save gets half a second to finish, and saves with no pause between them share it. A slower comment edit is a change. A value that's written and put back within that time, by a program that keeps the file open, isn't. A calculation that reads the file in that moment could still get part of it, unless it's given a copy. The alternative is an option for that time.
-- **What of a gap that the wrapper wasn't there to time?** If Linux drops events, a folder that's swapped and put back isn't seen at all. A copy is safe from this.
-- **Do blank lines matter in a commented file?** Here they do, since they may separate blocks of data. So typing a comment on a blank line, or adding a blank line with one, causes a restart. The alternative is to ignore them.
-- **Is a stale result a good one?** Here it isn't. It's kept under its own name, and the last good result stays.
+None.
 
 ## Rules that must always hold
 1. A result is never labeled current if a meaningful change was seen during its run, even one later undone.
@@ -19,13 +15,15 @@
 
 ## Other rules
 - The first attempt starts at once. Only restarts wait for edits to settle, and touches and comment edits don't lengthen that wait.
+- Saves too fast to read are judged by how they end. If they end in edited comments, they're comment edits. If they end in the same bytes as before, they're a change that was undone. If the first went unread for over a second, they always count as a change.
+- A save gets half a second to finish, with no option for it, and saves with no pause between them share that time.
 - A change that comes while the copies for a restart are being made starts the wait over.
 - An input has to be a regular file, or lead to one. One that's found missing or unreadable for over half a second has changed.
 - While one input is being read or copied, those of up to 4 MiB are still looked at, and so is any that's missing or emptied. Larger ones wait their turn, and a restart waits for the reading to end.
 - A file that a program keeps open for writing is read as it stands, half a second after a write.
 - Asking Linux whether an input has a writer takes a brief lease on it. A program that opens it for writing at that instant, without blocking, is told to try again.
 - If the working folder is moved, an input whose path begins with `..` is only found to have changed by the look twice a second.
-- If Linux drops events, that counts as a change to each input whose file or links have new dates.
+- If Linux drops events, that counts as a change to each input whose file or links have new dates. A folder that's swapped and put back meanwhile may be missed.
 - In a commented file, blank lines matter. The kind of line ending, a missing last one and a byte-order mark don't. Under `--inline-commented`, nor do unquoted spaces after a line's last value, though a tab there does.
 - After a quote that may be an apostrophe or an inch mark, or that follows a backslash, a marker isn't an inline comment if the same kind of quote comes both before and after it. A quote at the start of a word, as in `'90s`, counts as open, even if it's never closed.
 - A double quote begins a field at the start of a line, after one of `, ; | : = ( [ {` or a tab, or at the start of a word. Single quotes only last until the end of their line.
@@ -40,6 +38,7 @@
 - Ctrl-Z suspends the calculation by SIGSTOP, so it can't refuse. That includes one that's cleaning up after SIGTERM.
 - Time that's spent suspended doesn't count against `--grace` or `--max-wait`. But once the wrapper has itself been told to end, it has only `--grace` and five more seconds, suspended or not.
 - Ctrl-Z does nothing where no shell would offer `fg`: inside `$(…)`, or if the wrapper's job leads its terminal's session, as under `ssh -t`.
+- A stale result never becomes the last good one. It's kept under its own name.
 - Results are never removed. A crash can leave a whole result that last-good doesn't yet lead to.
 - The results folder has to be on a disk that has symbolic links. If it's moved during a run, the result goes with it, but its old path is printed.
 - A copy of an input is read-only, and no more public than the input.

@@ -63,6 +63,13 @@ freshrun -o noise -i rooms.csv sort -o '{out}/sorted.csv' '{copy:rooms.csv}'
 
 Another machine's saves to a network disk send no events. They're found by looking twice a second, and at the end, so one that's undone between two looks isn't seen. A write through a memory map sends none either, and one that's undone before the end may never be seen.
 
+## Limits
+- Saves that come too fast to read are judged by how they end, so a value that differed for up to a second is missed if they end in edited comments, and two quick runs of `touch -m` can cause a restart.
+- A save gets half a second, with no option for it, so a slower comment edit is a change, and a value that's written and put back within that time through an open file isn't.
+- Blank lines matter in a commented file, so typing a comment on one, or adding one with a comment, is a change.
+- A folder that's swapped and put back while Linux drops events may be missed, though a copy is safe from that.
+- A stale result never becomes the last good one, so last-good may be older than the latest result, or missing.
+
 ## What's proved
 A *reading* is one look at an input. Most of these start from the readings that the watcher reports, and one that a save overlaps is usually dropped and taken again. Noticing that one is needed, taking it and handing it on are only tested.
 
