@@ -1,7 +1,8 @@
 # Notes
 
 ## Open questions about the spec
-None.
+- **Does the kind of line break matter inside a quoted cell?** Here it doesn't, as anywhere in a commented file, since an editor may convert them all while it saves a comment. So rule 6 leaves out a change from CR LF to LF in a cell. The alternative is a restart for such a save.
+- **Should cells that no spreadsheet writes be followed too?** Here, as with `--inline-commented` before, a quote between a space and a blank, a bracket or the line's end is an inch mark, as in `7, " Hall`. And a lone `\"` closes its field, as in `"C:\"`. If such a cell does go on, a later line of it that begins with the marker is taken for a comment. The alternative is that more stray quotes turn comments into data.
 
 ## Rules that must always hold
 1. A result is never labeled current if a meaningful change was seen during its run, even one later undone.
