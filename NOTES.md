@@ -1,8 +1,9 @@
 # Notes
 
 ## Open questions about the spec
-- **Does the kind of line break matter inside a quoted cell?** Here it doesn't, as anywhere in a commented file, since an editor may convert them all while it saves a comment. So rule 6 leaves out a change from CR LF to LF in a cell. The alternative is a restart for such a save.
-- **Should cells that no spreadsheet writes be followed too?** Here, as with `--inline-commented` before, a quote between a space and a blank, a bracket or the line's end is an inch mark, as in `7, " Hall`. And a lone `\"` closes its field, as in `"C:\"`. If such a cell does go on, a later line of it that begins with the marker is taken for a comment. The alternative is that more stray quotes turn comments into data.
+- **Should a folder that I may not list stop a run?** Here a star passes over it, as in a shell, since `lost+found` would otherwise rule out `**`. So a room in it is left out with no warning. The alternative is exit 2.
+- **Should `rooms/**` mean every file below rooms?** Here it has no members and exits with 2, since `**` only matches folders. `rooms/**/*` has them all.
+- **Should a folder that came and went before it could be listed be a change?** Linux doesn't say what was in it, so rules 9 and 11 pull different ways. Here it isn't. The alternative is a restart for any short-lived folder that a pattern could reach.
 
 ## Rules that must always hold
 1. A result is never labeled current if a meaningful change was seen during its run, even one later undone.
@@ -13,6 +14,9 @@
 6. A change inside a quoted cell, or in the rest of its row, is never taken for a comment edit.
 7. While Ctrl-Z has my run suspended, my calculation is suspended too.
 8. Suspending and resuming, with no edit, never costs me a restart.
+9. A result is never labeled current if a file was seen to join or leave one of my patterns during its run, even if that was later undone.
+10. The members that my calculation is handed are exactly those that its result lists with a starting version for that pattern.
+11. A file that isn't one of my inputs never causes a restart or a stale result.
 
 ## Other rules
 - The first attempt starts at once. Only restarts wait for edits to settle, and touches and comment edits don't lengthen that wait.
@@ -28,8 +32,18 @@
 - In a commented file, blank lines matter. The kind of line ending, a missing last one and a byte-order mark don't. Under `--inline-commented`, nor do unquoted spaces after a line's last value, though a tab there does.
 - After a quote that may be an apostrophe or an inch mark, or that follows a backslash, a marker isn't an inline comment if the same kind of quote comes both before and after it. A quote at the start of a word, as in `'90s`, counts as open, even if it's never closed.
 - A double quote begins a field at the start of a line, after one of `, ; | : = ( [ {` or a tab, or at the start of a word. Single quotes only last until the end of their line.
+- The kind of line break doesn't matter inside a quoted cell either, so rule 6 leaves out a change from CR LF to LF there.
+- Rule 6 also leaves out cells that no spreadsheet writes. A quote between a space and a blank, a bracket or the line's end is an inch mark, as in `7, " Hall`, and a lone `\"` closes its field, as in `"C:\"`.
 - A backslash doesn't keep a field open. A file with `\""` in it is read both as if that ended a string, and as a spreadsheet's export if it could be one. A comment then has to be one both ways.
-- A file that's declared twice is held to the stricter declaration.
+- A file that's declared twice is held to the stricter declaration, and is listed once for each. A pattern that's declared twice still hands over each member once.
+- A name that begins with a dot is only matched by one that does, so `*.csv` doesn't match `.csv`. Every name in a pattern but `**` follows links.
+- A link to a folder, a pipe or a device isn't a member. A link to a file in a result is, and so is a file of my own in the results folder.
+- A member that's a broken link or unreadable is waited for like any input. One that's replaced by a folder or a pipe has been removed.
+- A matching name that's gone before it can be looked at counts as added, unless it was a folder.
+- A member that leaves and comes back during a stale run keeps its starting version, and gets edits of kind `gone` and `added`.
+- If a pattern's folder can't be searched for any reason but its permissions, no attempt starts. If that's so at the last look, for half a second, the run ends with exit code 2 in place of a current result.
+- `{copy:FILE}` needs FILE to be declared by name, even if it's a member. A pattern with `..` after a star can't be copied.
+- In a run with no pattern, `{files:TEXT}` and `{folder:TEXT}` are plain text, unless TEXT has a star or is a declared input.
 - Touches are logged, but aren't listed in inputs.json.
 - An edit between the calculation's end and the result's `checked` time counts as during the run, even if that input had already been read once more.
 - A calculation that fails is restarted only if a change was seen. Otherwise its output is kept until the next run.

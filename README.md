@@ -67,6 +67,8 @@ Another machine's saves to a network disk send no events. They're found by looki
 - Saves that come too fast to read are judged by how they end, so a value that differed for up to a second is missed if they end in edited comments, and two quick runs of `touch -m` can cause a restart.
 - A save gets half a second, with no option for it, so a slower comment edit is a change, and a value that's written and put back within that time through an open file isn't.
 - Blank lines matter in a commented file, so typing a comment on one, or adding one with a comment, is a change.
+- Changing only the kind of line break inside a quoted cell, as from CR LF to LF, isn't a change.
+- A cell that no spreadsheet writes, such as one that opens with `7, " Hall` or has a lone `\"`, isn't followed over line breaks, so a later line of it that begins with the marker is taken for a comment.
 - A folder that's swapped and put back while Linux drops events may be missed, though a copy is safe from that.
 - A stale result never becomes the last good one, so last-good may be older than the latest result, or missing.
 
