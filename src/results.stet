@@ -34,6 +34,14 @@ pub fn Results.open(top: Path) -> Results {
 
 pub fn Results.scratch(self) -> Path { "{@top}/.freshrun/scratch" }
 
+// Tells this folder from any other, even if it's moved.
+pub fn Results.identity(self) -> io.Stat? { @folder.stat() }
+
+// Whether this name in a results folder is freshrun's, and not a file that the user keeps there.
+pub fn is_own_name(name: Str) -> Bool {
+  name is ".freshrun" | "last-good" or number_of(name) is not none
+}
+
 pub fn Results.new_draft(self) -> Draft {
   // No name is used twice, so a process that outlived its attempt can't write into a later one.
   name = "attempt-{codec.hex(Random.bytes(8))}"

@@ -1,0 +1,98 @@
+import clock { FakeRandom }
+import file_details
+import system { Disks, FakeDisk }
+import unix { FakeWatch }
+import ./results { Results }
+
+with Fs, Disk, Disks, FileInfo, FileControl = FakeDisk.new(), Watch = FakeWatch.new()
+with Random = FakeRandom.new()
+
+fn create(paths: Str) {
+  for path in paths.words() {
+    if path.cut_last('/') is (folder, some(_)) { io.make_folders(routes.path_of(folder)) }
+    io.save(routes.path_of(path), "1\n")
+  }
+}
+
+fn search_for(pattern: Str, output: Path = "out") -> Search {
+  Search(pattern, Results.open(output).identity())
+}
+
+// Also checks that the two ways of finding a member agree.
+fn members(pattern: Str, output: Path = "out") -> Text {
+  var search = search_for(pattern, output)
+  found = search.scan()
+  expect found.all(path => search.has(path)) and search.problem is none
+  found.sorted().join(" ")
+}
+
+test "members are spelled as the pattern spells its folders" {
+  create("rooms/a.csv rooms/b.csv rooms/notes.txt rooms/.draft.csv rooms/old/d.csv")
+  base = each("rooms/", "./rooms//", "/here/rooms/", "rooms/old/../", "../here/rooms/")
+  expect members("{base}*.csv") == "{base}a.csv {base}b.csv"
+  expect members("gone/*.csv") == "" and members("rooms/a.csv/*") == "" and members("r*/") == ""
+}
+
+test "each member is found once, at any depth" {
+  create("site/hall.csv site/f1/r.csv site/f1/f1/r.csv site/.old/r.csv")
+  expect members("site/**/*.csv") == "site/f1/f1/r.csv site/f1/r.csv site/hall.csv"
+  expect members(each("**/f1/**/r.csv", "**/**/r.csv")) == "site/f1/f1/r.csv site/f1/r.csv"
+  expect members("s*/f1/r.csv") == "site/f1/r.csv"
+}
+
+test "links to files are members, even broken ones, and folders and pipes aren't" {
+  create("rooms/file rooms/folder/x")
+  file_details.make_pipe("rooms/pipe", 0o644)
+  for name in ["file", "folder", "pipe", "nothing", "to-loop"] {
+    file_details.make_symlink(routes.path_of(name), "rooms/to-{name.trim_prefix("to-")}")
+  }
+
+  expect members("rooms/*") == "rooms/file rooms/to-file rooms/to-loop rooms/to-nothing"
+  expect not search_for("rooms/*").has(each("rooms/folder", "rooms/to-pipe", "rooms/gone"))
+}
+
+test "only two stars don't follow a link" {
+  create("site/f1/r.csv")
+  file_details.make_symlink("f1", "site/latest")
+  file_details.make_symlink("..", "site/f1/up")
+  expect members("site/**/r.csv") == "site/f1/r.csv"
+  expect members("site/*/r.csv") == "site/f1/r.csv site/latest/r.csv"
+  expect members("site/latest/**/*.csv") == "site/latest/r.csv"
+  expect not search_for("site/**/r.csv").has("site/latest/r.csv")
+}
+
+test "results and drafts are never members, however they're reached" {
+  create("out/mine.csv out/result-0001/files/a.csv out/result-0002-stale/a.csv")
+  create("other/result-0001/a.csv")
+  file_details.make_symlink("result-0001", "out/last-good")
+  file_details.make_symlink("out/last-good/files", "shortcut")
+  expect members("**/*.csv") == "other/result-0001/a.csv out/mine.csv"
+  expect members(each("out/last-good/*/*", "shortcut/*", "out/.*/*", "*/a.csv")) == ""
+  expect not search_for("*/a.csv").has("shortcut/a.csv")
+}
+
+test "nor are they if the results are kept among the rooms, or moved" {
+  create("rooms/a.csv rooms/result-0001/a.csv")
+  file_details.make_symlink("result-0009", "rooms/last-good")
+  expect members("rooms/**/*", output: "rooms") == "rooms/a.csv"
+  var search = search_for("**/*.csv", output: "rooms")
+  io.rename("rooms", "moved")
+  expect search.scan() == ["moved/a.csv"]
+}
+
+test "a folder that may not be listed is passed over, and a file that may not be read isn't" {
+  create("site/private/a site/shut/b site/c")
+  file_details.chmod("site/private", 0)
+  file_details.chmod("site/shut", 0o644)
+  file_details.chmod("site/c", 0)
+  expect members("site/**/*") == "site/c site/shut/b"
+  expect members("site/*/a") == ""
+}
+
+test "a folder that fails to be listed isn't taken for an empty one" {
+  create("rooms/a")
+  var search = search_for("rooms/*")
+  Fs.list.answer_next(each(:failed(:other), :timed_out))
+  expect search.scan().is_empty() and search.problem is not none
+  expect search.scan() == ["rooms/a"] and search.problem is none
+}
