@@ -36,6 +36,8 @@ pub fn Events.open(scratch: Path) -> Events {
 
 pub fn Events.follow(self, input: Str) -> Route { routes.follow(@watcher, input) }
 
+pub fn Events.watch(self, folder: Str) -> Int? { routes.watch(@watcher, folder) }
+
 pub fn Events.is_behind(self) -> Bool { @behind_since is not none }
 
 // Events have no time of their own. They're dated when they're read, unless they may have waited.

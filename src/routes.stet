@@ -71,7 +71,7 @@ fn names_last_first(path: Str) -> List<Text> {
 
 // Returns none if the path has just gone, which the step before it reports, or if this user may
 // not list it, which leaves it to polling.
-fn watch(watcher: unix.Watcher, path: Str) -> Int? {
+pub fn watch(watcher: unix.Watcher, path: Str) -> Int? {
   match Watch.add(watcher, path_of(path)) {
     :ok(id) => id
     :failed(:missing | :not_folder | :invalid | :denied) => none

@@ -1,15 +1,31 @@
-// Finds the members of a pattern on the disk.
+// Finds the members of a pattern on the disk, and watches each folder where one could turn up.
 import io
+import system
+import unix
+import ./events { Events }
 import ./patterns { Pattern, Progress }
 import ./results
-import ./routes
+import ./routes { Step }
 
-// `output` is this run's results folder.
+// A folder is spelled as in its members' paths, so it's empty or ends in a slash. `output` is this
+// run's results folder.
 pub type Search {
   pub readonly pattern: Pattern,
   output: io.Stat?,
   pub readonly problem: io.Error? = none,  // why the latest scan may have missed a member
+  folders: Map<Text, Folder> = Map(),
+  watches: Map<Int, Set<Text>> = Map(),  // the folders that each watch reports on
+  links: Map<Step, Set<Text>> = Map(),   // the links whose routes have each step
+  arrivals: List<Arrival> = [],
+  needs_scan: Bool = false,
+  scans: Int = 0,
 }
+
+// `scan` is the number of the last one that came here.
+type Folder { watch: Int?, progress: Progress, scan: Int, children: Set<Text> = Set() }
+
+// A name that was created or moved here, and may have gone again.
+type Arrival { folder: Text, name: Text, is_match: Bool }
 
 // What a name leads to. A broken link counts as a file, and a result or a draft as `other`.
 type Kind = file | folder | other
@@ -21,17 +37,91 @@ pub fn Search.new(pattern: Str, output: io.Stat?) -> Search {
 }
 
 // Returns all of the members.
-pub fn Search.scan(edit self) -> List<Text> {
-  var found = List<Text>()
+pub fn Search.scan(edit self, events: Events) -> List<Text> {
+  // A folder that has gone is kept for one more scan, since its last events may still be queued.
+  for folder in @folders.keys() {
+    if @folders.get(folder)?.scan != @scans { @forget(folder) }
+  }
+
+  @scans += 1
+  @links.clear()
+  @needs_scan = false
   @problem = none
-  @enter(Text(@pattern.root), @pattern.start(), edit found)
+  var found = List<Text>()
+  @enter(events, Text(@pattern.root), @pattern.start(), edit found)
   found
 }
 
-// A folder is spelled as in its members' paths, so it's empty or ends in a slash.
-fn Search.enter(edit self, folder: Str, progress: Progress, edit found: List<Text>) {
+// Events come in order, so each is judged by where its folder was at the time.
+pub fn Search.hear(edit self, change: unix.Change) {
+  if change.kind is :events_lost { @needs_scan = true }
+  if change.kind is not :created | :moved_here | :removed | :moved_away { return }
+  if @links.get(Step { watch: change.id, name: change.name }) is some(links) {
+    for link in links.keys() { @forget("{link}/") }
+    @needs_scan = true
+  }
+
+  name = system.decode_file_name(change.name)
+  for folder in (@watches.get(change.id) else return).keys() {
+    if change.kind is not :created { @forget("{folder}{name}/") }
+    if change.kind is :created | :moved_here and @folders.get(folder) is some(here) {
+      is_match = not change.is_folder and @pattern.is_completed_by(here.progress, name)
+      @arrivals.push(Arrival { folder, name, is_match })
+    }
+  }
+}
+
+// Returns each file that has become a member by the events so far, even if it has gone again. It
+// may return some that were members already.
+pub fn Search.take_arrivals(edit self, events: Events) -> List<Text> {
+  var found = List<Text>()
+  for arrival in replace(edit @arrivals, []) {
+    Arrival { folder, name, is_match } = arrival
+    if is_match and @may_have_been_file(folder, name) { found.push("{folder}{name}") }
+    if @folders.get(folder) is some(here) {
+      @visit(events, folder, here.progress, name, true, edit found)
+    }
+  }
+
+  if @needs_scan { found += @scan(events) }
+  found
+}
+
+// An event only says that it wasn't a folder. It may still be there, as a pipe or a link to one.
+fn Search.may_have_been_file(self, folder: Str, name: Str) -> Bool {
+  entry = (@look_up(folder, name) catch _ { none }) else return true
+  entry.kind is :file or (entry.kind is :folder and not entry.is_link)
+}
+
+fn Search.forget(edit self, folder: Str) {
+  gone = @folders.swap_remove(folder) else return
+  if gone.watch is some(id) and edit @watches.get(id) is some(folders) {
+    _ = folders.swap_remove(folder)
+    if folders.is_empty() { _ = @watches.swap_remove(id) }
+  }
+
+  for child in gone.children { @forget(child) }
+}
+
+// The folder is watched before it's listed, so no file can arrive between the two.
+fn Search.enter(
+  edit self,
+  events: Events,
+  folder: Str,
+  progress: Progress,
+  edit found: List<Text>,
+) {
   is_output = @is_output(folder) catch error { return @note(error) }
   if is_output { return }
+
+  watch = events.watch(spelled(folder))
+  if @folders.get(folder) is some(known) and (known.watch != watch or known.progress != progress) {
+    @forget(folder)
+  }
+
+  edit here = @folders.get_or_insert(folder, Folder { watch, progress, scan: @scans })
+  here.scan = @scans
+  if watch is some(id) { @watches.get_or_insert(id, Set()).add(folder) }
 
   var listed = List<Text>()
   if @pattern.has_star_next(progress) {
@@ -42,16 +132,18 @@ fn Search.enter(edit self, folder: Str, progress: Progress, edit found: List<Tex
   }
 
   plain = @pattern.plain_names(progress).filter(name => not listed.has(name))
-  for name in listed { @visit(folder, progress, name, true, edit found) }
-  for name in Set.of(plain) { @visit(folder, progress, name, false, edit found) }
+  for name in listed { @visit(events, folder, progress, name, true, edit found) }
+  for name in Set.of(plain) { @visit(events, folder, progress, name, false, edit found) }
 }
 
+// `was_seen` means that a listing or an event had this name.
 fn Search.visit(
   edit self,
+  events: Events,
   folder: Str,
   progress: Progress,
   name: Str,
-  is_listed: Bool,
+  was_seen: Bool,
   edit found: List<Text>,
 ) {
   is_match = @pattern.is_completed_by(progress, name)
@@ -59,14 +151,23 @@ fn Search.visit(
 
   path = "{folder}{name}"
   looked_up = @look_up(folder, name) catch error {
-    if is_match and is_listed and not leads_nowhere(error) { found.push(path) }
+    if is_match and was_seen and not leads_nowhere(error) { found.push(path) }
     return @note(error)
   }
 
   entry = looked_up else return
   if is_match and entry.kind is :file { found.push(path) }
   inside = @pattern.enter(progress, name, entry.is_link)
-  if entry.kind is :folder and not inside.is_empty() { @enter("{path}/", inside, edit found) }
+
+  // Far from here, a change to where a link leads could bring members, or make it one.
+  if entry.is_link and (not inside.is_empty() or (is_match and entry.kind is not :file)) {
+    for step in events.follow(path).steps { @links.get_or_insert(step, Set()).add(path) }
+  }
+
+  if entry.kind is :folder and not inside.is_empty() {
+    if edit @folders.get(folder) is some(parent) { parent.children.add("{path}/") }
+    @enter(events, "{path}/", inside, edit found)
+  }
 }
 
 // What has just gone has no members, and what this user may not see is passed over, as in a shell.
@@ -136,6 +237,8 @@ fn Search.is_own(self, folder: Str, name: Str) -> Bool {
     and io.stat(path_of(folder))?.is_same_file(output) == true
 }
 
-fn path_of(folder: Str) -> Path {
-  routes.path_of(if folder.is_empty() { "." } else { folder })
+fn spelled(folder: Str) -> Str {
+  if folder.is_empty() { "." } else { folder }
 }
+
+fn path_of(folder: Str) -> Path { routes.path_of(spelled(folder)) }

@@ -18,10 +18,15 @@ fn search_for(pattern: Str, output: Path = "out") -> Search {
   Search(pattern, Results.open(output).identity())
 }
 
+fn open_events() -> Events {
+  io.make_folders("/tmp/scratch")
+  Events.open("/tmp/scratch")
+}
+
 // Also checks that the two ways of finding a member agree.
 fn members(pattern: Str, output: Path = "out") -> Text {
   var search = search_for(pattern, output)
-  found = search.scan()
+  found = search.scan(open_events())
   expect found.all(path => search.has(path)) and search.problem is none
   found.sorted().join(" ")
 }
@@ -77,7 +82,7 @@ test "nor are they if the results are kept among the rooms, or moved" {
   expect members("rooms/**/*", output: "rooms") == "rooms/a.csv"
   var search = search_for("**/*.csv", output: "rooms")
   io.rename("rooms", "moved")
-  expect search.scan() == ["moved/a.csv"]
+  expect search.scan(open_events()) == ["moved/a.csv"]
 }
 
 test "a folder that may not be listed is passed over, and a file that may not be read isn't" {
@@ -93,6 +98,94 @@ test "a folder that fails to be listed isn't taken for an empty one" {
   create("rooms/a")
   var search = search_for("rooms/*")
   Fs.list.answer_next(each(:failed(:other), :timed_out))
-  expect search.scan().is_empty() and search.problem is not none
-  expect search.scan() == ["rooms/a"] and search.problem is none
+  expect search.scan(open_events()).is_empty() and search.problem is not none
+  expect search.scan(open_events()) == ["rooms/a"] and search.problem is none
+}
+
+type Watching { search: Search, events: Events }
+
+fn watching(pattern: Str) -> Watching {
+  var search = search_for(pattern)
+  events = open_events()
+  _ = search.scan(events)
+  Watching { search, events }
+}
+
+fn Watching.arrivals(edit self) -> Text {
+  @events.catch_up((change, _) => @search.hear(change))
+  Set.of(@search.take_arrivals(@events)).keys().sorted().join(" ")
+}
+
+type Way = created | renamed | hard_link | link | broken_link
+
+test "a file arrives however it comes, and even if it has gone again" {
+  create("rooms/notes")
+  var rooms = watching("rooms/*.csv")
+  match each(Way.all) {
+    :created => io.create_new("rooms/a.csv", none).close()
+    :renamed => io.rename("rooms/notes", "rooms/a.csv")
+    :hard_link => file_details.make_hard_link("rooms/notes", "rooms/a.csv")
+    :link => file_details.make_symlink("notes", "rooms/a.csv")
+    :broken_link => file_details.make_symlink("nothing", "rooms/a.csv")
+  }
+
+  if each(false, true) { io.remove("rooms/a.csv") }
+  if each(false, true) { io.rename("rooms", "away") }
+  expect rooms.arrivals() == "rooms/a.csv" and rooms.arrivals() == ""
+}
+
+test "nothing else arrives" {
+  var rooms = watching("**/*.csv")
+  create("a.csv~ .a.csv .old/a.csv old.csv/notes out/result-0001/a.csv")
+  file_details.make_pipe("pipe.csv", 0o644)
+  file_details.make_symlink(".old", "link.csv")
+  io.make_folders("brief.csv")
+  io.remove("brief.csv")
+  expect rooms.arrivals() == ""
+}
+
+test "a new folder brings its members, and is watched until it leaves" {
+  create("site/hall spare/f2/east/a")
+  var site = watching("site/**/*")
+  io.rename("spare/f2", "site/f2")
+  expect site.arrivals() == "site/f2/east/a"
+  create("site/f2/east/b")
+  io.rename(each("site/f2", "site"), "spare/f2")
+  create("spare/f2/east/c spare/f2/f2/east/c")
+  expect site.arrivals() == "site/f2/east/b"
+}
+
+test "a base that's made later is found" {
+  var rooms = watching("site/rooms/*")
+  create("site/rooms/a")
+  expect rooms.arrivals() == "site/rooms/a"
+}
+
+test "a link on the way is followed to its new target, and its old one no longer matters" {
+  create("may/a june/b")
+  file_details.make_symlink("may", "month")
+  file_details.make_symlink("month", "latest")
+  var latest = watching(each("latest/*", "l*/*"))
+  file_details.make_symlink("june", "new")
+  io.rename("new", "month")
+  create("may/c")
+  expect latest.arrivals() == "latest/b"
+}
+
+test "a folder that leaves with no event no longer matters after two scans" {
+  create("site/f1/notes")
+  var site = watching("site/*/*.csv")
+  io.rename("site/f1", "f1")
+  site.events.catch_up((_, _) => {})
+  for _ in 0..2 { _ = site.search.scan(site.events) }
+  create("f1/a.csv")
+  expect site.arrivals() == ""
+}
+
+test "if events are lost, all of the members are found again" {
+  var rooms = watching("**/*.csv")
+  create("rooms/a.csv")
+  rooms.events.catch_up((_, _) => {})
+  Watch.emit(-1, :events_lost, false, 0, [])
+  expect rooms.arrivals() == "rooms/a.csv"
 }
