@@ -12,15 +12,34 @@ pub Verdict is Json
 
 pub type Attempt {
   pub readonly restarts_left: Size,
-  pub readonly inputs: List<History>,  // in the order that they were declared
+  pub readonly inputs: List<History>,  // in the watcher's order
+}
+
+pub spec fn Attempt.starts_from(self, versions: [Version]) -> Bool {
+  @inputs.size == versions.size and every at, version in versions { @inputs[at].first == version }
 }
 
 pub fn Attempt.new(versions: [Version], restarts_left: Size) -> Attempt {
   claim result.restarts_left == restarts_left
-  claim result.inputs.map(input => input.first) == versions
+  claim result.starts_from(versions)
   claim result.verdict() is :current
 
   Attempt { restarts_left, inputs: versions.map(version => History.new(version)) }
+}
+
+// Makes a place for a file that was added during the attempt, and so has no starting version.
+pub fn Attempt.make_room(edit self, input: Size) {
+  claim @restarts_left == old @restarts_left and @verdict() == (old self).verdict()
+  claim @inputs.size == max(old @inputs.size, input + 1)
+  claim every at, history in @inputs {
+    if at < old @inputs.size {
+      identical(history, (old @inputs)[at])
+    } else {
+      history.first is none
+    }
+  }
+
+  while @inputs.size <= input { @inputs.push(History.new(none)) }
 }
 
 pub fn Attempt.record(edit self, input: Size, sighting: Sighting) -> Kind {

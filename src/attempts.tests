@@ -44,3 +44,11 @@ test "an attempt is current just if every reading had the first value" (
   is_unchanged = readings.all(((_, contents)) => contents?.value == false)
   expect attempt.verdict() == if is_unchanged { :current } else { :stale }
 }
+
+test "a file that's added makes the result stale, even if it leaves again" {
+  var attempt = Attempt.new([version(original)], 0)
+  attempt.make_room(1)
+  expect attempt.record(1, Sighting { ..seen(original), has_joined: true }) == :added
+  expect attempt.record(1, seen(none)) == :gone
+  expect attempt.verdict() == :stale and attempt.inputs[1].first is none
+}

@@ -13,8 +13,14 @@ pub type Missed =
   | burst     // it was saved several times, too quickly to read each one
   | anything  // it was saved while the watch was behind
 
-// A new reading of an input, which has no version if it's missing or can't be read.
-pub data Sighting { at: Moment, version: Version?, missed: Missed = :nothing }
+// A new reading of an input, which has no version if it's missing or can't be read. `has_joined`
+// means that the file became a member of a pattern since the reading before.
+pub data Sighting {
+  at: Moment,
+  version: Version?,
+  missed: Missed = :nothing,
+  has_joined: Bool = false,
+}
 
 pub table Kind  | is_meaningful: Bool | description: LogLine {
   touched       | false               | "touched, with the same contents"
@@ -23,6 +29,7 @@ pub table Kind  | is_meaningful: Bool | description: LogLine {
   changed       | true                | "changed"
   gone          | true                | "is missing or unreadable"
   unread        | true                | "was overwritten before a save could be read"
+  added         | true                | "was added"
 }
 
 pub Kind is Json
@@ -36,9 +43,14 @@ pub fn classify(before: Version?, sighting: Sighting) -> Kind {
       and sighting.missed is not :anything
   }
 
-  // Such an edit is ignored if every save was read, or if a burst of saves ended in new comments.
+  // A file that joins a pattern is a change, whatever it holds.
+  claim (result is :added) == sighting.has_joined
+  claim if sighting.has_joined { result.is_meaningful }
+
+  // Otherwise, such an edit is ignored if every save was read, or if a burst of saves ended in new
+  // comments.
   claim if before is some(was) and sighting.version is some(now) and now.meaning == was.meaning {
-    match sighting.missed {
+    sighting.has_joined or match sighting.missed {
       :nothing => not result.is_meaningful
       :burst => result.is_meaningful == (now.sha256 == was.sha256)
       :anything => result.is_meaningful
@@ -53,6 +65,7 @@ pub fn classify(before: Version?, sighting: Sighting) -> Kind {
       and now.file == was.file
   }
 
+  if sighting.has_joined { return :added }
   now = sighting.version else return :gone
   was = before else return :changed
   if now.meaning != was.meaning { return :changed }

@@ -21,3 +21,8 @@ test "saves that weren't read count as a change, unless a burst ended in new com
   expect kind(Version { ..first, sha256: "2" }, :anything) == :unread
   expect kind(Version { ..first, sha256: "2" }, :burst) == :comments_only
 }
+
+test "a file that joins a pattern was added, whether or not it could be read" {
+  joined = Sighting { at: Moment.epoch(), version: each(none, some(first)), has_joined: true }
+  expect classify(each(none, some(first)), joined) == :added
+}

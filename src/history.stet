@@ -5,7 +5,7 @@ import ./edits { Kind, Sighting, Version }
 pub data Edit is Json { seen: Moment, kind: Kind, version: Version? }
 
 pub type History {
-  pub readonly first: Version,
+  pub readonly first: Version?,         // none for a file that was added during the attempt
   pub readonly edits: List<Edit> = [],  // all but the touches
   pub readonly has_changed: Bool = false,
   latest: Version?,
@@ -13,7 +13,7 @@ pub type History {
 }
   // An unchanged input meant the same every time that it was seen, and not just the last time.
   claim @has_changed or every sighting in @sightings { agrees(@first, sighting) }
-  claim @has_changed or (@latest is some(latest) and latest.meaning == @first.meaning)
+  claim @has_changed or @latest?.meaning == @first?.meaning
   claim @has_changed == @edits.any(each => each.kind.is_meaningful)
 
   // Every version that was seen is listed.
@@ -22,20 +22,22 @@ pub type History {
     if sighting.version is some(seen) { is_listed(@first, @edits, seen) }
   }
 
-pub spec fn agrees(first: Version, sighting: Sighting) -> Bool {
+pub spec fn agrees(first: Version?, sighting: Sighting) -> Bool {
   sighting.version is some(seen)
-    and seen.meaning == first.meaning
+    and first is some(start)
+    and seen.meaning == start.meaning
     and sighting.missed is not :anything
+    and not sighting.has_joined
 }
 
 spec fn is_same(a: Version, b: Version) -> Bool { a.sha256 == b.sha256 and a.file == b.file }
 
-pub spec fn is_listed(first: Version, listed: [Edit], version: Version) -> Bool {
-  is_same(first, version)
+pub spec fn is_listed(first: Version?, listed: [Edit], version: Version) -> Bool {
+  (first is some(start) and is_same(start, version))
     or any each in listed { each.version is some(other) and is_same(other, version) }
 }
 
-pub fn History.new(first: Version) -> History {
+pub fn History.new(first: Version?) -> History {
   claim result.first == first and not result.has_changed
 
   History { first, latest: first }

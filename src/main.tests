@@ -7,6 +7,7 @@ import sha256
 import sim
 import unix
 import server/scenarios { CommandResult, HostProcess, main_host, run_command, start_command, wait }
+import ./edits
 
 const inputs = "-o out --input walls --commented # rooms"
 
@@ -44,10 +45,14 @@ fn manifest_in(result: Str) -> manifest.Manifest {
   json.decode<manifest.Manifest>(contents("out/{result}/inputs.json") else panic("no {result}"))
 }
 
+fn first_version(entry: manifest.Entry) -> edits.Version {
+  entry.first() else panic("{entry.path} has no starting version")
+}
+
 // The hashes that a result lists for rooms.
 fn rooms_in(result: Str) -> List<Text> {
   entry = copy manifest_in(result).inputs[1]
-  [entry.version.sha256] + entry.edits.map(each => each.version?.sha256 else "gone")
+  [first_version(entry).sha256] + entry.edits.map(each => each.version?.sha256 else "gone")
 }
 
 test "an undisturbed run is current, and lists its inputs" {
@@ -55,8 +60,8 @@ test "an undisturbed run is current, and lists its inputs" {
     expect run_command("{inputs} calc -x") == CommandResult { stdout: "current out/result-0001\n" }
     listed = manifest_in("last-good")
     expect listed.label == :current and listed.run.command == ["calc", "-x"]
-    expect listed.inputs.map(entry => entry.version.file) == ["/here/walls", "/here/rooms"]
-    expect listed.inputs.map(entry => entry.version.sha256) == [hash("2\n"), hash("1\n")]
+    expect listed.inputs.map(entry => first_version(entry).file) == ["/here/walls", "/here/rooms"]
+    expect listed.inputs.map(entry => first_version(entry).sha256) == [hash("2\n"), hash("1\n")]
   })
 }
 
@@ -192,7 +197,8 @@ test "touches and comment edits don't lengthen the wait before a restart" {
     expect Exec.calls.size == 1
     wait(1s)
     expect Exec.calls.size == 2 and process.wait_for_exit(2m) == 0
-    expect manifest_in("last-good").inputs.any(entry => entry.version.sha256 == hash(harmless.text))
+    expect manifest_in("last-good").inputs
+      .any(entry => first_version(entry).sha256 == hash(harmless.text))
   })
 }
 
@@ -450,7 +456,7 @@ test "whenever a change comes, a current result has it, or was checked before it
     listed = manifest_in("last-good")
     is_too_late = changed_at.map(time => time > listed.run.checked) else true
     expected = if is_too_late { "2\n" } else { "33\n" }
-    expect listed.inputs[0].version.sha256 == hash(expected)
+    expect first_version(listed.inputs[0]).sha256 == hash(expected)
     expect contents("out/last-good/inputs/1/walls") == expected
   })
 }

@@ -5,8 +5,13 @@ import ./comments
 import ./edits { Version }
 import ./history { Edit }
 
-// An input as the user declared it. `copied_to` is the place in the result for a copy of it.
-pub data Input { path: Text, comments: comments.Style? = none, copied_to: Text? = none }
+// A file or a pattern as the user declared it, or a member of a pattern.
+pub data Input {
+  path: Text,
+  comments: comments.Style? = none,
+  copied_to: Text? = none,  // the place in the result for its copy, or for a pattern's copies
+  pattern: Text? = none,    // the one that it's a member of
+}
 
 // How an attempt was run. Every edit of its inputs up to `checked` was read.
 pub data Run is Json {
@@ -19,11 +24,15 @@ pub data Run is Json {
 
 pub data Entry is Json {
   path: Text,
+  pattern: Text?,
   comments: comments.Style?,
   copied_to: Text?,
-  version: Version,   // when the calculation started
-  edits: List<Edit>,  // what was seen after that
+  version: Version??,  // The second ? has a none written as null, where the others are left out.
+  edits: List<Edit>,   // what was seen after the start
 }
+
+// The version when the calculation started, unless the file was added after that.
+pub fn Entry.first(self) -> Version? { try @version }
 
 pub type Manifest {
   pub readonly label: Verdict,
@@ -41,17 +50,19 @@ pub fn Manifest.new(attempt: Attempt, declared: [Input], take run: Run) -> Manif
   claim result.inputs.size == declared.size
   claim every at, entry in result.inputs {
     entry.path == declared[at].path
+      and entry.pattern == declared[at].pattern
       and entry.comments == declared[at].comments
-      and entry.copied_to == declared[at].copied_to
-      and entry.version == attempt.inputs[at].first
+      and entry.copied_to == if entry.first() is none { none } else { declared[at].copied_to }
+      and entry.first() == attempt.inputs[at].first
       and entry.edits == attempt.inputs[at].edits
   }
 
   inputs = List.filled_by(declared.size, at => Entry {
     path: declared[at].path,
+    pattern: declared[at].pattern,
     comments: declared[at].comments,
-    copied_to: declared[at].copied_to,
-    version: attempt.inputs[at].first,
+    copied_to: if attempt.inputs[at].first is none { none } else { declared[at].copied_to },
+    version: some(attempt.inputs[at].first),
     edits: attempt.inputs[at].edits,
   })
 

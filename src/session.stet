@@ -35,7 +35,7 @@ pub fn run(plan: Plan, store: Results) -> Outcome {
   claim before run_attempt(_, _, _, _, fresh) {
     settle.calls.size == run_attempt.calls.size + 1
       and last settle returned versions
-      and fresh.inputs.map(input => input.first) == versions
+      and fresh.starts_from(versions)
   }
 
   // Each attempt gets a new draft, so no result has any output of an abandoned one.
@@ -123,9 +123,9 @@ spec fn no_change_was_seen() -> Bool {
 spec fn reflects(listed: Manifest, seen: [(Size, Sighting)]) -> Bool {
   every (at, sighting) in seen {
     listed.inputs.get(at) is some(entry)
-      and (listed.label is not :current or history.agrees(entry.version, sighting))
+      and (listed.label is not :current or history.agrees(entry.first(), sighting))
       and if sighting.version is some(version) {
-        history.is_listed(entry.version, entry.edits, version)
+        history.is_listed(entry.first(), entry.edits, version)
       }
   }
 }
@@ -160,7 +160,7 @@ fn run_attempt(
   // The result accounts for the starting versions, and for all that the watcher reported.
   claim before Results.publish(_, _, listed) {
     listed.inputs.size == fresh.inputs.size
-      and every at, entry in listed.inputs { entry.version == fresh.inputs[at].first }
+      and every at, entry in listed.inputs { entry.first() == fresh.inputs[at].first }
       and Watcher.read_all returned _
       and every Watcher.look returned seen { reflects(listed, seen) }
       and every Watcher.read_all returned seen { reflects(listed, seen) }
