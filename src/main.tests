@@ -353,12 +353,13 @@ test "a second run can't use the same results folder" {
   })
 }
 
-table Mistake | arguments: Str                      | message: Str {
-  no_inputs   | "-o out calc"                       | "at least one input is needed"
-  missing     | "-o out -i doors calc"              | "doors\": no such file or folder"
-  folder      | "-o out -i . calc"                  | "folder"
-  bad_copy    | `-o out -i walls calc {copy:doors}` | "isn't a declared input"
-  no_program  | "-o out -i walls gone"              | "can't start gone"
+table Mistake | arguments: Str                        | message: Str {
+  no_inputs   | "-o out calc"                         | "at least one input is needed"
+  missing     | "-o out -i doors calc"                | "doors\": no such file or folder"
+  folder      | "-o out -i . calc"                    | "folder"
+  bad_copy    | `-o out -i walls calc {copy:doors}`   | "isn't a declared input"
+  no_members  | "-o out -i walls -i doors/*.csv calc" | "doors/*.csv\": no such file"
+  no_program  | "-o out -i walls gone"                | "can't start gone"
 }
 
 test "a run that can't begin says why" {
@@ -486,5 +487,218 @@ test "whatever fails, the last good result is whole, and isn't from an abandoned
     expect manifest_in("last-good").label == :current
     expect listed == [hash("6\n")] or (listed == [hash("1\n")] and code != 0)
     expect run_command(command).exit_code == 0
+  })
+}
+
+// Does each of the commands, which are like "put a; mv a b", with no time between them.
+fn act(commands: Str) {
+  main_host().run_function(
+    () => for command in commands.split(';') {
+      obey(command.words().list()) catch error { panic("{command}: {error}") }
+    }
+  )
+}
+
+fn obey(words: [Str]) {
+  path = routes.path_of(words[words.size - 1])
+  if words[words.size - 1].cut_last('/') is (folder, some(_)) {
+    io.make_folders(routes.path_of(folder))
+  }
+
+  match words {
+    ["put", _] => io.save(path, "1\n")
+    ["put", text, _] => io.save(path, text.replace(",", "\n"))
+    ["mv", from, _] => io.rename(routes.path_of(from), path)
+    ["ln", target, _] => file_details.make_symlink(routes.path_of(target), path)
+    ["rm", _] => io.remove_tree(path)
+    ["mkdir", _] => io.make_folders(path)
+    ["mkfifo", _] => file_details.make_pipe(path, 0o644)
+    else => panic("no such command")
+  }
+}
+
+const site = "-o out --commented # site/**/*.csv"
+
+fn start_site(options: Str = "", arguments: Str = "") -> HostProcess {
+  act("put site/b.csv; put site/f1/a.csv; put spare/f2/east/c.csv; put spare/d.csv")
+  process = start_command("{site} {options} calc {arguments}")
+  wait(10s)
+  process
+}
+
+// The paths that a result lists with a starting version.
+fn started_with(result: Str) -> Text {
+  entries = manifest_in(result).inputs.filter(entry => entry.first() is not none)
+  entries.map(entry => entry.path).join(" ")
+}
+
+// `left` is the members afterward, below site/.
+table Move     | commands: Str                                  | is_added: Bool | left: Str {
+  created      | "put site/C.csv"                               | true           | "C.csv b.csv f1/a.csv"
+  moved_in     | "mv spare/d.csv site/f1/d.csv"                 | true           | "b.csv f1/a.csv f1/d.csv"
+  linked       | "ln ../spare/d.csv site/d.csv"                 | true           | "b.csv d.csv f1/a.csv"
+  with_folder  | "mv spare/f2 site/f2"                          | true           | "b.csv f1/a.csv f2/east/c.csv"
+  brief        | "put site/c.csv; rm site/c.csv"                | true           | "b.csv f1/a.csv"
+  temporary    | "put site/new.csv; mv site/new.csv site/b.csv" | true           | "b.csv f1/a.csv"
+  renamed      | "mv site/b.csv site/z.csv"                     | true           | "f1/a.csv z.csv"
+  removed      | "rm site/b.csv"                                | false          | "f1/a.csv"
+  folder_left  | "mv site/f1 spare/f1"                          | false          | "b.csv"
+  now_a_pipe   | "rm site/b.csv; mkfifo site/b.csv"             | false          | "f1/a.csv"
+  now_a_folder | "rm site/b.csv; mkdir site/b.csv"              | false          | "f1/a.csv"
+  behind_link  | "mv site/f1 spare/f1; ln ../spare/f1 site/f1"  | false          | "b.csv"
+}
+
+test "a room that comes or goes causes one restart, with the members of that moment" {
+  with_tool(() => {
+    process = start_site()
+    move = each(Move.all)
+    act(move.commands)
+    wait(1900ms)
+    expect Exec.signals.has(:term) and Exec.calls.size == 1
+    expect process.wait_for_exit(2m) == 0 and Exec.calls.size == 2
+    expect process.stderr().contains("was added") == move.is_added
+    expect not process.stderr().contains("waiting for")
+    expect started_with("last-good").replace("site/", "") == move.left
+    expect manifest_in("last-good").inputs.all(entry => {
+      entry.pattern == "site/**/*.csv" and entry.comments?.marker == "#" and entry.edits.is_empty()
+    })
+  })
+}
+
+test "with no restart left, it makes the result stale, even as the calculation ends" {
+  with_tool(() => {
+    process = start_site("--restarts 0")
+    wait(each(0s, 49900ms))
+    act(each(Move.all).commands)
+    expect process.wait_for_exit(2m) == 3
+    expect started_with("result-0001-stale") == "site/b.csv site/f1/a.csv"
+  })
+}
+
+test "a stale result lists what came and went, with each version that could be read" {
+  with_tool(() => {
+    process = start_site("--restarts 0")
+    act("put 7 site/c.csv; ln nowhere site/d.csv; mv site/b.csv away")
+    wait(1s)
+    act("rm site/c.csv; rm site/d.csv; mv away site/b.csv")
+    expect process.wait_for_exit(2m) == 3
+    listed = manifest_in("result-0001-stale").inputs.map(entry => {
+      (
+        entry.path,
+        entry.first()?.sha256,
+        entry.edits.map(each => (each.kind, each.version?.sha256)),
+      )
+    })
+
+    expect listed == [
+      ("site/b.csv", hash("1\n"), [(:gone, none), (:added, hash("1\n"))]),
+      ("site/f1/a.csv", hash("1\n"), []),
+      ("site/c.csv", none, [(:added, hash("7")), (:gone, none)]),
+      ("site/d.csv", none, [(:added, none), (:gone, none)]),
+    ]
+  })
+}
+
+table Bystander  | commands: Str {
+  backups        | "put site/.b.csv.swp; ln nowhere site/.#b.csv; put site/b.csv~"
+  folders        | "mkdir site/old.csv; put site/f3/notes; mkdir site/f4; rm site/f4"
+  hidden         | "mv spare/f2 site/.f2"
+  linked_folder  | "ln ../spare site/spare.csv"
+  pipe           | "mkfifo site/pipe.csv"
+  comment        | "put #,1 site/f1/a.csv"
+  replaced       | "mv site/f1/a.csv site/f1/a.csv~; put site/f1/a.csv"
+  swapped_folder | "put spare/f1/a.csv; mv site/f1 spare/old; mv spare/f1 site/f1"
+}
+
+test "other files, and saves that change nothing, cause no restart and lengthen no wait" {
+  with_tool(() => {
+    process = start_site("--settle 5s")
+    is_waiting = each(false, true)
+    if is_waiting { act("put 2 site/b.csv") }
+    wait(4900ms)
+    act(each(Bystander.all).commands)
+    wait(200ms)
+    starts = if is_waiting { 2 } else { 1 }
+    expect Exec.calls.size == starts
+    expect process.wait_for_exit(2m) == 0 and Exec.calls.size == starts
+  })
+}
+
+test "a room that comes or goes starts the wait over" {
+  with_tool(() => {
+    process = start_site("--settle 5s")
+    act("put 2 site/b.csv")
+    wait(4900ms)
+    move = each(Move.all)
+    act(move.commands)
+    wait(4900ms)
+    expect Exec.calls.size == 1
+    wait(1s)
+    expect Exec.calls.size == 2 and process.wait_for_exit(2m) == 0 and Exec.calls.size == 2
+    expect process.stderr().contains("was added") == move.is_added
+  })
+}
+
+test "a member that has left no longer matters, wherever it went" {
+  with_tool(() => {
+    process = start_site()
+    act("mv site/f1 spare/f1; ln ../spare/f1 site/f1")
+    wait(10s)
+    act("put 2 spare/f1/a.csv; put spare/f1/new.csv")
+    expect process.wait_for_exit(2m) == 0 and Exec.calls.size == 2
+  })
+}
+
+// Something that a restart waits for, and how it's put right.
+table Lack    | options: Str    | commands: Str           | name: Str       | repair: Str {
+  no_members  | ""              | "rm site"               | "site/**/*.csv" | "put site/f9/a.csv"
+  named       | "-i site/b.csv" | "rm site/b.csv"         | "site/b.csv"    | "put site/b.csv"
+  broken_link | ""              | "ln nowhere site/c.csv" | "site/c.csv"    | "rm site/c.csv"
+}
+
+test "a restart waits for an empty pattern, or a member that's named or broken, but not forever" {
+  with_tool(() => {
+    lack = each(Lack.all)
+    process = start_site("--max-wait 1m {lack.options}")
+    act(lack.commands)
+    wait(30s)
+    expect Exec.calls.size == 1 and process.exit_code() is none
+    expect process.stderr().count(`waiting for "site/**/*.csv"`)
+      == if lack is :no_members { 1 } else { 0 }
+    if each(true, false) {
+      act(lack.repair)
+      wait(1900ms)
+      expect Exec.calls.size == 1 and process.wait_for_exit(2m) == 0
+    } else {
+      expect process.wait_for_exit(1m) == 4
+      expect process.stderr().contains("{lack.name}\": no such file")
+    }
+  })
+}
+
+test "a member that can't be read at the start is named" {
+  with_tool(() => {
+    act("put site/a.csv; ln nowhere site/b.csv")
+    result = run_command("{site} calc")
+    expect result.exit_code == 2 and result.stderr.contains("site/b.csv")
+  })
+}
+
+test "a member is held to the stricter of two declarations" {
+  with_tool(() => {
+    process = start_site("--restarts 0 -i {each("site/b.csv", "site/*", "site/**/*.csv")}")
+    act("put #,1 site/b.csv")
+    expect process.wait_for_exit(2m) == 3
+  })
+}
+
+test "a folder that can't be searched at the last look makes no result, unless it recovers" {
+  with_tool(() => {
+    process = start_site()
+    wait(49900ms)
+    recovers = each(true, false)
+    for _ in 0..(if recovers { 20 } else { 1000 }) { Fs.list.answer_next(:failed(:other)) }
+    expect process.wait_for_exit(2m) == if recovers { 0 } else { 2 }
+    expect process.stderr().contains("site") == not recovers
   })
 }

@@ -10,7 +10,7 @@ import ./history
 import ./manifest { Input, Manifest }
 import ./results { Draft, Results }
 import ./suspension
-import ./watcher { Watcher }
+import ./watcher { Lineup, Watcher }
 
 pub data Plan {
   inputs: List<Input>,
@@ -32,21 +32,22 @@ pub fn run(plan: Plan, store: Results) -> Outcome {
 
   // Each attempt starts from what a wait of its own returned, and only the first wait is short.
   claim before settle(_, _, _, quiet) { quiet == plan.settle or not run_attempt called }
-  claim before run_attempt(_, _, _, _, fresh) {
+  claim before run_attempt(_, _, _, _, starting, fresh) {
     settle.calls.size == run_attempt.calls.size + 1
-      and last settle returned versions
-      and fresh.starts_from(versions)
+      and last settle returned lineup
+      and starting == lineup.inputs
+      and fresh.starts_from(lineup.versions)
   }
 
   // Each attempt gets a new draft, so no result has any output of an abandoned one.
-  claim before run_attempt(_, _, draft, _, _) {
+  claim before run_attempt(_, _, draft, _, _, _) {
     Results.new_draft.calls.size == run_attempt.calls.size + 1
       and last Results.new_draft returned made
       and identical(made, draft)
   }
 
   // It may be restarted as long as the allowance lasts.
-  claim before run_attempt(_, _, _, _, fresh) {
+  claim before run_attempt(_, _, _, _, _, fresh) {
     fresh.restarts_left == plan.restarts - run_attempt.calls.size
   }
 
@@ -54,7 +55,7 @@ pub fn run(plan: Plan, store: Results) -> Outcome {
   claim never uses Results.publish except [run_attempt]
   claim never uses Results.point_last_good except [Results.publish]
 
-  var inputs = Watcher.start(plan.inputs, store.scratch())
+  var inputs = Watcher.start(plan.inputs, store.scratch(), store.identity())
   if inputs.problem() is some(error) { fail error }
 
   var restarts: Size = 0
@@ -63,17 +64,20 @@ pub fn run(plan: Plan, store: Results) -> Outcome {
     invariant Results.new_draft.calls.size == restarts and run_attempt.calls.size == restarts
 
     draft = store.new_draft()
-    versions = settle(plan, draft, edit inputs, if restarts == 0 { 0s } else { plan.settle })
-    attempt = Attempt.new(versions, plan.restarts - restarts)
-    if run_attempt(plan, store, draft, edit inputs, attempt) is some(outcome) { return outcome }
+    lineup = settle(plan, draft, edit inputs, if restarts == 0 { 0s } else { plan.settle })
+    attempt = Attempt.new(lineup.versions, plan.restarts - restarts)
+    if run_attempt(plan, store, draft, edit inputs, lineup.inputs, attempt) is some(outcome) {
+      return outcome
+    }
+
     restarts += 1
     Log.line("freshrun: restart {restarts} of {plan.restarts}, once the edits have settled")
   }
 }
 
-// Waits until every input can be read and none has changed for `quiet`, and returns their versions.
-// The draft then has the copies that were asked for.
-fn settle(plan: Plan, draft: Draft, edit inputs: Watcher, quiet: Duration) -> List<Version> {
+// Waits until every input can be read and none has changed for `quiet`, and returns them as they
+// are. The draft then has the copies that were asked for.
+fn settle(plan: Plan, draft: Draft, edit inputs: Watcher, quiet: Duration) -> Lineup {
   // By the time that it returns, the last change that was seen is at least `quiet` ago.
   claim if succeeds and quiet > 0s {
     any Clock.monotonic returned now { now - inputs.last_change >= quiet }
@@ -81,26 +85,38 @@ fn settle(plan: Plan, draft: Draft, edit inputs: Watcher, quiet: Duration) -> Li
 
   // The copies are of the versions that it returns.
   claim if succeeds {
-    last copies.make(_, _, copied, _) returned true and copied == result
+    last copies.make(_, copied, versions, _) returned true
+      and copied == result.inputs
+      and versions == result.versions
   }
 
   deadline = suspension.running_time() + quiet + plan.max_wait
+  var empty_patterns = List<Text>()
   loop {
     inputs.catch_up()
 
     // Nothing is running, so these edits spoil nothing.
     for (at, sighting) in inputs.look() {
-      if sighting.version is none { Log.line("freshrun: waiting for {plan.inputs[at].path}") }
+      path = inputs.input(at).path
+      if sighting.has_joined { Log.line("freshrun: {path}: {edits.Kind.added.description}") }
+      if sighting.version is none and inputs.is_awaited(at) {
+        Log.line("freshrun: waiting for {path}")
+      }
+    }
+
+    logged = replace(edit empty_patterns, inputs.empty_patterns())
+    for pattern in empty_patterns {
+      if not logged.has(pattern) { Log.line("freshrun: waiting for {pattern}") }
     }
 
     now = Clock.monotonic()
     is_late = suspension.running_time() >= deadline
     left = inputs.last_change + quiet - now
-    if left <= 0s and inputs.versions() is some(versions) {
-      if not copies.make(draft, plan.inputs, versions, () => inputs.attend()) {
+    if left <= 0s and inputs.line_up() is some(lineup) {
+      if not copies.make(draft, lineup.inputs, lineup.versions, () => inputs.attend()) {
         _ = inputs.read_all()
       } else if quiet == 0s or is_still_quiet(edit inputs, now - quiet) {
-        return versions
+        return lineup
       }
     }
 
@@ -112,7 +128,7 @@ fn settle(plan: Plan, draft: Draft, edit inputs: Watcher, quiet: Duration) -> Li
 // Large copies take a while, and only the small inputs are read meanwhile.
 fn is_still_quiet(edit inputs: Watcher, since: MonotonicTime) -> Bool {
   inputs.check()
-  inputs.last_change <= since
+  inputs.last_change <= since and inputs.search_failure is none
 }
 
 spec fn no_change_was_seen() -> Bool {
@@ -136,6 +152,7 @@ fn run_attempt(
   store: Results,
   draft: Draft,
   edit inputs: Watcher,
+  starting: [Input],
   take fresh: Attempt,
 ) -> Outcome? {
   claim Calculation.start.calls.size <= 1
@@ -159,8 +176,8 @@ fn run_attempt(
 
   // The result accounts for the starting versions, and for all that the watcher reported.
   claim before Results.publish(_, _, listed) {
-    listed.inputs.size == fresh.inputs.size
-      and every at, entry in listed.inputs { entry.first() == fresh.inputs[at].first }
+    listed.inputs.size >= fresh.inputs.size
+      and every at, entry in listed.inputs { entry.first() == fresh.inputs.get(at)?.first }
       and Watcher.read_all returned _
       and every Watcher.look returned seen { reflects(listed, seen) }
       and every Watcher.read_all returned seen { reflects(listed, seen) }
@@ -188,9 +205,7 @@ fn run_attempt(
   var attempt = fresh
   started = Clock.now()
   process = plan.calculation.start(draft, plan.inputs)
-  ended = process.limit_leftovers(
-    () => supervise(plan, process, edit inputs, edit attempt)
-  ) catch error {
+  ended = process.limit_leftovers(() => supervise(process, edit inputs, edit attempt)) catch error {
     process.stop()
     fail error
   }
@@ -205,7 +220,10 @@ fn run_attempt(
 
   ending = ended else fail Interrupted {}
   if ending is not :succeeded { return :failed(ending, draft.path) }
-  listed = Manifest(attempt, plan.inputs, manifest.Run {
+  if attempt.verdict() is :current and inputs.search_failure is some(error) { fail error }
+
+  known = List.filled_by(attempt.inputs.size, at => copy (starting.get(at) else inputs.input(at)))
+  listed = Manifest(attempt, known, manifest.Run {
     command: plan.calculation.words(),
     folder: io.real_path("."),
     attempt: plan.restarts - attempt.restarts_left + 1,
@@ -223,8 +241,13 @@ spec fn remembers_changes(earlier: Attempt, later: Attempt) -> Bool {
 }
 
 spec fn extends(earlier: Attempt, later: Attempt) -> Bool {
-  later.inputs.size == earlier.inputs.size and every at, was in earlier.inputs {
-    later.inputs[at].first == was.first and was.sightings.is_prefix_of(later.inputs[at].sightings)
+  later.inputs.size >= earlier.inputs.size and every at, now in later.inputs {
+    if at < earlier.inputs.size {
+      now.first == earlier.inputs[at].first
+        and earlier.inputs[at].sightings.is_prefix_of(now.sightings)
+    } else {
+      now.first is none
+    }
   }
 }
 
@@ -236,7 +259,7 @@ spec fn has_recorded(attempt: Attempt, seen: [(Size, Sighting)]) -> Bool {
 
 // Records the edits until the calculation has ended, and then reads every input once more. Returns
 // none, with the calculation still running, if a restart is called for or the task is canceled.
-fn supervise(plan: Plan, process: Process, edit inputs: Watcher, edit attempt: Attempt) -> Ending? {
+fn supervise(process: Process, edit inputs: Watcher, edit attempt: Attempt) -> Ending? {
   claim remembers_changes(old attempt, attempt)
   claim extends(old attempt, attempt)
   claim every Watcher.look returned seen { has_recorded(attempt, seen) }
@@ -248,21 +271,24 @@ fn supervise(plan: Plan, process: Process, edit inputs: Watcher, edit attempt: A
   while not process.has_ended() {
     tasks.cancel_when(() => inputs.wait(), () => process.wait())
     if tasks.is_canceled() { return none }
-    record(plan, inputs.look(), edit attempt)
+    seen = inputs.look()
+    record(inputs, seen, edit attempt)
     if attempt.verdict() is :restart { return none }
   }
 
   ending = try process.finish()
-  record(plan, inputs.read_all(), edit attempt)
+  seen = inputs.read_all()
+  record(inputs, seen, edit attempt)
   ending
 }
 
-fn record(plan: Plan, sightings: [(Size, Sighting)], edit attempt: Attempt) {
+fn record(inputs: Watcher, sightings: [(Size, Sighting)], edit attempt: Attempt) {
   claim remembers_changes(old attempt, attempt)
   claim Attempt.record.calls.size == sightings.size
   claim extends(old attempt, attempt) and has_recorded(attempt, sightings)
 
   for (at, sighting) in sightings {
+    attempt.make_room(at)
     kind = attempt.record(at, sighting)
     effect: LogLine = if not kind.is_meaningful {
       "ignored"
@@ -272,6 +298,6 @@ fn record(plan: Plan, sightings: [(Size, Sighting)], edit attempt: Attempt) {
       "no restart is left, so the result will be stale"
     }
 
-    Log.line("freshrun: {plan.inputs[at].path}: {kind.description}; {effect}")
+    Log.line("freshrun: {inputs.input(at).path}: {kind.description}; {effect}")
   }
 }

@@ -43,7 +43,7 @@ fn settle_with_late_save(text: Str) -> Settled {
   draft = store.new_draft()
   began = Clock.monotonic()
   var inputs = Watcher.start(plan.inputs, store.scratch())
-  (versions, _) = tasks.all(
+  (lineup, _) = tasks.all(
     () => with Disk = SlowDisk { delay: 200ms } { settle(plan, draft, edit inputs, plan.settle) },
     () => {
       _ = tasks.sleep(2100ms)
@@ -53,7 +53,7 @@ fn settle_with_late_save(text: Str) -> Settled {
 
   Settled {
     after: Clock.monotonic() - began,
-    sizes: versions.map(version => version.size),
+    sizes: lineup.versions.map(version => version.size),
     unlisted: inputs.look().map(((_, sighting)) => sighting.version?.size),
   }
 }
@@ -74,7 +74,7 @@ test "comment edits while the first copies are being made are ignored" {
   store = Results.open("out")
   draft = store.new_draft()
   var inputs = Watcher.start(plan.inputs, store.scratch())
-  (versions, _) = tasks.all(
+  (lineup, _) = tasks.all(
     () => with Disk = SlowDisk { crawls: true } { settle(plan, draft, edit inputs, 0s) },
     () => for text in ["#\n1\n", "##\n1\n"] {
       _ = tasks.sleep(1s)
@@ -82,8 +82,9 @@ test "comment edits while the first copies are being made are ignored" {
     },
   )
 
-  var attempt = Attempt.new(versions, 1)
-  record(plan, inputs.read_all(), edit attempt)
+  var attempt = Attempt.new(lineup.versions, 1)
+  seen = inputs.read_all()
+  record(inputs, seen, edit attempt)
   expect attempt.verdict() == :current and not attempt.inputs[1].edits.is_empty()
 }
 
@@ -93,7 +94,7 @@ test "a restart doesn't begin from a version that changed early in a long copy" 
   store = Results.open("out")
   draft = store.new_draft()
   var inputs = Watcher.start(plan.inputs, store.scratch())
-  (versions, _) = tasks.all(
+  (lineup, _) = tasks.all(
     () => with Disk = SlowDisk { crawls: true } { settle(plan, draft, edit inputs, plan.settle) },
     () => {
       _ = tasks.sleep(2100ms)
@@ -101,7 +102,7 @@ test "a restart doesn't begin from a version that changed early in a long copy" 
     },
   )
 
-  expect versions[1].size == 3 and inputs.look().is_empty()
+  expect lineup.versions[1].size == 3 and inputs.look().is_empty()
 }
 
 test "a change that only the copy shows is read, and copied again" {
@@ -110,6 +111,6 @@ test "a change that only the copy shows is read, and copied again" {
   draft = store.new_draft()
   var inputs = Watcher.start(plan.inputs, store.scratch())
   Fs.files["walls"] = copy "22\n".bytes
-  expect settle(plan, draft, edit inputs, 0s)[0].size == 3
+  expect settle(plan, draft, edit inputs, 0s).versions[0].size == 3
   expect io.read_text("{draft.path}/inputs/1/walls") == "22\n"
 }

@@ -1,13 +1,18 @@
 // Keeps track of the version that each input has, from the system's events and by polling.
+part members
+
 import io
+import system
 import tasks
 import unix
 import ./activity { Activity }
 import ./edits { Sighting, Version }
 import ./events { Events }
 import ./manifest { Input }
+import ./patterns
 import ./readings
 import ./routes { Route, Stamp, Step }
+import ./searches { Search }
 
 // Polling finds what sends no event, such as another machine's save to a network disk. It has to
 // come well within `activity.max_lapse`, or an idle watch would seem to be behind.
@@ -17,7 +22,10 @@ const retry_interval = 10ms
 // An input of this size can be read in the middle of other work, in a few hundredths of a second.
 const max_small_size = 4 * 1024 * 1024
 
-type Reading = found(readings.Found) | failed(io.Error)
+type Reading =
+  | found(readings.Found)
+  | failed(io.Error)
+  | absent  // it isn't a member of its pattern now, so nothing waits for it
 
 fn Reading.version(self) -> Version? {
   if self is :found(found) { found.version } else { none }
@@ -26,30 +34,48 @@ fn Reading.version(self) -> Version? {
 // An input as it was last read.
 type Known { reading: Reading, stamp: Stamp?, links: List<Stamp> }
 
-type Watched { input: Input, steps: List<Step> = [], known: Known? = none }
+type Watched {
+  input: Input,
+  declaration: Size,  // its position on the command line, or its pattern's
+  steps: List<Step> = [],
+  known: Known? = none,
+  has_joined: Bool = false,  // it has become a member, which is still to be reported
+}
 
 pub type Watcher {
   events: Events,
-  inputs: List<Watched>,
-  users: Map<Step, Set<Size>> = Map(),  // the inputs whose routes have each step
-  unread: Map<Size, Activity> = Map(),  // the inputs that have to be read again
+  declared: List<Input>,
+  searches: Map<Size, Search> = Map(),       // for each declaration that's a pattern
+  inputs: List<Watched> = [],                // Each keeps its position until the next `line_up`.
+  members: Map<(Size, Text), Size> = Map(),  // their positions, by declaration and path
+  users: Map<Step, Set<Size>> = Map(),       // the inputs whose routes have each step
+  unread: Map<Size, Activity> = Map(),       // the inputs that have to be read again
   seen: List<(Size, Sighting)> = [],
   last_poll: MonotonicTime,
   next_attention: MonotonicTime,
-  pub readonly last_change: MonotonicTime,  // when a meaningful edit was last seen
-  pub readonly checked: Moment,             // every edit before this has been read
+  pub readonly last_change: MonotonicTime,        // when a meaningful edit was last seen
+  pub readonly checked: Moment,                   // every edit before this has been read
+  pub readonly search_failure: io.Error? = none,  // unless this hid a new member
 }
 
-// Starts to watch the inputs, and reads each one.
-pub fn Watcher.start(declared: [Input], scratch: Path) -> Watcher {
+// Starts to watch the inputs, and reads each one. `output` is the results folder.
+pub fn Watcher.start(declared: [Input], scratch: Path, output: io.Stat? = none) -> Watcher {
   now = Clock.monotonic()
   var watcher = Watcher {
     events: Events.open(scratch),
-    inputs: declared.map(input => Watched { input }),
+    declared,
     last_poll: now,
     next_attention: now,
     last_change: now,
     checked: Clock.now(),
+  }
+
+  for declaration, input in declared {
+    if patterns.is_pattern(input.path) {
+      watcher.add_pattern(declaration, Search(input.path, output))
+    } else {
+      watcher.inputs.push(Watched { input, declaration })
+    }
   }
 
   _ = watcher.read_all()
@@ -60,13 +86,13 @@ pub fn Watcher.start(declared: [Input], scratch: Path) -> Watcher {
 pub fn Watcher.wait(edit self, limit: Duration = forever) {
   interval = if @unread.is_empty() { poll_interval } else { retry_interval }
   for change in @events.next(min(limit, interval)) {
-    hear(edit @unread, @users, @inputs.size, change, @events.date())
+    hear(edit @unread, edit @searches, @users, @inputs.size, change, @events.date())
   }
 }
 
 // Reads the inputs that may have been edited, and returns what's new, with each input's position.
 pub fn Watcher.look(edit self) -> List<(Size, Sighting)> {
-  if @events.is_behind() { @catch_up() }
+  if @events.is_behind() { @catch_up() } else { @admit_arrivals() }
   if Clock.monotonic() - @last_poll >= poll_interval { @poll() }
   for position, at in @unread.keys() {
     if position > 0 { @attend() }
@@ -84,6 +110,7 @@ pub fn Watcher.read_all(edit self) -> List<(Size, Sighting)> {
 
   // One input may have been saved while another was being read.
   @check()
+  @report_unread_arrivals()
   replace(edit @seen, [])
 }
 
@@ -93,6 +120,7 @@ pub fn Watcher.check(edit self) {
   @checked = Clock.now()
   @catch_up()
   @poll()
+  @search_failure = @retry_searches()
   @read_each(@unread.keys())
 }
 
@@ -113,28 +141,38 @@ fn Watcher.read_each(edit self, take positions: List<Size>) {
 
 // Returns each input's version, unless one is unreadable or in the middle of a save.
 pub fn Watcher.versions(self) -> List<Version>? {
-  if not @unread.is_empty() { return none }
+  if not @unread.is_empty() or @problem() is not none { return none }
   var versions = List<Version>()
-  for watched in @inputs { versions.push(try (try watched.known).reading.version()) }
+  for watched in @inputs {
+    if not watched.is_absent() { versions.push(try (try watched.known).reading.version()) }
+  }
+
   versions
 }
 
-// Returns why an input couldn't be read, if any couldn't.
+pub fn Watcher.input(self, at: Size) -> read Input { @inputs[at].input }
+
+// Whether a restart has to wait until this input can be read.
+pub fn Watcher.is_awaited(self, at: Size) -> Bool { @inputs[at].known?.reading is some(:failed(_)) }
+
+// Returns why an input couldn't be read or a pattern has no members, if that's so of any.
 pub fn Watcher.problem(self) -> io.Error? {
   for watched in @inputs {
     if watched.known?.reading is some(:failed(error)) { return error }
   }
 
-  none
+  @search_problem() else io.error(routes.path_of(try @empty_patterns().first()), :missing)
 }
 
 fn hear(
   edit unread: Map<Size, Activity>,
+  edit searches: Map<Size, Search>,
   users: Map<Step, Set<Size>>,
   input_count: Size,
   change: unix.Change,
   date: MonotonicTime,
 ) {
+  for _, edit search in searches { search.hear(change) }
   if change.kind is :events_lost {
     for at in 0..input_count { unread.get_or_insert(at, Activity()).hear(change, date) }
   } else if users.get(Step { watch: change.id, name: change.name }) is some(affected) {
@@ -144,17 +182,23 @@ fn hear(
 
 // Takes in every event so far, so that the next `look` is up to date.
 pub fn Watcher.catch_up(edit self) {
-  @events.catch_up((change, date) => hear(edit @unread, @users, @inputs.size, change, date))
+  @events.catch_up((change, date) => {
+    hear(edit @unread, edit @searches, @users, @inputs.size, change, date)
+  })
+
+  @admit_arrivals()
 }
 
 fn Watcher.poll(edit self) {
   for at, watched in @inputs {
-    known = watched.known else continue  // Its first reading is still to come.
+    known = watched.known else continue       // Its first reading is still to come.
+    if known.reading is :absent { continue }  // The scan finds it if it's back.
     is_as_read = known.reading is :found(_)
       and known.stamp == routes.stamp_of(routes.path_of(watched.input.path))
     if not is_as_read and not @unread.has(at) { @unread[at] = Activity() }
   }
 
+  @scan()
   @last_poll = Clock.monotonic()
 }
 
@@ -169,7 +213,13 @@ pub fn Watcher.attend(edit self, except: Size? = none) {
     // Many touched inputs mustn't hold up one that's being saved.
     is_due = @unread[at].upsets > 0 or Clock.monotonic() - began < retry_interval
     if at != except and is_due and is_small(@inputs[at].input) and @begin(at) is some(pass) {
-      _ = @conclude(pass, take_reading(pass.input, () => {}))
+      reading = if @is_input(at) {
+        take_reading(pass.input, () => {})
+      } else {
+        :absent
+      }
+
+      _ = @conclude(pass, reading)
     }
   }
 
@@ -183,6 +233,7 @@ fn is_small(input: Input) -> Bool {
 // Returns false if the input seems to be in the middle of a save, which still has time to finish.
 fn Watcher.try_reading(edit self, at: Size) -> Bool {
   pass = @begin(at) else return false
+  if not @is_input(at) { return @conclude(pass, :absent) }
   reading = take_reading(pass.input, () => @pause(pass)) catch WatchFailure { error } { fail error }
   @conclude(pass, reading)
 }
@@ -301,7 +352,12 @@ fn Watcher.conclude(edit self, pass: Pass, take reading: Reading) -> Bool {
     readings.has_writer(input) != true and routes.stamp_of(routes.path_of(input.path)) == stamp
   @catch_up()
   heard = copy (@unread.get(at) else panic("only an accepted reading removes an entry"))
-  has_vanished = reading is :failed(_) and @inputs[at].known?.reading is not some(:failed(_))
+  has_vanished = match reading {
+    :found(_) => false
+    :failed(_) => not @is_awaited(at)
+    :absent => not @inputs[at].is_absent()
+  }
+
   is_disturbed = not is_steady or heard.upsets != earlier.upsets or has_vanished
   if is_disturbed and not heard.is_overdue(began) and not is_past_change {
     @put_off(at)
@@ -309,6 +365,9 @@ fn Watcher.conclude(edit self, pass: Pass, take reading: Reading) -> Bool {
   }
 
   @accept(at, Known { reading, stamp, links }, heard, began)
+
+  // Whatever has taken its name is no input, so its events mustn't hold up a restart.
+  if @inputs[at].is_absent() { @set_steps(at, []) }
   if heard.since(earlier, began) is some(rest) {
     @unread[at] = rest
   } else {
@@ -324,16 +383,20 @@ fn Watcher.put_off(edit self, at: Size) {
 
 fn Watcher.follow(edit self, at: Size) -> Route {
   route = @events.follow(@inputs[at].input.path)
-  for step in replace(edit @inputs[at].steps, route.steps) {
-    if edit @users.get(step) is some(users) { _ = users.swap_remove(at) }
-  }
-
-  for step in route.steps { @users.get_or_insert(step, Set()).add(at) }
+  @set_steps(at, route.steps)
   route
 }
 
+fn Watcher.set_steps(edit self, at: Size, steps: [Step]) {
+  for step in replace(edit @inputs[at].steps, steps) {
+    if edit @users.get(step) is some(users) { _ = users.swap_remove(at) }
+  }
+
+  for step in steps { @users.get_or_insert(step, Set()).add(at) }
+}
+
 spec fn has_same_meaning(a: Reading, b: Reading) -> Bool {
-  a.version()?.meaning == b.version()?.meaning
+  a.version()?.meaning == b.version()?.meaning and (a is :absent) == (b is :absent)
 }
 
 // Since `earlier`, one sighting has been queued, which is of this input and this reading.
@@ -357,9 +420,22 @@ fn Watcher.accept(edit self, at: Size, take now: Known, heard: Activity, read_at
     any Clock.monotonic returned time { time == @last_change }
   }
 
+  // So does a file that joins or leaves a pattern, whether or not it could be read.
+  claim if (old @inputs)[at].known is some(was) {
+    if (old @inputs)[at].has_joined or (was.reading is :absent and now.reading is not :absent) {
+      @has_reported(old self, at, now.reading)
+        and @seen.last()?.1.has_joined == true
+        and any Clock.monotonic returned time { time == @last_change }
+    } else if was.reading is not :absent and now.reading is :absent {
+      @has_reported(old self, at, now.reading)
+    }
+  }
+
   // Touches and comment edits that were read don't lengthen that wait.
   claim if (old @inputs)[at].known is some(was) and has_same_meaning(was.reading, now.reading) {
-    if heard.missed(read_at) is :nothing and not heard.has_lost_events {
+    if heard.missed(read_at) is :nothing
+        and not heard.has_lost_events
+        and not (old @inputs)[at].has_joined {
       @last_change == old @last_change
     }
   }
@@ -390,9 +466,13 @@ fn Watcher.accept(edit self, at: Size, take now: Known, heard: Activity, read_at
     heard.missed(read_at)
   }
 
-  if version == before.reading.version() and (missed is :nothing or version is none) { return }
+  has_moved = (before.reading is :absent) != (now.reading is :absent)
+  has_joined =
+    replace(edit @inputs[at].has_joined, false) or (has_moved and before.reading is :absent)
+  is_same = version == before.reading.version() and (missed is :nothing or version is none)
+  if is_same and not has_moved and not has_joined { return }
 
-  sighting = Sighting { at: Clock.now(), version, missed }
+  sighting = Sighting { at: Clock.now(), version, missed, has_joined }
   if edits.classify(before.reading.version(), sighting).is_meaningful {
     @last_change = Clock.monotonic()
   }
