@@ -4,7 +4,7 @@ import exec
 import io
 import tasks
 import unix
-import ./copies
+import ./arguments
 import ./manifest { Input }
 import ./results { Draft }
 import ./suspension
@@ -24,7 +24,7 @@ pub type Process { child: exec.Child, grace: Duration }
 
 pub fn Calculation.words(self) -> List<Text> { [Text(@program.text())] + @arguments }
 
-pub fn Calculation.start(self, draft: Draft, inputs: [Input]) -> Process {
+pub fn Calculation.start(self, draft: Draft, declared: [Input], starting: [Input]) -> Process {
   out = io.real_path(draft.files())
   options = exec.Start {
     output: :file(draft.stdout(), :append),
@@ -34,8 +34,8 @@ pub fn Calculation.start(self, draft: Draft, inputs: [Input]) -> Process {
   }
 
   folder = io.real_path(draft.path)
-  arguments = @arguments.map(word => copies.fill_in(word.replace(`{out}`, out), inputs, folder))
-  match suspension.start(exec.any_program(@program.setting(), arguments), options) {
+  words = @arguments.flat_map(word => arguments.fill_in(word, declared, starting, folder, out))
+  match suspension.start(exec.any_program(@program.setting(), words), options) {
     :started(child) => Process { child, grace: @grace }
     :not_runnable => fail CannotStart { reason: "it isn't a program" }
     :failed(reason) => fail CannotStart { reason: "{reason}" }

@@ -83,3 +83,12 @@ test "a copy can be read by its owner, written by nobody, and is no more public 
   // The members of another group count as everyone else.
   if not is_in_group { expect (copied >> 3) & 7 & ~mode == 0 }
 }
+
+test "a member that's no longer a file isn't copied, and isn't a failure" {
+  io.save("a", "1")
+  inputs = [Input { path: "a", pattern: "*", copied_to: "inputs/1/a" }]
+  versions = [readings.read_version(inputs[0], _ => {})]
+  io.remove("a")
+  if each(true, false) { io.make_folders("a") } else { file_details.make_pipe("a", 0o644) }
+  expect not make(Results.open("out").new_draft(), inputs, versions, () => {})
+}

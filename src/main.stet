@@ -3,6 +3,7 @@ import cli
 import io
 import sockets
 import tasks
+import ./arguments
 import ./calculation { Calculation, Ending }
 import ./comments { Marker, Placement }
 import ./copies
@@ -14,7 +15,8 @@ import ./suspension
 
 // Runs a calculation, and watches its input files for edits. The calculation writes to standard
 // output, or to the folder that {out} stands for in its arguments. There, {copy:FILE} stands for a
-// private copy of an input.
+// private copy of an input. A FILE with * or ** in it is a pattern, whose members are handed over
+// by {files:PATTERN}, or as copies by {copy:PATTERN} or {folder:PATTERN}.
 data Options {
   results: cli.File,                    // where to keep the results
   input: List<cli.File>,                // an input in which every byte matters
@@ -136,8 +138,8 @@ fn report_unsettled(problem: io.Error?) -> u8 {
 fn run(options: Options) -> u8 {
   plan = plan_of(options)
   for argument in plan.calculation.arguments {
-    if copies.names_unknown_input(argument, plan.inputs) {
-      return report_trouble("{argument} asks for a copy of a file that isn't a declared input")
+    if arguments.mistake_in(argument, plan.inputs) is some(mistake) {
+      return report_trouble("{argument} {mistake.message}")
     }
   }
 

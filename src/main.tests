@@ -353,13 +353,15 @@ test "a second run can't use the same results folder" {
   })
 }
 
-table Mistake | arguments: Str                        | message: Str {
-  no_inputs   | "-o out calc"                         | "at least one input is needed"
-  missing     | "-o out -i doors calc"                | "doors\": no such file or folder"
-  folder      | "-o out -i . calc"                    | "folder"
-  bad_copy    | `-o out -i walls calc {copy:doors}`   | "isn't a declared input"
-  no_members  | "-o out -i walls -i doors/*.csv calc" | "doors/*.csv\": no such file"
-  no_program  | "-o out -i walls gone"                | "can't start gone"
+table Mistake | arguments: Str                         | message: Str {
+  no_inputs   | "-o out calc"                          | "at least one input is needed"
+  missing     | "-o out -i doors calc"                 | "doors\": no such file or folder"
+  folder      | "-o out -i . calc"                     | "folder"
+  bad_copy    | `-o out -i walls calc {copy:doors}`    | "isn't a declared input"
+  no_members  | "-o out -i walls -i doors/*.csv calc"  | "doors/*.csv\": no such file"
+  part_list   | `-o out -i r* calc --rooms={files:r*}` | `--rooms={files:r*}`
+  bad_pattern | `-o out -i r* calc {folder:w*}`        | `{folder:w*}`
+  no_program  | "-o out -i walls gone"                 | "can't start gone"
 }
 
 test "a run that can't begin says why" {
@@ -700,5 +702,57 @@ test "a folder that can't be searched at the last look makes no result, unless i
     for _ in 0..(if recovers { 20 } else { 1000 }) { Fs.list.answer_next(:failed(:other)) }
     expect process.wait_for_exit(2m) == if recovers { 0 } else { 2 }
     expect process.stderr().contains("site") == not recovers
+  })
+}
+
+const handovers = `{files:site/**/*.csv} {copy:site/**/*.csv} --in={folder:site/**/*.csv}`
+
+// Checks the last attempt's arguments and copies against its list, and returns the members.
+fn handed_over(result: Str) -> List<Text> {
+  entries = manifest_in(result).inputs.filter(entry => entry.first() is not none)
+  members = Set.of(entries.map(entry => Text(entry.path))).keys().sorted()
+  below = members.map(path => Text(path.trim_prefix("site/")))
+  words = copy Exec.calls[Exec.calls.size - 1][1..]
+  folder = words[words.size - 1].trim_prefix("--in=")
+  expect folder.ends_with("/inputs/1")
+  expect words == members + below.map(path => "{folder}/{path}") + ["--in={folder}"]
+
+  copied = main_host().run_function(() => {
+    io.walk(routes.path_of("out/{result}/inputs"), _ => true) catch error { panic("{error}") }
+  })
+
+  expect copied.filter(each => each.stat.kind is :file).map(each => Text(each.name)).sorted()
+    == below.map(path => "1/{path}")
+  for entry in entries {
+    kept = contents("out/{result}/{entry.copied_to else panic("it wasn't copied")}")
+    expect kept.map(text => hash(text)) == first_version(entry).sha256
+  }
+
+  members
+}
+
+test "each attempt is handed its own members, once each, and their copies stay in the result" {
+  with_tool(() => {
+    process = start_site("--restarts 1 {each("", "-i site/**/*.csv")}", handovers)
+    expect Exec.calls[0][1..3] == ["site/b.csv", "site/f1/a.csv"]
+    act("mv spare/f2 site/f2; put 5 site/C.csv; rm site/b.csv")
+    wait(10s)
+    is_stale = each(false, true)
+    if is_stale { act("put 6 site/C.csv; put site/e.csv; rm site/f1") }
+    expect process.wait_for_exit(2m) == if is_stale { 3 } else { 0 }
+    expect handed_over(if is_stale { "result-0001-stale" } else { "last-good" })
+      == ["site/C.csv", "site/f1/a.csv", "site/f2/east/c.csv"]
+  })
+}
+
+test "earlier results and their copies aren't members" {
+  with_tool(() => {
+    act("put a.csv")
+    results = each("out", ".")
+    for _ in 0..2 {
+      expect run_command("-o {results} -i **/*.csv calc \{copy:**/*.csv\}").exit_code == 0
+    }
+
+    expect Exec.calls.map(words => words.size) == [2, 2]
   })
 }

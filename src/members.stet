@@ -19,7 +19,13 @@ fn Watcher.add_pattern(edit self, declaration: Size, take search: Search) {
 
 fn Watcher.add_member(edit self, declaration: Size, path: Str, known: Known?) -> Size {
   pattern = @declared[declaration]
-  input = Input { path, comments: pattern.comments, pattern: pattern.path }
+  input = Input {
+    path,
+    comments: pattern.comments,
+    copied_to: copies.place_of_member(pattern, path),
+    pattern: pattern.path,
+  }
+
   at = @inputs.size
   @inputs.push(Watched { input, declaration, known })
   @members[(declaration, path)] = at

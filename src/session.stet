@@ -166,7 +166,7 @@ fn run_attempt(
   }
 
   // That result is the draft that the calculation wrote to.
-  claim before Calculation.start(_, given, _) { identical(given, draft) }
+  claim before Calculation.start(_, given, _, _) { identical(given, draft) }
   claim before Results.publish(_, given, _) { identical(given, draft) }
 
   // It's only called current if no edit during the run was found to be meaningful.
@@ -204,7 +204,7 @@ fn run_attempt(
 
   var attempt = fresh
   started = Clock.now()
-  process = plan.calculation.start(draft, plan.inputs)
+  process = plan.calculation.start(draft, plan.inputs, starting)
   ended = process.limit_leftovers(() => supervise(process, edit inputs, edit attempt)) catch error {
     process.stop()
     fail error

@@ -6,6 +6,7 @@ import system
 import tasks
 import unix
 import ./activity { Activity }
+import ./copies
 import ./edits { Sighting, Version }
 import ./events { Events }
 import ./manifest { Input }
