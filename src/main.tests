@@ -756,3 +756,18 @@ test "earlier results and their copies aren't members" {
     expect Exec.calls.map(words => words.size) == [2, 2]
   })
 }
+
+test "a room that's renamed only in its case isn't counted twice on a disk that ignores case" {
+  with_tool(() => {
+    main_host().edit_disk(disk => disk.ignores_case = true)
+    process = start_site()
+    (commands, left) = each(
+      ("mv site/b.csv away; mv away site/B.csv", "site/B.csv site/f1/a.csv"),
+      ("mv site/f1 away; mv away site/F1", "site/F1/a.csv site/b.csv"),
+    )
+
+    act(commands)
+    expect process.wait_for_exit(2m) == 0 and Exec.calls.size == 2
+    expect started_with("last-good") == left
+  })
+}

@@ -13,6 +13,7 @@ pub type Search {
   pub readonly pattern: Pattern,
   output: io.Stat?,
   pub readonly problem: io.Error? = none,  // why the latest scan may have missed a member
+  sighted: Set<Text> = Set(),  // the members that it found, and those that have arrived since
   folders: Map<Text, Folder> = Map(),
   watches: Map<Int, Set<Text>> = Map(),  // the folders that each watch reports on
   links: Map<Step, Set<Text>> = Map(),   // the links whose routes have each step
@@ -49,6 +50,7 @@ pub fn Search.scan(edit self, events: Events) -> List<Text> {
   @problem = none
   var found = List<Text>()
   @enter(events, Text(@pattern.root), @pattern.start(), edit found)
+  @sighted = Set.of(found)
   found
 }
 
@@ -83,6 +85,7 @@ pub fn Search.take_arrivals(edit self, events: Events) -> List<Text> {
     }
   }
 
+  @sighted.extend(found)
   if @needs_scan { found += @scan(events) }
   found
 }
@@ -184,11 +187,16 @@ pub fn Search.has(self, path: Str) -> Bool {
   @leads_to_member(path) catch error { not leads_nowhere(error) }
 }
 
+// Whether a path that was found has stopped being a member, as the latest scan suggests.
+pub fn Search.has_lost(self, path: Str) -> Bool { not @sighted.has(path) and not @has(path) }
+
 fn Search.leads_to_member(self, path: Str) -> Bool {
+  is_in_doubt = not @sighted.has(path)
   var folder = Text(@pattern.root), progress = @pattern.start()
   var rest = path[folder.size..]
   while rest.cut('/') is (name, some(after)) {
     entry = @look_up(folder, name) else return false
+    if is_in_doubt and not @is_spelled(folder, progress, name) { return false }
     progress = @pattern.enter(progress, name, entry.is_link)
     folder.add("{name}/")
     rest = after
@@ -196,7 +204,14 @@ fn Search.leads_to_member(self, path: Str) -> Bool {
 
   @pattern.is_completed_by(progress, rest)
     and @look_up(folder, rest)?.kind is some(:file)
+    and (not is_in_doubt or @is_spelled(folder, progress, rest))
     and not @is_output(folder)
+}
+
+// On a disk that ignores case, a renamed file may still answer to its old name, and would be two
+// members.
+fn Search.is_spelled(self, folder: Str, progress: Progress, name: Str) -> Bool {
+  @pattern.plain_names(progress).has(name) or io.list_names(path_of(folder)).has(name)
 }
 
 fn Search.look_up(self, folder: Str, name: Str) -> Entry? {

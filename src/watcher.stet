@@ -191,15 +191,16 @@ pub fn Watcher.catch_up(edit self) {
 }
 
 fn Watcher.poll(edit self) {
+  @scan()
   for at, watched in @inputs {
     known = watched.known else continue       // Its first reading is still to come.
-    if known.reading is :absent { continue }  // The scan finds it if it's back.
+    if known.reading is :absent { continue }  // The scan would have found it.
     is_as_read = known.reading is :found(_)
       and known.stamp == routes.stamp_of(routes.path_of(watched.input.path))
+      and @searches.get(watched.declaration)?.has_lost(watched.input.path) != true
     if not is_as_read and not @unread.has(at) { @unread[at] = Activity() }
   }
 
-  @scan()
   @last_poll = Clock.monotonic()
 }
 
