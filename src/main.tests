@@ -771,3 +771,144 @@ test "a room that's renamed only in its case isn't counted twice on a disk that 
     expect started_with("last-good") == left
   })
 }
+
+table Place | path: Str   | is_inside: Bool {
+  first     | "site/f1"   | true
+  second    | "site/f2"   | true
+  hidden    | "site/.old" | false
+  outside   | "spare"     | false
+}
+
+table Name | path: Str    | is_match: Bool {
+  room     | "a.csv"      | true
+  deep     | "east/a.csv" | true
+  backup   | "a.csv~"     | false
+}
+
+data Spot { place: Place, name: Name }
+
+// Every file has the same contents, so only coming and going can be a change.
+type Shuffle = put(Spot) | remove(Spot) | rename(Spot, Spot) | move_folder(Place, Place)
+type Shuffles = List<Shuffle> where it.size <= 8
+
+fn Spot.path(self) -> Text { "{@place.path}/{@name.path}" }
+
+// Does it both on the disk and in `files`, unless there's nothing to do it to.
+fn Shuffle.make(self, edit files: List<Spot>) {
+  match self {
+    :put(spot) => {
+      act("put {spot.path()}")
+      files.push_unique(spot)
+    }
+    :remove(spot) => if files.has(spot) {
+      act("rm {spot.path()}")
+      files.retain(each => each != spot)
+    }
+    :rename(from, to) => if files.has(from) and from != to {
+      act("mv {from.path()} {to.path()}")
+      files.retain(each => each != from)
+      files.push_unique(to)
+    }
+    :move_folder(from, to) => if from != to and not files.any(each => each.place == to) {
+      act("rm {to.path}; mkdir {from.path}; mv {from.path} {to.path}")
+      files = files.map(each => if each.place == from { Spot { ..each, place: to } } else { each })
+    }
+  }
+}
+
+fn members_among(files: [Spot]) -> List<Text> {
+  members = files.filter(each => each.place.is_inside and each.name.is_match)
+  (members.map(each => each.path()) + ["site/hall.csv"]).sorted()
+}
+
+test "any coming and going of files ends as a simple model says" (
+  shuffles: Shuffles,
+  may_restart: Bool,
+) {
+  set_time_limit(120s)
+  with_tool(() => {
+    Exec.register("calc", Script { steps: [:sleep(4s)] })
+    var files = List<Spot>()
+    act("put site/hall.csv")
+    Shuffle.put(Spot { place: :first, name: :room }).make(edit files)
+    Shuffle.put(Spot { place: :outside, name: :deep }).make(edit files)
+    process = start_command("{site} --restarts {if may_restart { 9 } else { 0 }} calc {handovers}")
+    wait(1s)
+
+    // Steps are 200ms apart, so a member that's missing after three in a row has been gone too
+    // long.
+    first = members_among(files)
+    var history: List<List<Text>> = [first]
+    for shuffle in shuffles {
+      shuffle.make(edit files)
+      history.push(members_among(files))
+      wait(200ms)
+    }
+
+    last = members_among(files)
+    is_changed = last != first
+      or history.any(members => members.any(path => not first.has(path)))
+      or first.any(path => {
+        history.map(members => if members.has(path) { "+" } else { "-" }).join("").contains("---")
+      })
+
+    is_stale = is_changed and not may_restart
+    expect process.wait_for_exit(1m) == if is_stale { 3 } else { 0 }
+    expect (Exec.calls.size > 1) == (is_changed and may_restart)
+    expect handed_over(if is_stale { "result-0001-stale" } else { "last-good" })
+      == if is_stale { first } else { last }
+  })
+}
+
+test "whenever a room comes or goes, a current result has that, or was checked before it" {
+  set_time_limit(120s)
+  with_tool(() => {
+    Exec.register("quick", Script {})
+    act("put site/a.csv; put site/b.csv; put spare/c.csv")
+    (commands, after) = each(
+      ("mv spare site/f1", "site/a.csv site/b.csv site/f1/c.csv"),
+      ("rm site/b.csv", "site/a.csv"),
+    )
+
+    operation = each(1..=420)
+    (ran, changed_at) = sim.pause_at_file_operation(
+      operation,
+      1m,
+      () => run_command("{site} --settle 0s quick {handovers}"),
+      _ => {
+        wait(10ms)
+        now = Clock.now()
+        act(commands)
+        wait(10ms)
+        now
+      },
+    )
+
+    if operation == 420 { expect changed_at is none }  // So no operation was left out.
+    expect ran.exit_code == 0
+    is_too_late = changed_at.map(time => time > manifest_in("last-good").run.checked) else true
+    expect handed_over("last-good").join(" ")
+      == if is_too_late { "site/a.csv site/b.csv" } else { after }
+  })
+}
+
+test "whatever fails, a current result doesn't lack a room" {
+  set_time_limit(120s)
+  with_tool(() => {
+    Exec.register("quick", Script { steps: [:sleep(1s)] })
+    act("put site/a.csv; put site/f1/b.csv")
+    simulate(() => {
+      process = start_command("{site} --settle 100ms quick")
+      wait(500ms)
+      scenarios.write_file("site/f1/c.csv", "1\n")
+      if process.wait_for_exit(1h) is none {
+        process.signal(:term)
+        _ = process.wait_for_exit(1m)
+      }
+    })
+
+    if contents("out/last-good/inputs.json") is not none {
+      expect started_with("last-good") == "site/a.csv site/f1/b.csv site/f1/c.csv"
+    }
+  })
+}
