@@ -27,3 +27,18 @@ echo 2 > site/1999
 wait_for has_started 2
 end 0 2
 test "$(grep -c '"path"' out/last-good/inputs.json)" = 2000
+
+seq -f 'floors/%g' 1000 | xargs mkdir -p
+for floor in floors/*; do
+  for room in a b c d e; do printf '# old\n1\n' > "$floor/$room.csv"; done
+done
+begin 'a pattern with 5,000 members' --commented '#' 'floors/**/*.csv' \
+  sh -c './calc > /dev/null; echo $#' calc '{files:floors/**/*.csv}' '{copy:floors/**/*.csv}'
+sed -i s/old/new/ floors/1?/*.csv
+mv floors/500/c.csv floors/500/f.csv
+echo 2 > floors/999/g.csv
+wait_for has_started 2
+end 0 2
+expect_last_good 10002
+test "$(grep -c '"pattern"' out/last-good/inputs.json)" = 5001
+diff -r floors out/last-good/inputs/1
