@@ -771,19 +771,21 @@ test "members that come and go are seen in time, whether or not the watch is bus
 
 test "a file that's seen to join during the last look is reported, though there's no time to read it" {
   var watcher = start_with_pattern()
-  held = io.open_to_write("site/rooms")
-  held.write_at(0, "1")
-  (seen, writer) = tasks.all(
+  (seen, writers) = tasks.all(
     () => with Disk = SlowDisk { delay: 100ms } { watcher.read_all() },
     () => {
-      pause(each(0..20) * 100ms + 50ms)
-      io.open_to_write("site/new")
+      // The last look waits for this save, and the new file comes meanwhile.
+      pause(each(0..10) * 100ms + 50ms)
+      held = io.open_to_write("site/rooms")
+      held.write_at(0, "1")
+      pause(400ms)
+      (held, io.open_to_write("site/new"))
     },
   )
 
   was_seen = watcher.inputs.any(watched => watched.input.path == "site/new")
   expect moves(watcher, seen) == if was_seen { "+site/new" } else { "" }
-  _ = writer
+  _ = writers
 }
 
 test "a busy pipe in a member's place doesn't hold up a restart" {
