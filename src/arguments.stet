@@ -64,6 +64,15 @@ pub fn fill_in(
 
 // The paths, in byte order. A pattern that's declared twice has two inputs for each.
 pub fn members_of(pattern: Str, starting: [Input]) -> List<Text> {
+  // No member is left out, and nothing else is handed over.
+  claim every input in starting {
+    if input.pattern == pattern { result.has(input.path) }
+  }
+
+  claim every path in result {
+    any input in starting { input.pattern == pattern and input.path == path }
+  }
+
   var paths = starting.filter(input => input.pattern == pattern).map(input => Text(input.path))
   paths.sort_by(path => system.raw_name_bytes(path))
   paths.dedup()

@@ -155,6 +155,7 @@ fn run_attempt(
   starting: [Input],
   take fresh: Attempt,
 ) -> Outcome? {
+  require starting.size == fresh.inputs.size
   claim Calculation.start.calls.size <= 1
   claim if succeeds and result is none { fresh.restarts_left > 0 and Results.publish never called }
 
@@ -168,6 +169,18 @@ fn run_attempt(
   // That result is the draft that the calculation wrote to.
   claim before Calculation.start(_, given, _, _) { identical(given, draft) }
   claim before Results.publish(_, given, _) { identical(given, draft) }
+
+  // The inputs that it's started with come first in the list, and no other has a starting version.
+  claim before Calculation.start(_, _, _, given) { given == starting }
+  claim before Results.publish(_, _, listed) {
+    every at, entry in listed.inputs {
+      if at < starting.size {
+        entry.path == starting[at].path and entry.pattern == starting[at].pattern
+      } else {
+        entry.first() is none
+      }
+    }
+  }
 
   // It's only called current if no edit during the run was found to be meaningful.
   claim before Results.publish(_, _, listed) {
