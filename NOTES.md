@@ -39,7 +39,7 @@
 - A name that begins with a dot is only matched by one that does, so `*.csv` doesn't match `.csv`. Every name in a pattern but `**` follows links.
 - A link to a folder, a pipe or a device isn't a member. A link to a file in a result is, and so is a file of my own in the results folder.
 - A member that's a broken link or unreadable is waited for like any input. One that's replaced by a folder or a pipe has been removed.
-- A matching name that's gone before it can be looked at counts as added, unless it was a folder.
+- A file that joins a pattern while the last readings are being taken counts as during the run, even after `checked`.
 - A member that leaves and comes back during a stale run keeps its starting version, and gets edits of kind `gone` and `added`.
 - If a pattern's folder can't be searched for any reason but its permissions, no attempt starts. If that's so at the last look, for half a second, the run ends with exit code 2 in place of a current result.
 - `{copy:FILE}` needs FILE to be declared by name, even if it's a member. A pattern with `..` after a star can't be copied.

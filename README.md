@@ -30,6 +30,25 @@ A new date, a save of the same bytes, a link to an identical file and an edit of
 
 In either kind of commented file, a field that begins with a double quote goes on over line breaks until it's closed, and nothing in it is a comment. Inch marks, apostrophes and quotes in comments open no field. A field that's never closed makes the rest of the file data, so editing a comment there is a change.
 
+## Patterns
+A FILE with a star in it is a pattern. Quote it, so that your shell leaves it alone:
+
+```sh
+freshrun -o noise --commented '#' 'rooms/*.csv' cat '{copy:rooms/*.csv}'
+```
+
+`*` matches any characters within one name. `**`, as a whole name, matches any number of folders, or none, and never follows a link. Neither matches a name's leading dot, and no other character is special. The matching files are the pattern's *members*, and each is an input with that option's comments, even if it's a link, broken or unreadable. Folders, pipes, and the results and drafts in the results folder are never members.
+
+A file that becomes a member is a change, however briefly it stays, and is logged as "was added". So is a member that's gone for over half a second. Each attempt begins with the members of that moment, and doesn't wait for a removed one, unless it's also declared by name. A pattern with no members is like a missing input.
+
+These name a pattern exactly as it was declared, and are filled in afresh for each attempt. The first two have to be a whole argument.
+
+| In the arguments | What it becomes |
+|-|-|
+| `{files:PATTERN}` | One argument for each member, spelled as the pattern spells its folders, in byte order |
+| `{copy:PATTERN}` | The same, with copies of their starting versions, which keep their names and stay in the result |
+| `{folder:PATTERN}` | A folder of just those copies, laid out as they are below the pattern's last folder before any star |
+
 ## Suspending a run
 Ctrl-Z suspends the calculation, with the rest of its process group, as well as freshrun, and `fg` or `bg` resumes both. Between attempts, no new one starts until then. `kill %1` ends a suspended run, and the calculation gets its grace period.
 
@@ -44,7 +63,7 @@ The calculation writes to standard output, or into the folder that `{out}` stand
     noise/result-0001/         stdout.txt, files/ and inputs.json
     noise/result-0002-stale/
 
-inputs.json has the label and the command. For each input, it has the real path, size, date and SHA-256 when the calculation started, and again after each edit that was seen during the run. "Current" means as of its `checked` time, which comes after the calculation has ended and every input has been read once more.
+inputs.json has the label and the command. For each input, it has the real path, size, date and SHA-256 when the calculation started, and again after each edit that was seen during the run. A member also has its `pattern`. One that was added during a stale run has a null `version`, and an edit of kind `added`, with the version that was seen if it could be read. "Current" means as of its `checked` time, which comes after the calculation has ended and every input has been read once more.
 
 The calculation reads your real files, so a stale result may mix the versions that it lists. And if it reads a file at the very moment that an editor rewrites it, even for a comment, it can get part of one. To rule out both, write `{copy:FILE}` in its arguments. It then reads a copy of the starting version, which is kept in the result:
 
@@ -56,12 +75,12 @@ freshrun -o noise -i rooms.csv sort -o '{out}/sorted.csv' '{copy:rooms.csv}'
 |-|-|
 | 0 | The result is current |
 | 1 | The calculation failed |
-| 2 | A wrong option, an input that can't be read at the start, or other trouble of freshrun's own |
+| 2 | A wrong option, an input that can't be read or a pattern with no members at the start, or other trouble of freshrun's own |
 | 3 | The result is stale |
 | 4 | The inputs didn't settle in time |
 | 101 | The result was made but its name couldn't be printed, or a run-time check failed |
 
-Another machine's saves to a network disk send no events. They're found by looking twice a second, and at the end, so one that's undone between two looks isn't seen. A write through a memory map sends none either, and one that's undone before the end may never be seen.
+Another machine's saves and new files on a network disk send no events. They're found by looking twice a second, and at the end, so one that's undone between two looks isn't seen. A write through a memory map sends none either, and one that's undone before the end may never be seen.
 
 ## Limits
 - Saves that come too fast to read are judged by how they end, so a value that differed for up to a second is missed if they end in edited comments, and two quick runs of `touch -m` can cause a restart.
@@ -70,6 +89,10 @@ Another machine's saves to a network disk send no events. They're found by looki
 - Changing only the kind of line break inside a quoted cell, as from CR LF to LF, isn't a change.
 - A cell that no spreadsheet writes, such as one that opens with `7, " Hall` or has a lone `\"`, isn't followed over line breaks, so a later line of it that begins with the marker is taken for a comment.
 - A folder that's swapped and put back while Linux drops events may be missed, though a copy is safe from that.
+- Saving through a temporary name that matches a pattern causes a restart, as `sed -i` does under `rooms/*` but not under `rooms/*.csv`. So does a matching pipe or link to a folder that's gone before it can be looked at.
+- A new folder has to be listed before the files in it are seen. So one that leaves it, or leaves with it, within about a millisecond may be missed, or for longer while freshrun is suspended or searching a large tree. So may a file that comes and goes while Linux drops events.
+- A star passes over a folder that you may not list, with no warning.
+- Twice a second, a pattern's folders are all searched. For 5,000 members that takes under a tenth of a core, or a quarter if each has its own folder. `**` looks at every name below it, which takes most of a second for 200,000, and edits wait meanwhile.
 - A stale result never becomes the last good one, so last-good may be older than the latest result, or missing.
 
 ## What's proved
@@ -77,14 +100,16 @@ A *reading* is one look at an input. Most of these start from the readings that 
 
 **Labels and lists**
 - A result is never labeled current if any reading that was reported during its run differed in meaning from that input's starting version, or found it gone, whatever was read later.
-- A reading with the same meaning, and no unread save before it, causes no restart and makes nothing stale.
+- Nor is it if a file was reported to have joined a pattern during its run, or to have left one.
+- A reading with the same meaning, and no unread save before it, causes no restart and makes nothing stale, unless the file has just joined a pattern.
 - A result's list has the starting version of each input, and every other version that was reported during its run. Writing that list as JSON is only tested.
+- The inputs that a result lists with a starting version are just those that its calculation was started with, and the members that are picked from those for a pattern are all of its own and no others. Putting them in the arguments, their order and their copies are only tested.
 - Each attempt writes to a draft that was made for it alone, and that's the one that becomes its result.
 - Only a calculation that wasn't stopped, that exited with 0 and that left no process to be killed makes a result, and only a result that's labeled current becomes the last good one.
 
 **Restarts**
 - The calculation is started at most once more than `--restarts` allows, and each attempt is given all of the allowance that's left.
-- Each restart waits until `--settle` has passed since the last change that was read. A reading with a new meaning starts that wait over. One with the same meaning doesn't, if no save went unread and no event was lost. That the restart then does come is only tested.
+- Each restart waits until `--settle` has passed since the last change that was read. A reading with a new meaning starts that wait over, as does one of a file that has joined or left a pattern. Any other doesn't, if no save went unread and no event was lost. That the restart then does come is only tested.
 
 **Readings**
 - Until a save has run out of time, a reading is used only if no save was heard during it, the file's size and dates stayed the same, and no writer was found before or after it. The exception is a file with a new meaning that was read whole and replaced meanwhile, which always counts. Finding that it was replaced is only tested.
@@ -95,7 +120,7 @@ A *reading* is one look at an input. Most of these start from the readings that 
 Counting saves from events, and telling when one has run out of time, are only tested.
 
 **Comments**
-- Each input gets the marker and the kind of comments that its option asked for. Parsing the command line is only tested.
+- Each declared file or pattern gets the marker and the kind of comments that its option asked for. Parsing the command line, and passing a pattern's comments on to its members, are only tested.
 - Nothing is left out of a line as a comment but blanks, the marker and the rest of that line, or spaces at its end, and a value's line is only cut short under `--inline-commented`.
 - There, unless the line is inside a quoted field, a marker after a blank is always a comment if no quote comes before it, or if only apostrophes and inch marks do and no quote follows. It never is between double quotes, in a line with no single quote or backslash. Other quoting, fields that span lines, splitting lines and hashing them are only tested.
 
@@ -103,6 +128,6 @@ Counting saves from events, and telling when one has run out of time, are only t
 Each copy is hashed as it's made, and is used only if it has the starting version's bytes. Indexes and sums that the compiler couldn't prove safe are checked as they run, and a failed check ends the run.
 
 ## What's only tested
-Besides the jobs named above: following links and folders, watching small inputs while a large one is read, stopping and suspending processes, signals, and keeping the last good result whole through a crash, a power cut or a failing disk.
+Besides the jobs named above: following links and folders, matching patterns, noticing that a file has joined or left one, ignoring the files that aren't members, watching small inputs while a large one is read, stopping and suspending processes, signals, and keeping the last good result whole through a crash, a power cut or a failing disk.
 
-The tests in src/ use a simulated machine. They compare whole runs, and several inputs at once, with simple models. They also make an edit in the middle of a reading or a copy, and a change or a signal at each file operation of a run. The scripts in test/ use real files, links, processes, signals and terminals. Network disks, other users' files and modes that deny access haven't been tried for real.
+The tests in src/ use a simulated machine. They compare whole runs, several inputs at once, patterns, and files that come and go with simple models. They also make an edit in the middle of a reading or a copy, and a change or a signal at each file operation of a run. The scripts in test/ use real files, links, processes, signals and terminals. Network disks, other users' files and modes that deny access haven't been tried for real.
