@@ -1,9 +1,8 @@
 # Notes
 
 ## Open questions about the spec
-- **Should a folder that I may not list stop a run?** Here a star passes over it, as in a shell, since `lost+found` would otherwise rule out `**`. So a room in it is left out with no warning. The alternative is exit 2.
-- **Should `rooms/**` mean every file below rooms?** Here it has no members and exits with 2, since `**` only matches folders. `rooms/**/*` has them all.
-- **Should a folder that came and went before it could be listed be a change?** Linux doesn't say what was in it, so rules 9 and 11 pull different ways. Here it isn't. The alternative is a restart for any short-lived folder that a pattern could reach.
+- **Should `--keep N` remove the last good result when the N newest are all stale?** The ticket counts both kinds alike, but then stale runs would cost me my last good result, against rule 3. Here it stays, beside the N, until a current result takes its place. The alternative is a last-good that leads nowhere.
+- **Should a result that I've renamed hold on to its number?** It doesn't, as before, and the ticket's first case needs that. So if I rename the only result that `--keep 1` has left, the next one is result-0001.
 
 ## Rules that must always hold
 1. A result is never labeled current if a meaningful change was seen during its run, even one later undone.
@@ -17,6 +16,8 @@
 9. A result is never labeled current if a file was seen to join or leave one of my patterns during its run, even if that was later undone.
 10. The members that my calculation is handed are exactly those that its result lists with a starting version for that pattern.
 11. A file that isn't one of my inputs never causes a restart or a stale result.
+12. `--keep N` never removes or changes any of my N newest results.
+13. It never removes or changes anything that isn't part of a result.
 
 ## Other rules
 - The first attempt starts at once. Only restarts wait for edits to settle, and touches and comment edits don't lengthen that wait.
@@ -37,6 +38,9 @@
 - A backslash doesn't keep a field open. A file with `\""` in it is read both as if that ended a string, and as a spreadsheet's export if it could be one. A comment then has to be one both ways.
 - A file that's declared twice is held to the stricter declaration, and is listed once for each. A pattern that's declared twice still hands over each member once.
 - A name that begins with a dot is only matched by one that does, so `*.csv` doesn't match `.csv`. Every name in a pattern but `**` follows links.
+- A folder that I may not list is passed over, with a warning that names it, once in each run. So is one that I may not enter, or a link that leads through one, if a member could be there.
+- `rooms/**` has no members, since `**` only matches folders.
+- A folder that came and went before it could be listed is no change, so rule 9 leaves out what was in it.
 - A link to a folder, a pipe or a device isn't a member. A link to a file in a result is, and so is a file of my own in the results folder.
 - A member that's a broken link or unreadable is waited for like any input. One that's replaced by a folder or a pipe has been removed.
 - A file that joins a pattern while the last readings are being taken counts as during the run, even after `checked`.
@@ -54,6 +58,12 @@
 - Time that's spent suspended doesn't count against `--grace` or `--max-wait`. But once the wrapper has itself been told to end, it has only `--grace` and five more seconds, suspended or not.
 - Ctrl-Z does nothing where no shell would offer `fg`: inside `$(…)`, or if the wrapper's job leads its terminal's session, as under `ssh -t`.
 - A stale result never becomes the last good one. It's kept under its own name.
-- Results are never removed. A crash can leave a whole result that last-good doesn't yet lead to.
+- A crash can leave a whole result that last-good doesn't yet lead to.
+- Results are only removed by a run with `--keep N` that has made one. It keeps the N with the highest numbers, current or stale, and the last good one.
+- For `--keep`, a result is a folder that's named just as freshrun would name it. So `result-7` and `result-00007` aren't results, and nor is a file or a link of any name.
+- If two results have the same number, and one is among the N newest, both stay.
+- An old result goes with all that's in it, even a file that I put there or declared as an input.
+- A result that can't be removed is logged, and changes neither standard output nor the exit code.
+- A result is never left half removed under its own name. What a failure, a signal or a crash leaves of one is in `.freshrun/`, and the next `--keep` that makes a result tries again, whatever its N.
 - The results folder has to be on a disk that has symbolic links. If it's moved during a run, the result goes with it, but its old path is printed.
 - A copy of an input is read-only, and no more public than the input.
