@@ -90,8 +90,9 @@ Another machine's saves and new files on a network disk send no events. They're 
 - A cell that no spreadsheet writes, such as one that opens with `7, " Hall` or has a lone `\"`, isn't followed over line breaks, so a later line of it that begins with the marker is taken for a comment.
 - A folder that's swapped and put back while Linux drops events may be missed, though a copy is safe from that.
 - Saving through a temporary name that matches a pattern causes a restart, as `sed -i` does under `rooms/*` but not under `rooms/*.csv`. So does a matching pipe or link to a folder that's gone before it can be looked at.
-- A new folder has to be listed before the files in it are seen. So one that leaves it, or leaves with it, within about a millisecond may be missed, or for longer while freshrun is suspended or searching a large tree. So may a file that comes and goes while Linux drops events.
-- A star passes over a folder that you may not list, with no warning.
+- A new folder has to be listed before the files in it are seen. So one that came and went before that is no change, whatever was in it. A file that leaves a new folder, or leaves with it, within about a millisecond may be missed, or for longer while freshrun is suspended or searching a large tree. So may a file that comes and goes while Linux drops events.
+- A folder that you may not list or enter is passed over, so a result can be current without the rooms in it. A warning names the folder, once in each run, but inputs.json doesn't.
+- `rooms/**` has no members, since `**` only matches folders. Write `rooms/**/*` for every file below rooms.
 - Twice a second, a pattern's folders are all searched. For 5,000 members that takes under a tenth of a core, or a quarter if each has its own folder. `**` looks at every name below it, which takes most of a second for 200,000, and edits wait meanwhile.
 - A stale result never becomes the last good one, so last-good may be older than the latest result, or missing.
 

@@ -514,6 +514,7 @@ fn obey(words: [Str]) {
     ["ln", target, _] => file_details.make_symlink(routes.path_of(target), path)
     ["rm", _] => io.remove_tree(path)
     ["mkdir", _] => io.make_folders(path)
+    ["shut", _] => file_details.chmod(path, 0)
     ["mkfifo", _] => file_details.make_pipe(path, 0o644)
     else => panic("no such command")
   }
@@ -702,6 +703,36 @@ test "a folder that can't be searched at the last look makes no result, unless i
     for _ in 0..(if recovers { 20 } else { 1000 }) { Fs.list.answer_next(:failed(:other)) }
     expect process.wait_for_exit(2m) == if recovers { 0 } else { 2 }
     expect process.stderr().contains("site") == not recovers
+  })
+}
+
+fn warning_of(folder: Str) -> Text {
+  "freshrun: warning: may not search {folder}, so any inputs in it are left out\n"
+}
+
+test "a folder that may not be listed is named once in each run, and changes nothing else" {
+  with_tool(() => {
+    act("put site/private/a.csv; shut site/private")
+    process = start_site(each("", "--commented # ./site/*/*.csv"))
+    expect process.stderr() == warning_of("site/private")
+    act("mkdir site/late; shut site/late")
+    wait(10s)
+    expect process.stderr() == warning_of("site/private") + warning_of("site/late")
+    act("put 2 site/b.csv")
+    expect process.wait_for_exit(2m) == 0 and Exec.calls.size == 2
+    expect process.stderr().count("warning") == 2
+    expect run_command("{site} calc") == CommandResult {
+      stdout: "current out/result-0002\n",
+      stderr: warning_of("site/late") + warning_of("site/private"),
+    }
+  })
+}
+
+test "it's also named if that leaves a pattern with no members" {
+  with_tool(() => {
+    act("put site/a.csv; shut site")
+    result = run_command("{site} calc")
+    expect result.exit_code == 2 and result.stderr.starts_with(warning_of("site"))
   })
 }
 

@@ -15,6 +15,7 @@ fn Watcher.is_input(self, at: Size) -> Bool {
 fn Watcher.add_pattern(edit self, declaration: Size, take search: Search) {
   for path in search.scan(@events) { _ = @add_member(declaration, path, none) }
   @searches[declaration] = search
+  @warn_of_denied(declaration)
 }
 
 fn Watcher.add_member(edit self, declaration: Size, path: Str, known: Known?) -> Size {
@@ -36,6 +37,7 @@ fn Watcher.scan(edit self) {
   for declaration in @searches.keys() {
     paths = @searches[declaration].scan(@events)
     for path in paths { @admit(declaration, path) }
+    @warn_of_denied(declaration)
   }
 }
 
@@ -43,6 +45,17 @@ fn Watcher.admit_arrivals(edit self) {
   for declaration in @searches.keys() {
     paths = @searches[declaration].take_arrivals(@events)
     for path in paths { @admit(declaration, path) }
+    @warn_of_denied(declaration)
+  }
+}
+
+// Names each folder once, however many patterns and links lead to it.
+fn Watcher.warn_of_denied(edit self, declaration: Size) {
+  for folder in @searches[declaration].take_denied() {
+    place = io.real_path(routes.path_of(folder)) catch _ { Text(folder) }
+    if @warned_of.has(place) { continue }
+    @warned_of.add(place)
+    Log.line("freshrun: warning: may not search {folder}, so any inputs in it are left out")
   }
 }
 

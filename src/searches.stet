@@ -18,6 +18,7 @@ pub type Search {
   watches: Map<Int, Set<Text>> = Map(),  // the folders that each watch reports on
   links: Map<Step, Set<Text>> = Map(),   // the links whose routes have each step
   arrivals: List<Arrival> = [],
+  denied: Set<Text> = Set(),  // the folders that it has passed over, until they're taken
   needs_scan: Bool = false,
   scans: Int = 0,
 }
@@ -31,7 +32,8 @@ type Arrival { folder: Text, name: Text, is_match: Bool }
 // What a name leads to. A broken link counts as a file, and a result or a draft as `other`.
 type Kind = file | folder | other
 
-type Entry { kind: Kind, is_link: Bool }
+// `is_denied` means that it's a link, and this user may not see what it leads to.
+type Entry { kind: Kind, is_link: Bool, is_denied: Bool = false }
 
 pub fn Search.new(pattern: Str, output: io.Stat?) -> Search {
   Search { pattern: Pattern(pattern), output }
@@ -90,6 +92,13 @@ pub fn Search.take_arrivals(edit self, events: Events) -> List<Text> {
   found
 }
 
+// Returns the folders that this user wasn't allowed to search, since the last call.
+pub fn Search.take_denied(edit self) -> List<Text> {
+  replace(edit @denied, Set()).map(folder => {
+    Text(if folder == "/" { "/" } else { spelled(folder).trim_suffix("/") })
+  })
+}
+
 // An event only says that it wasn't a folder. It may still be there, as a pipe or a link to one.
 fn Search.may_have_been_file(self, folder: Str, name: Str) -> Bool {
   entry = (@look_up(folder, name) catch _ { none }) else return true
@@ -114,7 +123,7 @@ fn Search.enter(
   progress: Progress,
   edit found: List<Text>,
 ) {
-  is_output = @is_output(folder) catch error { return @note(error) }
+  is_output = @is_output(folder) catch error { return @note(folder, error) }
   if is_output { return }
 
   watch = events.watch(spelled(folder))
@@ -129,7 +138,7 @@ fn Search.enter(
   var listed = List<Text>()
   if @pattern.has_star_next(progress) {
     listed = io.list_names(path_of(folder)) catch error {
-      @note(error)
+      @note(folder, error)
       []
     }
   }
@@ -155,12 +164,13 @@ fn Search.visit(
   path = "{folder}{name}"
   looked_up = @look_up(folder, name) catch error {
     if is_match and was_seen and not leads_nowhere(error) { found.push(path) }
-    return @note(error)
+    return @note(folder, error)
   }
 
   entry = looked_up else return
   if is_match and entry.kind is :file { found.push(path) }
   inside = @pattern.enter(progress, name, entry.is_link)
+  if entry.is_denied and not inside.is_empty() { @denied.add("{path}/") }
 
   // Far from here, a change to where a link leads could bring members, or make it one.
   if entry.is_link and (not inside.is_empty() or (is_match and entry.kind is not :file)) {
@@ -174,9 +184,12 @@ fn Search.visit(
 }
 
 // What has just gone has no members, and what this user may not see is passed over, as in a shell.
-fn Search.note(edit self, error: io.Error) {
-  if error.reason is :canceled { fail error }
-  if not leads_nowhere(error) and error.reason is not :denied { @problem = error }
+fn Search.note(edit self, folder: Str, error: io.Error) {
+  match error.reason {
+    :canceled => fail error
+    :denied => @denied.add(folder)
+    else => if not leads_nowhere(error) { @problem = error }
+  }
 }
 
 fn leads_nowhere(error: io.Error) -> Bool { error.reason is :missing | :not_folder | :invalid }
@@ -221,7 +234,10 @@ fn Search.look_up(self, folder: Str, name: Str) -> Entry? {
 
   is_link = own.kind is :link
   target = if is_link {
-    io.stat(path) catch io.Error { reason: :denied | :invalid, .. } { none }
+    io.stat(path) catch error {
+      if error.reason is not :denied | :invalid { fail error }
+      return Entry { kind: :file, is_link, is_denied: error.reason is :denied }
+    }
   } else {
     own
   }

@@ -94,6 +94,32 @@ test "a folder that may not be listed is passed over, and a file that may not be
   expect members("site/*/a") == ""
 }
 
+table Barrier | pattern: Str     | mode: Int | denied: Str {
+  unlisted    | "site/**/*.csv"  | 0o311     | "site/f1"
+  shut        | "site/**/*.csv"  | 0         | "site/f1"
+  not_entered | "site/**/*.csv"  | 0o644     | "site/f1"
+  base        | "site/f1/*/*"    | 0         | "site/f1"
+  above_base  | "site/f1/east/*" | 0         | "site/f1"
+  plain_name  | "site/*/a.csv"   | 0         | "site/f1"
+  behind_link | "l*/*.csv"       | 0         | "latest"
+  looked_up   | "site/*/a.csv"   | 0o311     | ""
+  too_deep    | "site/*"         | 0         | ""
+  only_a_link | "l*"             | 0         | ""
+  read_only   | "**/*.csv"       | 0o555     | ""
+}
+
+test "a folder that's passed over is named, but only if a member could be in it" {
+  create("site/f1/east/a.csv site/.old/a.csv")
+  file_details.make_symlink("site/f1/east", "latest")
+  barrier = each(Barrier.all)
+  file_details.chmod("site/f1", barrier.mode)
+  file_details.chmod("site/.old", 0)
+  var search = search_for(barrier.pattern)
+  _ = search.scan(open_events())
+  expect search.take_denied().join(" ") == barrier.denied and search.problem is none
+  expect search.take_denied().is_empty()
+}
+
 test "a folder that fails to be listed isn't taken for an empty one" {
   create("rooms/a")
   var search = search_for("rooms/*")

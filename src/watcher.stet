@@ -52,6 +52,7 @@ pub type Watcher {
   users: Map<Step, Set<Size>> = Map(),       // the inputs whose routes have each step
   unread: Map<Size, Activity> = Map(),       // the inputs that have to be read again
   seen: List<(Size, Sighting)> = [],
+  warned_of: Set<Text> = Set(),  // the real paths of the folders that couldn't be searched
   last_poll: MonotonicTime,
   next_attention: MonotonicTime,
   pub readonly last_change: MonotonicTime,        // when a meaningful edit was last seen
