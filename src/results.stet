@@ -1,15 +1,20 @@
 // The results folder. An attempt writes to a draft, which becomes a result in one rename, and a
-// result is never changed or removed afterward.
+// result is never changed afterward. An old one leaves in one rename too, and is then erased.
 //
 //     result-0001/         inputs.json, stdout.txt and files/
 //     result-0002-stale/
 //     last-good            a link to result-0001
 //     .freshrun/lock
 //     .freshrun/scratch/   drafts, and whatever else one run needs
+//     .freshrun/old-*/     results that are still to be erased
+part removals
+
 import codec
 import file_details
 import io
+import system
 import ./manifest { Manifest }
+import ./retention { Count, Numbered }
 
 const scratch = ".freshrun/scratch"
 
@@ -58,7 +63,10 @@ pub fn Results.discard(self, draft: Draft) { remove_output(@folder, draft.name) 
 fn remove_output(folder: io.Folder, name: Str) {
   folder.remove_tree(name, durable: false) catch io.Error { reason: :denied, .. } {
     file_details.set_metadata(folder, name, mode: 0o700)
+    disk = folder.stat(name)?.device
     _ = folder.walk(name, below => {
+      // A disk that's mounted here isn't part of the output.
+      if folder.stat("{name}/{below}")?.device != disk { return false }
       file_details.set_metadata(folder, "{name}/{below}", mode: 0o700)
       true
     })
@@ -78,8 +86,7 @@ pub fn Results.publish(self, draft: Draft, listed: Manifest) -> Path {
   is_current = listed.label is :current
   @folder.save("{draft.name}/inputs.json", listed.to_json(), durable: false)
   @folder.sync_tree(draft.name)
-  number = next_number(@folder.list_names()).zero_pad(4)
-  name = if is_current { "result-{number}" } else { "result-{number}-stale" }
+  name = name_for(next_number(@folder.list_names()), is_current)
   @folder.rename_new(draft.name, name)
   if is_current { @point_last_good(name) }
   "{@top}/{name}"
@@ -89,6 +96,10 @@ fn Results.point_last_good(self, name: Str) {
   link = "{scratch}/last-good"
   file_details.make_symlink_below(@folder, link, name)
   @folder.rename(link, "last-good")
+}
+
+fn name_for(number: Int, is_current: Bool) -> Text {
+  "result-{number.zero_pad(4)}{if is_current { "" } else { "-stale" }}"
 }
 
 fn next_number(names: [Text]) -> Int {

@@ -102,3 +102,99 @@ test "whenever the power fails, the last good result is whole" {
 }
 
 expect next_number(["result-0009-stale", "result-0002", "result-x", "2027"]) == 10
+
+fn create(paths: Str) {
+  for path in paths.words() {
+    io.make_folders(system.any_path("out/{path}".cut_last('/').0))
+    io.save(system.any_path("out/{path}"), path)
+  }
+}
+
+// Returns the names that are left in the results folder.
+fn keep(count: Count) -> Text {
+  Results.open("out").remove_old(count)
+  io.list_names("out").filter(name => name != ".freshrun").join(" ")
+}
+
+fn leftovers() -> Int {
+  io.list_names("out/.freshrun").count(name => name is not "lock" | "scratch")
+}
+
+fn mode_of(path: Path) -> Int? { file_details.metadata(path, follow: false)?.mode }
+
+test "the results with the highest numbers are kept, whether current or stale" {
+  create("result-10000-stale/a result-9999/a result-0002-stale/a result-0001/files/a")
+  expect keep(4) == "result-0001 result-0002-stale result-10000-stale result-9999"
+  expect keep(2) == "result-10000-stale result-9999"
+  expect keep(1) == "result-10000-stale" and leftovers() == 0
+}
+
+test "nothing but a result is counted or removed" {
+  create("result-0004/a result-0005/a")
+  number = each("0001", "0009")
+  other = each(
+    "result-{number}",
+    "result-{number}-issued/a",
+    "result-{number}-stale-stale/a",
+    "result-{number}.old/a",
+    "result-0{number}/a",
+    "result-{number[1..]}/a",
+    "result-+{number}/a",
+    "result-20270107{number}/a",
+    "Result-{number}/a",
+    "saved/result-{number}/a",
+  )
+
+  create(other)
+  file_details.make_symlink("result-0004", system.any_path("out/result-{number}-stale"))
+  left: List<Text> = ["result-0005", "result-{number}-stale", other.cut('/').0]
+  expect keep(1) == left.sorted().join(" ")
+  expect io.read_text(system.any_path("out/{other}")) == other
+}
+
+test "the last good result outlives stale ones, until a current one takes its place" {
+  _ = publish("a")
+  for _ in 0..2 { _ = publish("b", is_stale: true) }
+  if each(none, some("result-0001/"), some("/here/out/result-0001")) is some(by_hand) {
+    io.remove("out/last-good")
+    file_details.make_symlink(system.any_path(by_hand), "out/last-good")
+  }
+
+  expect keep(1) == "last-good result-0001 result-0003-stale" and last_good() == "a"
+  expect publish("c") == "out/result-0004" and keep(1) == "last-good result-0004"
+}
+
+test "a result goes whatever the modes of its folders, and what its links lead to is unchanged" {
+  create("result-0001/files/inner/a result-0002/a mine/a")
+  file_details.make_symlink("/here/out/mine", "out/result-0001/files/inner/link")
+  file_details.make_symlink("../result-0002", "out/result-0001/newer")
+  file_details.make_hard_link("out/mine/a", "out/result-0001/files/a")
+  file_details.chmod("out/mine/a", 0o444)
+  file_details.chmod("out/mine", 0o555)
+  file_details.chmod("out/result-0002", 0o555)
+  file_details.chmod("out/result-0001/files/inner", each(0o755, 0o555, 0o600, 0))
+  file_details.chmod("out/result-0001", each(0o755, 0o555, 0o311, 0))
+  expect keep(1) == "mine result-0002" and leftovers() == 0
+  expect mode_of("out/mine") == 0o555 and mode_of("out/result-0002") == 0o555
+  expect mode_of("out/mine/a") == 0o444 and io.read_text("out/mine/a") == "mine/a"
+  expect io.read_text("out/result-0002/a") == "result-0002/a"
+}
+
+test "a disk that's mounted in a result isn't touched" {
+  create("result-0001/files/a result-0001/files/disk/mine/a result-0002/a result-0003/a")
+  Fs.mount("out/result-0001/files/disk")
+  mine = io.Folder.open_to_edit("out/result-0001/files/disk/mine")
+  file_details.set_metadata(mine, mode: 0o755)
+  file_details.chmod("out/result-0001/files", each(0o755, 0o555, 0))
+  expect keep(1) == "result-0003" and leftovers() == 1
+  expect mine.exists("a") and file_details.metadata_of(mine).mode == 0o755
+}
+
+test "old results are removed from a results folder that was moved, and not from its successor" {
+  create("result-0001/a result-0002/a")
+  results = Results.open("out")
+  io.rename("out", "moved")
+  create("result-0001/a result-0002/a")
+  results.remove_old(1)
+  expect io.list_names("moved") == [".freshrun", "result-0002"] and io.exists("out/result-0001/a")
+}

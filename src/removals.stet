@@ -1,0 +1,82 @@
+// Removes old results, for --keep.
+part of results
+
+// A result that has left its place, and is in .freshrun/ until it's erased. It isn't in the scratch
+// folder, since no run can begin unless that can be emptied.
+type Retired { name: Text, place: Text }
+
+// Removes all but the newest results and the last good one, and whatever an earlier run failed to
+// erase. It logs each result that can't be removed, and only fails before it has touched any.
+pub fn Results.remove_old(self, keep: Count) {
+  var retired = @folder.list_names(".freshrun").filter_map(name => Retired.from_name(name))
+  last_good = @last_good_target()
+
+  // Erasing is slow, so they all leave first. Otherwise a result that the user saved meanwhile, by
+  // renaming it, could put a doomed one among the newest.
+  for each in retention.outdated(@list(), keep) {
+    if last_good.split('/').has(each.name) {
+      Log.line("freshrun: kept {@shown(each.name)}, since it's the last good result")
+      continue
+    }
+
+    moved = @retire(each.name) catch error {
+      @log_failure(each.name, error)
+      continue
+    }
+
+    retired.push(moved)
+  }
+
+  for each in retired {
+    @erase(each) catch error {
+      @log_failure(each.name, error)
+      continue
+    }
+
+    Log.line("freshrun: removed {@shown(each.name)}")
+  }
+}
+
+fn Results.list(self) -> List<Numbered> { @folder.list().filter_map(entry => as_result(entry)) }
+
+// A name that freshrun wouldn't have given, such as result-7, is the user's.
+fn as_result(entry: io.Entry) -> Numbered? {
+  number = try number_of(entry.name)
+  is_own = entry.name == name_for(number, true) or entry.name == name_for(number, false)
+  if is_own and entry.stat.kind is :folder { Numbered { name: entry.name, number } } else { none }
+}
+
+// It's empty if last-good is missing, or isn't a link.
+fn Results.last_good_target(self) -> Text {
+  if @folder.stat("last-good")?.kind is not some(:link) { return "" }
+  system.decode_file_name(file_details.link_target_in(@folder, "last-good"))
+}
+
+// From then on, nobody can take half of it for a result, or save it while it's being erased.
+fn Results.retire(self, name: Str) -> Retired {
+  // A name can come up again, and what's left of the first mustn't be in the second's way.
+  place = ".freshrun/old-{name}.{codec.hex(Random.bytes(8))}"
+  @folder.rename(name, place, durable: false) catch io.Error { reason: :denied, .. } {
+    // Linux won't move a read-only folder to another parent.
+    file_details.set_metadata(@folder, name, mode: 0o700)
+    @folder.rename(name, place, durable: false)
+  }
+
+  Retired { name, place }
+}
+
+fn Retired.from_name(name: Str) -> Retired? {
+  Retired { name: (try name.strip_prefix("old-")).cut('.').0, place: ".freshrun/{name}" }
+}
+
+fn Results.erase(self, retired: Retired) {
+  @folder.sync()  // Otherwise a power cut could bring back its name, without its files.
+  remove_output(@folder, retired.place)
+}
+
+fn Results.log_failure(self, name: Str, error: io.Error) {
+  Log.line("freshrun: can't remove {@shown(name)}: {error}")
+}
+
+// It's spelled as it was on standard output.
+fn Results.shown(self, name: Str) -> LogLine { system.unquoted_line("{@top.display()}/{name}") }
