@@ -9,6 +9,7 @@ import ./comments { Marker, Placement }
 import ./copies
 import ./manifest { Input }
 import ./results { Results }
+import ./retention
 import ./session { Outcome, Plan }
 import ./routes
 import ./suspension
@@ -16,7 +17,8 @@ import ./suspension
 // Runs a calculation, and watches its input files for edits. The calculation writes to standard
 // output, or to the folder that {out} stands for in its arguments. There, {copy:FILE} stands for a
 // private copy of an input. A FILE with * or ** in it is a pattern, whose members are handed over
-// by {files:PATTERN}, or as copies by {copy:PATTERN} or {folder:PATTERN}.
+// by {files:PATTERN}, or as copies by {copy:PATTERN} or {folder:PATTERN}. With --keep, a run that
+// makes a result then removes the older ones, current or stale, but never the last good one.
 data Options {
   results: cli.File,                    // where to keep the results
   input: List<cli.File>,                // an input in which every byte matters
@@ -26,6 +28,7 @@ data Options {
   settle: Duration = 2s,                // how long the inputs have to go unchanged before a restart
   max_wait: Duration = 10m,             // how much longer than that to wait before giving up
   grace: Duration = 5s,                 // how long the calculation gets to stop before it's killed
+  keep: retention.Count?,               // keep only the N newest results, and remove the rest
   program: cli.Setting,
   arguments: cli.Rest,
 } where input.size + commented.size + inline.size > 0, "at least one input is needed"
@@ -161,6 +164,10 @@ fn run(options: Options) -> u8 {
         "can't watch {path}: the system's limit on inotify watches or instances was reached"
       routes.CannotWatch { path, reason } => "can't watch {path}: {reason}"
     })
+  }
+
+  if options.keep is some(keep) and outcome is :current(_) | :stale(_) {
+    store.remove_old(keep) catch error { Log.line("freshrun: can't remove old results: {error}") }
   }
 
   report(outcome)

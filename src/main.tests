@@ -361,6 +361,11 @@ table Mistake | arguments: Str                         | message: Str {
   no_members  | "-o out -i walls -i doors/*.csv calc"  | "doors/*.csv\": no such file"
   part_list   | `-o out -i r* calc --rooms={files:r*}` | `--rooms={files:r*}`
   bad_pattern | `-o out -i r* calc {folder:w*}`        | `{folder:w*}`
+  keep_none   | "-o out -i walls --keep 0 calc"        | "--keep"
+  keep_less   | "-o out -i walls --keep -1 calc"       | "--keep"
+  keep_part   | "-o out -i walls --keep 1.5 calc"      | "--keep"
+  keep_word   | "-o out -i walls --keep calc calc"     | "--keep"
+  keep_blank  | "-o out -i walls --keep= calc"         | "--keep"
   no_program  | "-o out -i walls gone"                 | "can't start gone"
 }
 
@@ -940,6 +945,121 @@ test "whatever fails, a current result doesn't lack a room" {
 
     if contents("out/last-good/inputs.json") is not none {
       expect started_with("last-good") == "site/a.csv site/f1/b.csv site/f1/c.csv"
+    }
+  })
+}
+
+// The names in the results folder, but for .freshrun.
+fn names_in_out() -> List<Text> {
+  names = main_host().run_function(() => io.list_names("out") catch error { panic("{error}") })
+  names.filter(name => name != ".freshrun")
+}
+
+test "each removal is logged, and only the new result is printed" {
+  with_tool(() => {
+    act("put out/result-9998/a; put out/result-9999/a; put out/result-10000-stale/a")
+    expect run_command("{inputs} --keep 2 calc") == CommandResult {
+      stdout: "current out/result-10001\n",
+      stderr: "freshrun: removed out/result-9998\nfreshrun: removed out/result-9999\n",
+    }
+
+    expect names_in_out() == ["last-good", "result-10000-stale", "result-10001"]
+  })
+}
+
+test "a stale run keeps the last good result, and says why" {
+  with_tool(() => {
+    for _ in 0..2 { expect run_command("{inputs} calc").exit_code == 0 }
+    process = start("--restarts 0 --keep 1")
+    save("rooms", "5\n")
+    expect process.wait_for_exit(1m) == 3 and process.stdout() == "stale out/result-0003-stale\n"
+    expect process.stderr().contains("kept out/result-0002, since it's the last good result\n")
+    expect names_in_out() == ["last-good", "result-0002", "result-0003-stale"]
+    expect rooms_in("last-good") == [hash("1\n")]
+  })
+}
+
+test "a run that gives up, is interrupted or finds the folder in use removes nothing" {
+  with_tool(() => {
+    act("put out/result-0001/a; put out/result-0002/a")
+    process = start("--keep 1 --max-wait 1s")
+    expect run_command("{inputs} --keep 1 calc").exit_code == 2
+    is_interrupted = each(true, false)
+    if is_interrupted { process.signal(:term) } else { scenarios.remove_file("rooms") }
+    expect process.wait_for_exit(1m) == if is_interrupted { 143 } else { 4 }
+    expect names_in_out() == ["result-0001", "result-0002"]
+  })
+}
+
+test "a removal that fails is logged, holds up nothing, and is tried again" {
+  with_tool(() => {
+    act("put out/result-0001/disk/a; put out/result-0002/a")
+    main_host().edit_disk(disk => disk.mount("out/result-0001/disk"))
+    failure = "freshrun: can't remove out/result-0001: "
+    first = run_command("{inputs} --keep 1 calc")
+    expect first.exit_code == 0 and first.stdout == "current out/result-0003\n"
+    expect first.stderr.starts_with(failure)
+    expect first.stderr.ends_with("it's busy\nfreshrun: removed out/result-0002\n")
+    expect run_command("{inputs} calc") == CommandResult { stdout: "current out/result-0004\n" }
+    again = run_command("{inputs} --keep 9 calc")
+    expect again.exit_code == 0 and again.stderr.starts_with(failure)
+  })
+}
+
+type Keep = Int where 1 <= it <= 3
+type Errand = current(Keep?) | stale(Keep?) | failed(Keep?) | issue(newest: Bool)
+type Errands = List<Errand> where it.size <= 8
+
+// What the results folder should have. `results` are from the oldest to the newest.
+data Shelf { results: List<(Int, Text)> = [], issued: List<Text> = [], last_good: Text? = none }
+
+// Adds a result, and returns its name.
+fn Shelf.add(edit self, is_stale: Bool, keep: Keep?) -> Text {
+  number = (@results.last()?.0 else 0) + 1
+  name = "result-{number.zero_pad(4)}{if is_stale { "-stale" } else { "" }}"
+  @results.push((number, name))
+  if not is_stale { @last_good = name }
+  if keep is some(count) {
+    newest = copy @results.last_items(count)
+    @results = @results.filter(each => newest.has(each) or each.1 == @last_good)
+  }
+
+  name
+}
+
+fn Errand.run(self, edit shelf: Shelf) {
+  match self {
+    :current(keep) | :stale(keep) => {
+      is_stale = self is :stale(_)
+      process = start("--restarts 0 {keep_option(keep)}")
+      if is_stale { save("rooms", "{Exec.calls.size}0\n") }
+      expect process.wait_for_exit(1m) == if is_stale { 3 } else { 0 }
+      expect process.stdout().ends_with(" out/{shelf.add(is_stale, keep)}\n")
+    }
+    :failed(keep) => expect run_command("{inputs} {keep_option(keep)} broken").exit_code == 1
+    :issue(is_newest) => if not shelf.results.is_empty() {
+      (_, name) = shelf.results.remove(if is_newest { shelf.results.size - 1 } else { 0 })
+      issued = "{name}-issued-{shelf.issued.size}"
+      act("mv out/{name} out/{issued}")
+      shelf.issued.push(issued)
+    }
+  }
+}
+
+fn keep_option(keep: Keep?) -> Text { keep.map(count => "--keep {count}") else "" }
+
+test "any series of runs and renames leaves what a simple model says" (errands: Errands) {
+  set_time_limit(120s)
+  with_tool(() => {
+    Exec.register("calc", Script { steps: [:sleep(11s)] })
+    Exec.register("broken", Script { code: 7 })
+    act("mkdir out")
+    var shelf = Shelf {}
+    for errand in errands {
+      errand.run(edit shelf)
+      expected = shelf.results.map(each => Text(each.1)) + shelf.issued
+      expect names_in_out().filter(name => name != "last-good") == expected.sorted()
+      expect expected.all(name => contents("out/{name}/inputs.json") is not none)
     }
   })
 }
