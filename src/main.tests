@@ -1063,3 +1063,64 @@ test "any series of runs and renames leaves what a simple model says" (errands: 
     }
   })
 }
+
+const old_files = "put out/result-0001/a; put out/result-0001/b; put out/result-0002/a"
+
+// Whether a result that was first named result-0001 has all of its files.
+fn is_whole(name: Str) -> Bool {
+  ["a", "b"].all(file => contents("out/{name}/{file}") == "1\n")
+}
+
+test "whenever I save a result by renaming it, I get all of it, or find that it has gone" {
+  set_time_limit(120s)
+  with_tool(() => {
+    Exec.register("quick", Script {})
+    act(old_files)
+    operation = each(1..=300)
+    (ran, is_saved) = sim.pause_at_file_operation(
+      operation,
+      1m,
+      () => run_command("{inputs} --keep 1 quick"),
+      _ => {
+        is_there = names_in_out().has("result-0001")
+        if is_there { act("mv out/result-0001 out/result-0001-issued") }
+        is_there
+      },
+    )
+
+    if operation == 300 { expect is_saved is none }  // So no operation was left out.
+    expect ran.exit_code == 0 and ran.stdout == "current out/result-0003\n"
+    expect is_whole("result-0001-issued") == (is_saved == true)
+    expect ran.stderr.contains("removed out/result-0001\n") == (is_saved != true)
+    expect not names_in_out().has("result-0002")
+  })
+}
+
+test "whenever a signal comes, old results only go if the new one is made and printed" {
+  set_time_limit(120s)
+  with_tool(() => {
+    Exec.register("quick", Script {})
+    act(old_files)
+    operation = each(1..=300)
+    process = start_command("{inputs} --keep 1 quick")
+    (code, signaled) = sim.pause_at_file_operation(
+      operation,
+      1m,
+      () => process.wait_for_exit(1m),
+      _ => {
+        process.signal(:term)
+        wait(10ms)
+      },
+    )
+
+    if operation == 300 { expect signaled is none }  // So no operation was left out.
+    expect code == if signaled is none { 0 } else { 143 }
+    is_made = names_in_out().has("result-0003")
+    expect process.stdout() == if is_made { "current out/result-0003\n" } else { "" }
+    if names_in_out().has("result-0001") {
+      expect is_whole("result-0001")
+    } else {
+      expect is_made and process.stderr().contains("out/result-0001")
+    }
+  })
+}

@@ -70,7 +70,9 @@ fn Retired.from_name(name: Str) -> Retired? {
 }
 
 fn Results.erase(self, retired: Retired) {
-  @folder.sync()  // Otherwise a power cut could bring back its name, without its files.
+  // Otherwise a power cut could undo its move, and bring it back without its files.
+  @folder.sync(".freshrun")
+  @folder.sync()
   remove_output(@folder, retired.place)
 }
 

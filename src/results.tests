@@ -198,3 +198,35 @@ test "old results are removed from a results folder that was moved, and not from
   results.remove_old(1)
   expect io.list_names("moved") == [".freshrun", "result-0002"] and io.exists("out/result-0001/a")
 }
+
+const four_results = ["result-0001", "result-0002-stale", "result-0003", "result-0004-stale"]
+
+// Makes those four, of which the third is the last good one.
+fn publish_four() {
+  for name in four_results { _ = publish(name, is_stale: name.ends_with("-stale")) }
+}
+
+fn is_whole(name: Str) -> Bool {
+  io.exists("out/{name}/inputs.json")
+    and io.exists("out/{name}/stdout.txt")
+    and io.exists("out/{name}/files/answer")
+    and io.read_text("out/{name}/files/answer") == name
+}
+
+test "whenever a removal breaks off, each result is whole or gone, and the next run finishes it" {
+  publish_four()
+  results = Results.open("out")
+  is_power_cut = each(true, false)
+  step = each(0..=120)
+  if is_power_cut { Fs.power_loss_after = step } else { Fs.failing_calls = [step] }
+  results.remove_old(1) catch _ {}
+
+  // So none was left out.
+  if step == 120 { expect leftovers() == 0 and not io.exists("out/result-0001") }
+  Fs.failing_calls = []
+  Disk.restart(each(0..6))
+
+  expect is_whole("result-0004-stale") and is_whole("result-0003") and last_good() == "result-0003"
+  expect four_results.all(name => is_whole(name) or not io.exists("out/{name}"))
+  expect keep(1) == "last-good result-0003 result-0004-stale" and leftovers() == 0
+}
