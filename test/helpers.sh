@@ -50,3 +50,24 @@ end() {
 expect_last_good() {
   test "$(cat out/last-good/stdout.txt)" = "$1" || fail "the last good result isn't $1"
 }
+
+# fresh TITLE PATH...: begins a case in a new folder, with these files.
+top=$PWD
+fresh() {
+  title=$1
+  shift
+  cd "$(mktemp -d -p "$top")"
+  for path; do
+    mkdir -p "$(dirname "$path")"
+    printf '# lobby\n0.35\n' > "$path"
+  done
+}
+
+# run CODE PRINTED LOGGED ARGUMENT...
+run() {
+  expected="$1 $2" message=$3 code=0
+  shift 3
+  printed=$("$PROGRAM" -o noise --settle 200ms "$@" 2> log) || code=$?
+  test "$code $printed" = "$expected" || fail "expected $expected, but got $code $printed"
+  test -z "$message" || logged "$message" || fail "$message wasn't logged"
+}

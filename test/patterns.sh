@@ -3,27 +3,6 @@
 set -eu
 . "$(dirname "$0")/helpers.sh"
 
-# fresh TITLE PATH...: begins a case in a new folder, with these files.
-top=$PWD
-fresh() {
-  title=$1
-  shift
-  cd "$(mktemp -d -p "$top")"
-  for path; do
-    mkdir -p "$(dirname "$path")"
-    printf '# lobby\n0.35\n' > "$path"
-  done
-}
-
-# run CODE PRINTED LOGGED ARGUMENT...
-run() {
-  expected="$1 $2" message=$3 code=0
-  shift 3
-  printed=$("$PROGRAM" -o noise --settle 200ms "$@" 2> log) || code=$?
-  test "$code $printed" = "$expected" || fail "expected $expected, but got $code $printed"
-  test -z "$message" || logged "$message" || fail "$message wasn't logged"
-}
-
 current='current noise/result-0001'
 stale='stale noise/result-0001-stale'
 
