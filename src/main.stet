@@ -139,6 +139,21 @@ fn report_unsettled(problem: io.Error?) -> u8 {
 }
 
 fn run(options: Options) -> u8 {
+  // Results are only removed under --keep, with its number, by a run that has made one.
+  claim before Results.remove_old(_, keep) {
+    options.keep == keep and last session.run returned :current(_) | :stale(_)
+  }
+
+  claim after session.run returned :current(_) | :stale(_) {
+    options.keep is none or Results.remove_old called
+  }
+
+  claim never uses Results.retire except [Results.remove_old]
+
+  // However that goes, such a run exits with its result's code.
+  claim if session.run returned :current(_) { result == 0 }
+  claim if session.run returned :stale(_) { result == 3 }
+
   plan = plan_of(options)
   for argument in plan.calculation.arguments {
     if arguments.mistake_in(argument, plan.inputs) is some(mistake) {
