@@ -21,6 +21,7 @@ Options come first, and then the calculation's program and arguments. Repeat an 
 | `--commented MARKER FILE` | Lines that begin with MARKER are comments |
 | `--inline-commented MARKER FILE` | So is a MARKER after a blank, outside quotes, with the rest of its line |
 | `-o`, `--results FOLDER` | Where results are kept. One run uses it at a time |
+| `--keep N` | Keep only the N newest results. Without it, none is ever removed |
 | `--restarts 3` | How many restarts are allowed |
 | `--settle 2s` | How long the inputs have to go unchanged before a restart |
 | `--max-wait 10m` | How much longer to wait for that, or for a missing input, before giving up |
@@ -82,6 +83,13 @@ freshrun -o noise -i rooms.csv sort -o '{out}/sorted.csv' '{copy:rooms.csv}'
 
 Another machine's saves and new files on a network disk send no events. They're found by looking twice a second, and at the end, so one that's undone between two looks isn't seen. A write through a memory map sends none either, and one that's undone before the end may never be seen.
 
+## Removing old results
+With `--keep N`, a run that has made its result keeps the N with the highest numbers, its own among them, and removes the others. Current and stale results count alike. But the last good result always stays, so if the N newest are all stale, there's one more. A run that makes no result removes none. N is a whole number, at least 1.
+
+Only a folder with a name such as `result-0007` or `result-0007-stale` is counted or removed, so to save one, rename it, as to `result-0007-issued`. A result goes with all that's in it, including read-only folders and links, but not what the links lead to.
+
+Each removal is logged on standard error, as `freshrun: removed noise/result-0007`. One that fails is logged with its reason, and the rest go on. Neither changes standard output or the exit code. A result is moved into `noise/.freshrun/` before it's erased, so half of one is never left under its own name. Whatever a failure, a signal or a crash leaves there is tried again by the next run with `--keep` that makes a result.
+
 ## Limits
 - Saves that come too fast to read are judged by how they end, so a value that differed for up to a second is missed if they end in edited comments, and two quick runs of `touch -m` can cause a restart.
 - A save gets half a second, with no option for it, so a slower comment edit is a change, and a value that's written and put back within that time through an open file isn't.
@@ -95,6 +103,9 @@ Another machine's saves and new files on a network disk send no events. They're 
 - `rooms/**` has no members, since `**` only matches folders. Write `rooms/**/*` for every file below rooms.
 - Twice a second, a pattern's folders are all searched. For 5,000 members that takes under a tenth of a core, or a quarter if each has its own folder. `**` looks at every name below it, which takes most of a second for 200,000, and edits wait meanwhile.
 - A stale result never becomes the last good one, so last-good may be older than the latest result, or missing.
+- A renamed result doesn't hold on to its number, and last-good doesn't follow it. If you rename the only one that `--keep 1` has left, the next is result-0001.
+- `--keep` goes by the results as they are just after it has made its own, so one that you rename at that moment may still count among the N.
+- A disk that's mounted inside an old result makes its removal fail, and is left alone. But if that's a bind mount from the same disk, in a result with read-only folders, the folders in it may be given mode 700.
 
 ## What's proved
 A *reading* is one look at an input. Most of these start from the readings that the watcher reports, and one that a save overlaps is usually dropped and taken again. Noticing that one is needed, taking it and handing it on are only tested.
@@ -111,6 +122,13 @@ A *reading* is one look at an input. Most of these start from the readings that 
 **Restarts**
 - The calculation is started at most once more than `--restarts` allows, and each attempt is given all of the allowance that's left.
 - Each restart waits until `--settle` has passed since the last change that was read. A reading with a new meaning starts that wait over, as does one of a file that has joined or left a pattern. Any other doesn't, if no save went unread and no event was lost. That the restart then does come is only tested.
+
+**Removing results**
+- Old results are only removed under `--keep`, by a run that has made a result, and every such run tries. Whether or not that fails, it goes on to its result's exit code.
+- Nothing is moved out of the results folder unless it was listed there as a folder whose name begins with `result-`, along with at least N such folders that have higher numbers. Reading the numbers, and ruling out names such as `result-0007-issued`, are only tested.
+- Nor is it if it's among the names that were read from the last-good link. Reading that link is only tested.
+- Apart from that move, and making a read-only result movable, removal only erases paths that begin with `.freshrun/old-`. That erasing follows no link is only tested.
+- Every result with N newer ones is picked as outdated. That it's then removed and logged is only tested.
 
 **Readings**
 - Until a save has run out of time, a reading is used only if no save was heard during it, the file's size and dates stayed the same, and no writer was found before or after it. The exception is a file with a new meaning that was read whole and replaced meanwhile, which always counts. Finding that it was replaced is only tested.
@@ -129,6 +147,6 @@ Counting saves from events, and telling when one has run out of time, are only t
 Each copy is hashed as it's made, and is used only if it has the starting version's bytes. Indexes and sums that the compiler couldn't prove safe are checked as they run, and a failed check ends the run.
 
 ## What's only tested
-Besides the jobs named above: following links and folders, matching patterns, noticing that a file has joined or left one, ignoring the files that aren't members, watching small inputs while a large one is read, stopping and suspending processes, signals, and keeping the last good result whole through a crash, a power cut or a failing disk.
+Besides the jobs named above: following links and folders, matching patterns, noticing that a file has joined or left one, ignoring the files that aren't members, warning of folders that can't be searched, watching small inputs while a large one is read, stopping and suspending processes, signals, and keeping results whole through a crash, a power cut or a failing disk.
 
-The tests in src/ use a simulated machine. They compare whole runs, several inputs at once, patterns, and files that come and go with simple models. They also make an edit in the middle of a reading or a copy, and a change or a signal at each file operation of a run. The scripts in test/ use real files, links, processes, signals and terminals. Network disks, other users' files and modes that deny access haven't been tried for real.
+The tests in src/ use a simulated machine. They compare whole runs, several inputs at once, patterns, files that come and go, and series of runs under `--keep` with simple models. They also make an edit in the middle of a reading or a copy, and a change, a signal or the renaming of a result at each file operation of a run. The scripts in test/ use real files, links, modes, processes, signals and terminals. Network disks, mounts and other users' inputs haven't been tried for real.
