@@ -108,40 +108,48 @@ Each removal is logged on standard error, as `freshrun: removed noise/result-000
 - A disk that's mounted inside an old result makes its removal fail, and is left alone. But if that's a bind mount from the same disk, in a result with read-only folders, the folders in it may be given mode 700.
 
 ## What's proved
-A *reading* is one look at an input. Most of these start from the readings that the watcher reports, and one that a save overlaps is usually dropped and taken again. Noticing that one is needed, taking it and handing it on are only tested.
+A *reading* is one look at an input, and its *meaning* is what the file holds apart from any comments. Most of these rules start from the readings that freshrun's watcher reports. That it watches every input, notices each edit, and takes and reports a true reading is only tested. So an edit that it misses, as under Limits, is outside these rules.
 
 **Labels and lists**
 - A result is never labeled current if any reading that was reported during its run differed in meaning from that input's starting version, or found it gone, whatever was read later.
 - Nor is it if a file was reported to have joined a pattern during its run, or to have left one.
 - A reading with the same meaning, and no unread save before it, causes no restart and makes nothing stale, unless the file has just joined a pattern.
 - A result's list has the starting version of each input, and every other version that was reported during its run. Writing that list as JSON is only tested.
-- The inputs that a result lists with a starting version are just those that its calculation was started with, and the members that are picked from those for a pattern are all of its own and no others. Putting them in the arguments, their order and their copies are only tested.
-- Each attempt writes to a draft that was made for it alone, and that's the one that becomes its result.
+- The inputs that a result lists with a starting version are just those that its calculation was started with. Of those, a pattern stands for all of its own members and no others. Putting them in the arguments, their order and their copies are only tested.
+- Each attempt is given a new draft folder, and that's the one that's handed on to become its result.
 - Only a calculation that wasn't stopped, that exited with 0 and that left no process to be killed makes a result, and only a result that's labeled current becomes the last good one.
+
+Sending the output to the draft, renaming the draft, and showing the label in its name and on standard output are only tested.
 
 **Restarts**
 - The calculation is started at most once more than `--restarts` allows, and each attempt is given all of the allowance that's left.
-- Each restart waits until `--settle` has passed since the last change that was read. A reading with a new meaning starts that wait over, as does one of a file that has joined or left a pattern. Any other doesn't, if no save went unread and no event was lost. That the restart then does come is only tested.
+- Each restart waits until `--settle` has passed since the last change that was read. A new meaning starts that wait over, as does a file that has joined or left a pattern. A touch or a comment edit doesn't, unless a save went unread or Linux dropped events. That the restart then does come is only tested.
 
 **Removing results**
-- Old results are only removed under `--keep`, by a run that has made a result, and every such run tries. Whether or not that fails, it goes on to its result's exit code.
-- Nothing is moved out of the results folder unless it was listed there as a folder whose name begins with `result-`, along with at least N such folders that have higher numbers. Reading the numbers, and ruling out names such as `result-0007-issued`, are only tested.
-- Nor is it if it's among the names that were read from the last-good link. Reading that link is only tested.
-- Apart from that move, and making a read-only result movable, removal only erases paths that begin with `.freshrun/old-`. That erasing follows no link is only tested.
-- Every result with N newer ones is picked as outdated. That it's then removed and logged is only tested.
+- A run only sets about removing old results if it has `--keep` and has made a result, and every such run does. A removal that fails doesn't change the exit code.
+- A result is picked as outdated just when at least N with higher numbers were found beside it.
+- No result with fewer is moved away, and nor is the one that last-good was found to lead to.
+- Whatever is moved away was found as a folder whose name begins with `result-`.
+- `--keep` only asks for a path to be erased if it begins with `.freshrun/old-`.
+
+The rest is only tested: counting each result once, reading its number, passing over names such as `result-0007-issued`, reading last-good, and removing and logging the outdated ones. So is the erasing itself, which also clears away drafts in every run, with or without `--keep`. That it stays inside its folder and follows no link isn't proved.
 
 **Readings**
-- Until a save has run out of time, a reading is used only if no save was heard during it, the file's size and dates stayed the same, and no writer was found before or after it. The exception is a file with a new meaning that was read whole and replaced meanwhile, which always counts. Finding that it was replaced is only tested.
-- Trying to read an input only takes it off the list of those to read if no save was heard during that reading.
-- If saves went unread before a reading, that's reported, even if the input has the bytes that it had.
-- If events were lost, new dates on an input's file or links count as an unread save.
+- Until a save has had its half second, a reading is used only if no save was noticed during it, the file's size and dates stayed the same, and no program was found to have it open for writing. Linux only tells that of your own files on a local disk.
+- The exception is a file with a new meaning that was read whole and replaced meanwhile, which always counts. Finding that it was replaced is only tested.
+- If a save is noticed during a reading, the input is still due to be read again.
+- If saves went unread before a reading, that's reported, even if the input has the bytes that it had. Quick ones that end in edited comments are still ignored.
+- If Linux dropped events, new dates on an input's file or links count as a change, even if they came from a touch or a comment edit.
 
-Counting saves from events, and telling when one has run out of time, are only tested.
+Counting saves from events, and timing the half second, are only tested.
 
 **Comments**
 - Each declared file or pattern gets the marker and the kind of comments that its option asked for. Parsing the command line, and passing a pattern's comments on to its members, are only tested.
-- Nothing is left out of a line as a comment but blanks, the marker and the rest of that line, or spaces at its end, and a value's line is only cut short under `--inline-commented`.
-- There, unless the line is inside a quoted field, a marker after a blank is always a comment if no quote comes before it, or if only apostrophes and inch marks do and no quote follows. It never is between double quotes, in a line with no single quote or backslash. Other quoting, fields that span lines, splitting lines and hashing them are only tested.
+- A whole line is a comment just when nothing but spaces and tabs comes before the marker. That takes in a tab-separated row whose first filled cell begins with the marker, values and all.
+- Any other line is only cut short under `--inline-commented`. It then loses only a marker, with the blanks before it and the rest of the line, or spaces at its end.
+- Under that option, a marker after a blank always begins a comment if no quote comes before it, or if only apostrophes and inch marks do and no quote follows. It never does between double quotes, in a line with no single quote or backslash.
+
+These rules for lines don't cover one that's inside a quoted field. Fields that span lines, other quoting, splitting lines and hashing them are only tested.
 
 ## What's checked at run time
 Each copy is hashed as it's made, and is used only if it has the starting version's bytes. Indexes and sums that the compiler couldn't prove safe are checked as they run, and a failed check ends the run.
