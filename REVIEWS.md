@@ -53,3 +53,89 @@ Three smaller things aren't documented, and none gives a wrong result. A comment
 - Processes that outlive the calculation or leave its group, `nohup`, and SIGKILL of freshrun.
 
 I didn't try network disks, mounts, other users or a power cut.
+
+## 2027-01-07, of 1ce8f91
+The code is the same as in the review above, so I looked elsewhere: at the calculation's output, its terminal and its surroundings. I found seven bugs, each on the built program with real files. Five can give a wrong or incomplete result that's labeled current.
+
+### Bugs, worst first
+**1. Output is corrupted if the calculation seeks in its standard output,** as writers of WAV and zip files do. It takes no edit.
+
+    echo 1 > a.csv
+    cat > w.py <<'END'
+    import sys, wave
+    w = wave.open(sys.stdout.buffer, 'wb'); w.setparams((1, 2, 8000, 0, 'NONE', ''))
+    for _ in range(10): w.writeframes(bytes(1600))
+    w.close()
+    END
+    python3 w.py > direct.wav
+    freshrun -o noise -i a.csv python3 w.py
+
+stdout.txt should be the same as direct.wav, since README.md offers standard output as a place for the result. It has 16,116 bytes instead of 16,044, and reads as 800 frames instead of 8,000. It's labeled current and becomes last-good, with no warning. An archive from Python's `zipfile` can't be opened at all, and one from `zip - a.csv` fails `unzip -t`. The WAV is right if it's written into `{out}`.
+
+**2. Renaming the job's folder during a run loses the output, and the result is current without it.**
+
+    mkdir job; cd job; echo 1 > a.csv
+    (sleep 1; mv ../job ../job-2) &
+    freshrun -o noise -i a.csv sh -c 'sleep 2; mkdir -p "$0"; cat a.csv > "$0/map.txt"' '{out}'
+
+map.txt should be in the result, since NOTES.md says that if the results folder is moved, "the result goes with it". Failing that, the run should fail. It exits with 0, and last-good has an empty files/. map.txt is in a new job/noise/.freshrun/scratch/. `mv noise old` does the same, and then the next run erases map.txt. Without the `mkdir -p`, the calculation fails. A restart after `mv noise old` exits with 2.
+
+**3. Heavy writing to other files in an input's folder stops the watching for as long as it lasts.** On four cores:
+
+    echo 1 > a.csv
+    busy='for i in 1 2 3 4; do timeout 10 dd if=/dev/zero of=scratch$i bs=16 & done'
+    freshrun -o noise -i '*.csv' sh -c "$busy; sleep 2; echo 5 > b.csv; sleep 3; cat *.csv; rm b.csv; wait"
+
+b.csv is a member for three seconds, so this shouldn't be current. Five runs of six never saw it, and gave a current result with its 5, which inputs.json doesn't list. README.md allows for dropped events, but it also says that the folders are searched twice a second. With the scratch files in a subfolder, b.csv was seen. Under the same load:
+- With no edit at all, `sleep 1` as the calculation took 60 s, until another job's writing ended.
+- A changed value stopped the calculation 7 s later, when the writing ended, and not "at once".
+- One `touch a.csv` made the result stale, against rule 2. Two writers were once enough for that.
+
+It takes small, fast writes. Four Python loops that each logged line by line did no harm.
+
+**4. While the terminal is paused, the calculation runs on unwatched.** With 1 in a.csv and 2 in b.csv, at a terminal:
+
+    freshrun -o noise -i '*.csv' sh -c 'sleep 4; cat *.csv; sleep 4'
+
+Press Ctrl-S after a second. Elsewhere, run `touch a.csv; sleep 1; mv b.csv away; sleep 3; mv away b.csv`, and then press Ctrl-Q. It should restart, since a member was gone for over half a second. The result is current and has only the 1, and nothing is logged about b.csv. A full pipe on standard error does the same. README.md gives this limit only for SIGSTOP and `stty tostop`.
+
+**5. A link that's retargeted and put back is missed, in a folder that I may enter but not list.** Without root's right to ignore modes:
+
+    mkdir d; echo 1 > d/v1; echo 9 > d/v2; ln -s v1 d/a.csv; chmod 311 d
+    freshrun -o noise --restarts 0 -i d/a.csv sh -c 'sleep .1; ln -sfn v2 d/a.csv; cat d/a.csv; sleep .2; ln -sfn v1 d/a.csv; sleep 1'
+
+It should be stale, as it is with mode 755. It's current with the 9, with no warning, in four runs of four. README.md gives such a limit for network disks, but not for an input that's declared by name on a local one.
+
+**6. Unpacking the same rooms over themselves is a change.**
+
+    mkdir rooms; echo 1 > rooms/a.csv; tar cf s.tar rooms
+    freshrun -o noise --restarts 0 -i rooms/a.csv sh -c 'sleep .1; tar xf s.tar; sleep .2'
+
+It should be current, since the file is saved once, with the same bytes. It logs "was overwritten before a save could be read", and is stale in 20 runs of 20. So is a single `touch -m rooms/a.csv rooms`, against rule 2. An archive of the file without its folder is ignored, as it should be.
+
+**7. Comment lines from programs that keep their files open can stop the calculation from ever starting.**
+
+    for r in 0 1 2 3 4 5 6 7 8 9; do
+      echo 1 > r$r.csv; (for i in $(seq 12); do echo '# ok'; sleep 1; done) >> r$r.csv & sleep .1
+    done
+    freshrun -o noise --max-wait 5s --commented '#' '*.csv' true
+
+It should give a current result within about half a second. No value changes, and NOTES.md says that the first attempt starts at once, and that an open file is read half a second after a write. It logs nothing until it exits with 4 and "they kept changing", in three runs of three. Two such files can be enough. If each line is written by an `echo … >>` of its own, it takes 0.04 s.
+
+### For the owner to decide
+I saw each of these, but the documents allow them or say nothing.
+- **Another results folder's copies are members.** With rooms that sum to 3, `{copy:**/*.csv}` under `-o day`, `-o night` and `-o day` gave 3, 6 and 9, all current. It's like bug 1 of the review above, but needs no renaming.
+- **A shell's `${out}` is taken for `{out}`.** `sh -c 'out=$(cat a.csv); echo "${out} dB"'` gave a current result with the draft's path in place of the value.
+- **A calculation that asks for a password hangs.** With Python's `getpass`, it was stopped before its prompt, nothing was logged, and what I typed was echoed. It stayed so until Ctrl-C, ten seconds later.
+- **A calculation can replace its copy,** as by `sed -i`. The copy in the result then doesn't have the hash that inputs.json gives for it. A link in `{out}` to a copy leads nowhere once the result is made.
+- **If last-good has become a real folder,** as after `cp -rL`, a run makes its result and then exits with 2, and last-good keeps the old output. A file of mine with that name is replaced without a word.
+
+### What held up
+- Arguments such as `--`, `--help`, an empty one and Latin-1 text, and the calculation's limits, umask and signals.
+- Dates from 1601 to the year 10000, and zero, huge and negative times for the options.
+- Output with pipes, unreadable files, odd names, folders 300 deep and 50,000 files.
+- Saves of the same bytes or new comments by vim in each of its three ways, and of the same bytes by `cp`, `install`, `ln` and `unzip`.
+- freshrun inside freshrun, a calculation under `timeout`, and Ctrl-\.
+- 20,000 and 60,000 members with copies, a restart and 256 file descriptors, which took 13 s and 44 s.
+
+I didn't try network disks, mounts, other users, a full disk or a power cut. I didn't check README.md's "What's proved" again.
