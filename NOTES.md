@@ -1,8 +1,7 @@
 # Notes
 
 ## Open questions about the spec
-- **Should `--keep N` remove the last good result when the N newest are all stale?** The ticket counts both kinds alike, but then stale runs would cost me my last good result, against rule 3. Here it stays, beside the N, until a current result takes its place. The alternative is a last-good that leads nowhere.
-- **Should a result that I've renamed hold on to its number?** It doesn't, as before, and the ticket's first case needs that. So if I rename the only result that `--keep 1` has left, the next one is result-0001.
+None.
 
 ## Rules that must always hold
 1. A result is never labeled current if a meaningful change was seen during its run, even one later undone.
@@ -60,6 +59,8 @@
 - A stale result never becomes the last good one. It's kept under its own name.
 - A crash can leave a whole result that last-good doesn't yet lead to.
 - Results are only removed by a run with `--keep N` that has made one. It keeps the N with the highest numbers, current or stale, and the last good one.
+- The last good result outlives N stale ones. It stays beside them until a current result takes its place.
+- A result that I've renamed doesn't hold on to its number. If I rename the only one that `--keep 1` has left, the next is result-0001.
 - For `--keep`, a result is a folder that's named just as freshrun would name it. So `result-7` and `result-00007` aren't results, and nor is a file or a link of any name.
 - If two results have the same number, and one is among the N newest, both stay.
 - An old result goes with all that's in it, even a file that I put there or declared as an input.
