@@ -56,6 +56,16 @@ run 0 'current noise/result-0002' '' --restarts 0 -i '**/*.csv' sh -c '
   test $# = 1 && test "$(basename "$1")" = a.csv && ! test "$1" -ef a.csv && cmp "$1" a.csv &&
     cat "$1" > "$FRESHRUN_OUT/levels.csv" && sleep 1' calc '{copy:**/*.csv}'
 
+fresh 'saved results, and those of other runs' a.csv b.csv result-notes/c.csv \
+  noise/result-0001/inputs/1/a.csv noise/result-0002-issued/inputs/1/a.csv \
+  noise/result-0003/inputs/1/a.csv night/result-0001/inputs/1/b.csv \
+  night/result-0001/files/levels.csv sent/result-10000-stale/inputs/1/a.csv
+run 0 'current noise/result-0004' '' -i '**/*.csv' sh -c '
+  test "$*" = "a.csv b.csv result-notes/c.csv"' calc '{files:**/*.csv}'
+run 0 'current noise/result-0005' '' --restarts 0 -i '**/*.csv' -i 'night/*/files/*.csv' sh -c '
+  test "$*" = night/result-0001/files/levels.csv && mv noise/result-0001 noise/result-0001-issued &&
+    cp -r night/result-0001 sent/ && sleep 1' calc '{files:night/*/files/*.csv}'
+
 fresh 'the last room' rooms/a.csv rooms/notes.txt
 run 4 '' 'rooms/*.csv' --restarts 1 --max-wait 1s -i 'rooms/*.csv' sh -c 'rm rooms/a.csv; sleep 30'
 
