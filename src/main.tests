@@ -793,6 +793,34 @@ test "earlier results and their copies aren't members" {
   })
 }
 
+table Store | path: Str {
+  day       | "day"
+  nested    | "site/night"
+  here      | "."
+}
+
+// What becomes of a run's result.
+type Fate = stays | issued | sent(Store)
+type Jobs = List<(Store, Fate)> where it.size <= 5
+
+test "wherever results are made, saved or sent, each run is handed just the rooms" (jobs: Jobs) {
+  with_tool(() => {
+    Exec.register("quick", Script {})
+    act("put a.csv; put site/b.csv")
+    for number, (store, fate) in jobs {
+      ran = run_command("-o {store.path} -i **/*.csv quick \{files:**/*.csv\} \{folder:**/*.csv\}")
+      words = copy Exec.calls[number]
+      expect ran.exit_code == 0 and words[1..words.size - 1] == ["a.csv", "site/b.csv"]
+      result = ran.stdout.trim_prefix("current ").trim()
+      match fate {
+        :stays => {}
+        :issued => act("mv {result} {result}-issued-{number}")
+        :sent(other) => act("mv {result} {other.path}/result-{number + 1}0000")
+      }
+    }
+  })
+}
+
 test "a room that's renamed only in its case isn't counted twice on a disk that ignores case" {
   with_tool(() => {
     main_host().edit_disk(disk => disk.ignores_case = true)

@@ -26,6 +26,16 @@ test "neither matches a leading dot" {
   expect has_member("**/.old/.*.csv", "f1/.old/.a.csv") and not has_member(".*/a", "../a")
 }
 
+test "two stars match no folder whose name begins as a result's does" {
+  name = each("result-0001", "result-10000-stale", "result-0001-issued", "result-2026.old")
+  path = "{each("", "site/")}{name}/{each("", "files/")}a"
+  expect not has_member("**/a", path) and has_member("**/{name}/**/a", path)
+  expect has_member("**/*", "site/{name}")
+  other =
+    each("result-", "result-001", "result-001-1", "result-notes", "Result-0001", "a-result-0001")
+  expect has_member("**/a", "{other}/a")
+}
+
 test "no other character is special" {
   name = each("?", "[a]", `{a,b}`, `\a`)
   expect has_member("{name}*", "{name}.csv") and not has_member("{name}*", "a.csv")
@@ -53,7 +63,7 @@ fn model(wanted: [Str], names: [Str]) -> Bool {
     return not is_hidden and fits(wanted[0], names[0]) and model(wanted[1..], names[1..])
   }
 
-  can_descend = names.size > 1 and not is_hidden and names[0] != "link"
+  can_descend = names.size > 1 and not is_hidden and names[0] is not "link" | "result-0001"
   model(wanted[1..], names) or (can_descend and model(wanted, names[1..]))
 }
 
@@ -65,7 +75,7 @@ fn joined(words: [Str], most: Int) -> List<Text> {
 }
 
 test "every short pattern matches the paths that a slow model says" {
-  paths = joined(["a", "ab", ".a", "link"], 4)
+  paths = joined(["a", "ab", ".a", "link", "result-0001"], 4)
   for text in joined(["**", "*", "a*", ".*", "link"], 4) {
     wanted = text.split('/').list()
     expect paths.all(path => has_member(text, path) == model(wanted, path.split('/').list()))
