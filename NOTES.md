@@ -17,6 +17,7 @@ None.
 11. A file that isn't one of my inputs never causes a restart or a stale result.
 12. `--keep N` never removes or changes any of my N newest results.
 13. It never removes or changes anything that isn't part of a result.
+14. `**` never hands my calculation a file by going into a folder that's named as a result.
 
 ## Other rules
 - The first attempt starts at once. Only restarts wait for edits to settle, and touches and comment edits don't lengthen that wait.
@@ -39,6 +40,7 @@ None.
 - A name that begins with a dot is only matched by one that does, so `*.csv` doesn't match `.csv`. Every name in a pattern but `**` follows links.
 - A folder that I may not list is passed over, with a warning that names it, once in each run. So is one that I may not enter, or a link that leads through one, if a member could be there.
 - `rooms/**` has no members, since `**` only matches folders.
+- `**` also passes over a folder of my own with a name such as `result-2026`, with no warning. A file with such a name is matched like any other.
 - A folder that came and went before it could be listed is no change, so rule 9 leaves out what was in it.
 - A link to a folder, a pipe or a device isn't a member. A link to a file in a result is, and so is a file of my own in the results folder.
 - A member that's a broken link or unreadable is waited for like any input. One that's replaced by a folder or a pipe has been removed.

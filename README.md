@@ -40,6 +40,8 @@ freshrun -o noise --commented '#' 'rooms/*.csv' cat '{copy:rooms/*.csv}'
 
 `*` matches any characters within one name. `**`, as a whole name, matches any number of folders, or none, and never follows a link. Neither matches a name's leading dot, and no other character is special. The matching files are the pattern's *members*, and each is an input with that option's comments, even if it's a link, broken or unreadable. Folders, pipes, and the results and drafts in the results folder are never members.
 
+`**` never matches a folder whose name begins with `result-` and four digits, wherever it is. So it leaves out the results of other runs, and one that you've saved as `result-0007-issued`. A result that's saved under any other name is searched, and its copies can then be members. To use another folder's result as an input, reach it by a name or a single `*`, as in `night/last-good/files/*.csv`.
+
 A file that becomes a member is a change, however briefly it stays, and is logged as "was added". So is a member that's gone for over half a second. Each attempt begins with the members of that moment, and doesn't wait for a removed one, unless it's also declared by name. A pattern with no members is like a missing input.
 
 These name a pattern exactly as it was declared, and are filled in afresh for each attempt. The first two have to be a whole argument.

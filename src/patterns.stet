@@ -46,12 +46,18 @@ pub fn Pattern.enter(self, progress: Progress, name: Str, is_link: Bool) -> Prog
     if not matches(@names[at], name) { continue }
     if @names[at] != "**" {
       @reach(at + 1, edit inside)
-    } else if not is_link {
+    } else if not is_link and not is_named_as_result(name) {
       @reach(at, edit inside)
     }
   }
 
   inside
+}
+
+// A result has copies of inputs in it, wherever it is and whatever has been added to its name.
+fn is_named_as_result(folder: Str) -> Bool {
+  rest = folder.strip_prefix("result-") else return false
+  rest.size >= 4 and rest.bytes[..4].all(byte => byte.is_digit())
 }
 
 // Whether a file of this name is a member.

@@ -71,7 +71,8 @@ test "results and drafts are never members, however they're reached" {
   create("other/result-0001/a.csv")
   file_details.make_symlink("result-0001", "out/last-good")
   file_details.make_symlink("out/last-good/files", "shortcut")
-  expect members("**/*.csv") == "other/result-0001/a.csv out/mine.csv"
+  expect members("**/*.csv") == "out/mine.csv"
+  expect members("*/*/a.csv") == "other/result-0001/a.csv"
   expect members(each("out/last-good/*/*", "shortcut/*", "out/.*/*", "*/a.csv")) == ""
   expect not search_for("*/a.csv").has("shortcut/a.csv")
 }
