@@ -18,6 +18,7 @@ None.
 12. `--keep N` never removes or changes any of my N newest results.
 13. It never removes or changes anything that isn't part of a result.
 14. `**` never hands my calculation a file by going into a folder that's named as a result.
+15. A current result has what my calculation wrote to standard output and `{out}`, byte for byte.
 
 ## Other rules
 - The first attempt starts at once. Only restarts wait for edits to settle, and touches and comment edits don't lengthen that wait.

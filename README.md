@@ -60,7 +60,7 @@ Edits that were made meanwhile are judged on resuming. An input that was moved a
 SIGSTOP can't be caught, so it suspends freshrun alone, as a write to the terminal from the background does under `stty tostop`. A process that has left the calculation's group isn't suspended. Either can then read an input that's away or half written without that being seen, unless it's given a copy.
 
 ## Results
-The calculation writes to standard output, or into the folder that `{out}` stands for in its arguments, which is also in `$FRESHRUN_OUT`. What it writes anywhere else isn't protected.
+The calculation writes to standard output, or into the folder that `{out}` stands for in its arguments, which is also in `$FRESHRUN_OUT`. What it writes anywhere else isn't protected. stdout.txt holds just the bytes that a shell's `>` would give, even if the calculation seeks in it.
 
     noise/last-good            a link to the latest result that was labeled current
     noise/result-0001/         stdout.txt, files/ and inputs.json

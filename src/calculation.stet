@@ -27,7 +27,7 @@ pub fn Calculation.words(self) -> List<Text> { [Text(@program.text())] + @argume
 pub fn Calculation.start(self, draft: Draft, declared: [Input], starting: [Input]) -> Process {
   out = io.real_path(draft.files())
   options = exec.Start {
-    output: :file(draft.stdout(), :append),
+    output: :file(draft.stdout(), :truncate),  // As with a shell's >, so that it can seek.
     error: :inherit,
     group: :tree(forever),  // Its time would run on in a suspension, so `limit_leftovers` keeps it.
     env: [exec.Variable { name: "FRESHRUN_OUT", value: out }],

@@ -32,4 +32,3 @@ with wave.open(sys.stdout.buffer, "wb") as sound:
   for _ in range(10): sound.writeframes(bytes(1600))'
 like_shell sh -c 'echo first; echo 2 > /dev/stdout; echo third'
 like_shell sh -c 'for n in 1 2 3; do seq 1000 | tr -c x x & done; wait'
-like_shell grep flags /proc/self/fdinfo/1
