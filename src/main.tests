@@ -121,9 +121,11 @@ table Retyping | text: Str                           | is_change: Bool {
   stray_quotes | "5/8\" gypsum,0.10\nSt Mary's,0.35\n# see,\"Table 2\n# old" | false
   never_closed | "\"Hall,45\n# old note\nward,38\n"  | true
   after_value  | "hall,45 # old note\n"              | true
+  empty_cell   | "floor\troom\tdB\n\t#3 east\told\n" | true
+  tabbed_notes | "# old note\t\t\n  # old\tnote\n\t# old note\n1\thall\t45\n" | false
 }
 
-test "a line that begins with the marker is a comment, unless it's in a quoted cell" {
+test "a line that begins with the marker is a comment, unless it's in a row or a quoted cell" {
   with_tool(() => {
     retyping = each(Retyping.all)
     restarts = each(0, 1)
