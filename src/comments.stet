@@ -21,6 +21,11 @@ spec fn is_comment(line: [u8], marker: [u8], start: Int, at: Int) -> Bool {
     and every i in start..at { line[i] == ' ' or line[i] == '\t' }
 }
 
+// In a tab-separated sheet, there are cells both before and after the one that has `at`.
+spec fn is_inner_cell(line: [u8], at: Int) -> Bool {
+  (any i in 0..at { line[i] == '\t' }) and any i in at..line.size { line[i] == '\t' }
+}
+
 spec fn is_meaningless(line: [u8], marker: [u8], start: Int) -> Bool {
   (every i in start..line.size { line[i] == ' ' })
     or any at in 0..line.size { is_comment(line, marker, start, at) }
@@ -56,8 +61,12 @@ spec fn is_outside_quotes(line: [u8], at: Int) -> Bool {
 
 // Returns the line without its comment, or none if the whole line is a comment.
 pub fn Style.strip(self, line: [u8]) -> [u8]? {
-  // Nothing is left out but blanks, the marker and the rest of its line, or spaces at its end.
-  claim (result is none) == any at in 0..line.size { is_comment(line, @marker, 0, at) }
+  // A line that begins with the marker is a comment, unless it may be a row with empty cells first.
+  claim (result is none) == any at in 0..line.size {
+    is_comment(line, @marker, 0, at) and (@placement is :inline or not is_inner_cell(line, at))
+  }
+
+  // Nothing else is left out but blanks, the marker and the rest of its line, or spaces at its end.
   claim if result is some(code) and code != line {
     @placement is :inline and line.starts_with(code) and is_meaningless(line, @marker, code.size)
   }

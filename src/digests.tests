@@ -58,12 +58,18 @@ table Piece | text: Str {
   value     | "1"
   marker    | "#"
   blank     | " "
+  tab       | "\t"
   lf        | "\n"
   cr        | "\r"
   mark      | "\u{feff}"
 }
 
-// The lines that don't begin with #, as NOTES.md has the rules.
+fn is_plain_comment(line: Str) -> Bool {
+  (before, some(after)) = line.cut('#') else return false
+  before.trim().is_empty() and not (before.has('\t') and after.has('\t'))
+}
+
+// The lines that aren't comments, as README.md and NOTES.md have the rules.
 fn plain_code(text: Str) -> Text {
   var lines = text.trim_prefix("\u{feff}")
     .replace("\r\n", "\n")
@@ -71,7 +77,7 @@ fn plain_code(text: Str) -> Text {
     .split('\n')
     .map(line => Text(line))
   if lines.last() == "" { _ = lines.pop() }
-  lines.filter(line => not line.trim_start().starts_with("#")).map(line => "{line}\n").join("")
+  lines.filter(line => not is_plain_comment(line)).map(line => "{line}\n").join("")
 }
 
 test "any mix of line endings, marks and comments means what a plain version says" (
@@ -193,6 +199,27 @@ test "retyping any letter of a sheet changes its meaning, unless it's in a comme
 
     start += line.size
   }
+}
+
+table Label | text: Str {
+  empty     | ""
+  space     | " "
+  word      | "a"
+  marked    | "#3 a"
+  indented  | " #a"
+  quoted    | `"#a, a"`
+  two_lines | "\"a\n#a\""
+}
+
+type Labels = List<Label> where it.size <= 5
+
+test "a row's last value matters with tabs just when it does with commas" (labels: Labels) {
+  matters = [",", "\t"].map(delimiter => {
+    row = labels.map(label => "{label.text}{delimiter}").join("")
+    meaning("{row}45\n", :own_line) != meaning("{row}52\n", :own_line)
+  })
+
+  expect matters[0] == matters[1]
 }
 
 test "a field's later lines are data, even if the marker is a double quote" {
