@@ -36,6 +36,7 @@ None.
 - A double quote begins a field at the start of a line, after one of `, ; | : = ( [ {` or a tab, or at the start of a word. Single quotes only last until the end of their line.
 - The kind of line break doesn't matter inside a quoted cell either, so rule 6 leaves out a change from CR LF to LF there.
 - Rule 6 also leaves out cells that no spreadsheet writes. A quote between a space and a blank, a bracket or the line's end is an inch mark, as in `7, " Hall`, and a lone `\"` closes its field, as in `"C:\"`.
+- Under `--commented`, a line with a tab both before and after its marker is data, even if it was meant as an indented comment, and a quote in it can open a field. Under `--inline-commented` it's a comment, so rule 6 leaves it out there.
 - A backslash doesn't keep a field open. A file with `\""` in it is read both as if that ended a string, and as a spreadsheet's export if it could be one. A comment then has to be one both ways.
 - A file that's declared twice is held to the stricter declaration, and is listed once for each. A pattern that's declared twice still hands over each member once.
 - A name that begins with a dot is only matched by one that does, so `*.csv` doesn't match `.csv`. Every name in a pattern but `**` follows links.

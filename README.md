@@ -29,6 +29,8 @@ Options come first, and then the calculation's program and arguments. Repeat an 
 
 A new date, a save of the same bytes, a link to an identical file and an edit of comments are ignored. Anything else is a change, even if it's undone later, whether it comes by a save, a replacement, a removal, a retargeted link or a swapped folder. A change stops the calculation at once, along with all that it started, and it's run again when the edits have settled. If no restart is left, it's allowed to finish, and its result is labeled stale.
 
+Under `--commented`, a line with a tab both before and after its marker is data, since it may be a tab-separated row whose first cell is empty. But a row with only blanks before the marker and no tab after it is still a comment, so a change to it is ignored. `--inline-commented` doesn't suit such sheets: there, a marker after a tab begins a comment, which takes in the rest of the row.
+
 In either kind of commented file, a field that begins with a double quote goes on over line breaks until it's closed, and nothing in it is a comment. Inch marks, apostrophes and quotes in comments open no field. A field that's never closed makes the rest of the file data, so editing a comment there is a change.
 
 ## Patterns
@@ -147,7 +149,7 @@ Counting saves from events, and timing the half second, are only tested.
 
 **Comments**
 - Each declared file or pattern gets the marker and the kind of comments that its option asked for. Parsing the command line, and passing a pattern's comments on to its members, are only tested.
-- A whole line is a comment just when nothing but spaces and tabs comes before the marker. That takes in a tab-separated row whose first filled cell begins with the marker, values and all.
+- A whole line is a comment just when nothing but spaces and tabs comes before the marker, unless it's under `--commented` and has a tab both before and after the marker. So a tab-separated row whose very first cell begins with the marker is a comment, values and all.
 - Any other line is only cut short under `--inline-commented`. It then loses only a marker, with the blanks before it and the rest of the line, or spaces at its end.
 - Under that option, a marker after a blank always begins a comment if no quote comes before it, or if only apostrophes and inch marks do and no quote follows. It never does between double quotes, in a line with no single quote or backslash.
 

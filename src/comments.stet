@@ -85,7 +85,11 @@ pub fn Style.strip(self, line: [u8]) -> [u8]? {
   }
 
   indent = line.find_where(byte => not is_blank(byte)) else return line
-  if line[indent..].starts_with(@marker) { return none }
+  if line[indent..].starts_with(@marker) {
+    is_row = @placement is :own_line and line[..indent].has('\t') and line[indent..].has('\t')
+    return if is_row { line } else { none }
+  }
+
   match @placement {
     :own_line => line
     :inline => line[..value_end(line, @marker)]
