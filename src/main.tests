@@ -1094,6 +1094,73 @@ test "any series of runs and renames leaves what a simple model says" (errands: 
   })
 }
 
+// Something that's done while the calculation runs. `home` is where the results folder is then.
+table Upheaval | commands: Str                                    | home: Str   | is_moved: Bool {
+  renamed      | "mv job/out old"                                 | "old"       | true
+  job_renamed  | "mv job job-2"                                   | "job-2/out" | true
+  replaced     | "mv job/out old; mkdir job/out"                  | "old"       | true
+  blocked      | "mv job job-2; put job"                          | "job-2/out" | true
+  looped       | "mv job/out old; ln out job/out"                 | "old"       | true
+  put_back     | "mv job job-2; mv job-2 job"                     | "job/out"   | false
+  linked       | "mv job/out old; ln ../old job/out"              | "old"       | false
+  unlinked     | "rm shortcut; mkdir shortcut"                    | "job/out"   | false
+  neighbor     | "mv job/out/result-0001 job/out/result-0001-old" | "job/out"   | false
+}
+
+// Starts a calculation that has printed a line, and returns the path that it got for {out}.
+fn start_job(script: Script) -> (HostProcess, Text) {
+  act("mkdir job; ln job shortcut")
+  expect run_command("-o job/out -i rooms calc").exit_code == 0
+  Exec.register_once("calc", script)
+  process = start_command("-o shortcut/out -i rooms calc \{out\}")
+  wait(10s)
+  (process, copy Exec.calls[1][1])
+}
+
+// Does what `mkdir -p` and a write would, if they can.
+fn write_map(out: Str) {
+  main_host().run_function(() => obey(["put", "{out}/map.txt"]) catch _ {})
+}
+
+const printing: List<exec.ScriptStep> = [:stdout("45\n"), :sleep(1m)]
+
+test "whatever is moved, there's a result with all of the output, or else none and no restart" {
+  with_tool(() => {
+    upheaval = each(Upheaval.all)
+    ending = each("succeeds", "fails", "is stopped")
+    if ending != "succeeds" and not upheaval.is_moved { return }
+    (process, out) =
+      start_job(Script { steps: printing, code: if ending == "fails" { 7 } else { 0 } })
+    act(upheaval.commands)
+    if not upheaval.is_moved or each(true, false) { write_map(out) }
+    if ending == "is stopped" { save("rooms", "5\n") }
+    expect process.wait_for_exit(2m) == if upheaval.is_moved { 2 } else { 0 }
+    expect process.stderr().contains("was moved") == upheaval.is_moved and Exec.calls.size == 2
+    last_good = "{upheaval.home}/last-good"
+    if upheaval.is_moved {
+      expect process.stdout() == "" and contents("{last_good}/stdout.txt") == ""
+      expect contents("{upheaval.home}/result-0002/stdout.txt") is none
+      draft = out.trim_prefix("/here/job/out/").trim_suffix("/files")
+      expect contents("{upheaval.home}/{draft}/stdout.txt") == "45\n"
+    } else {
+      expect contents("{last_good}/stdout.txt") == "45\n"
+      expect contents("{last_good}/files/map.txt") == "1\n"
+    }
+  })
+}
+
+test "nor is there a result if any other folder on the way to the output is taken away" {
+  with_tool(() => {
+    (process, out) = start_job(Script { steps: printing })
+    names = out.split('/').list()
+    folder = names[..names.size - each(1..=4)].join("/")
+    act(each("mv {folder} away", "rm {folder}"))
+    write_map(out)
+    expect process.wait_for_exit(2m) == 2 and process.stdout() == ""
+    expect contents("job/out/result-0002/inputs.json") is none
+  })
+}
+
 const old_files = "put out/result-0001/a; put out/result-0001/b; put out/result-0002/a"
 
 // Whether a result that was first named result-0001 has all of its files.
