@@ -70,5 +70,8 @@ None.
 - An old result goes with all that's in it, even a file that I put there or declared as an input.
 - A result that can't be removed is logged, and changes neither standard output nor the exit code.
 - A result is never left half removed under its own name. What a failure, a signal or a crash leaves of one is in `.freshrun/`, and the next `--keep` that makes a result tries again, whatever its N.
-- The results folder has to be on a disk that has symbolic links. If it's moved during a run, the result goes with it, but its old path is printed.
+- The results folder has to be on a disk that has symbolic links.
+- If the results folder isn't at the path that `{out}` gave when an attempt ends, the run ends with exit code 2, even if the calculation failed. A link from that path to its new place will do. If it's only moved after that, as the result is being made, the result goes with it, but its old path is printed.
+- Renaming the job's folder between attempts does no harm, if `--results` still leads to the results folder. If it doesn't, the run ends with exit code 2.
+- A draft whose stdout.txt has been removed or replaced makes no result, and the run ends with exit code 2.
 - A copy of an input is read-only, and no more public than the input.

@@ -76,11 +76,13 @@ The calculation reads your real files, so a stale result may mix the versions th
 freshrun -o noise -i rooms.csv sort -o '{out}/sorted.csv' '{copy:rooms.csv}'
 ```
 
+`{out}` is a full path, so don't rename the results folder, or any folder above it, during a run. If it's no longer at that path when an attempt ends, there's no result and no restart, whether or not the calculation used `{out}`. freshrun says that the results folder was moved, and exits with 2. Results and last-good stay as they were, and the draft is kept in the moved folder's `.freshrun/scratch/` until the next run, as a failed calculation's is.
+
 | Exit code | What happened |
 |-|-|
 | 0 | The result is current |
 | 1 | The calculation failed |
-| 2 | A wrong option, an input that can't be read or a pattern with no members at the start, or other trouble of freshrun's own |
+| 2 | A wrong option, an input that can't be read or a pattern with no members at the start, a results folder that was moved, or other trouble of freshrun's own |
 | 3 | The result is stale |
 | 4 | The inputs didn't settle in time |
 | 101 | The result was made but its name couldn't be printed, or a run-time check failed |
@@ -106,6 +108,7 @@ Each removal is logged on standard error, as `freshrun: removed noise/result-000
 - A folder that you may not list or enter is passed over, so a result can be current without the rooms in it. A warning names the folder, once in each run, but inputs.json doesn't.
 - `rooms/**` has no members, since `**` only matches folders. Write `rooms/**/*` for every file below rooms.
 - Twice a second, a pattern's folders are all searched. For 5,000 members that takes under a tenth of a core, or a quarter if each has its own folder. `**` looks at every name below it, which takes most of a second for 200,000, and edits wait meanwhile.
+- A results folder that's moved away and is back by the end of the attempt counts as never moved. What the calculation wrote to the old path meanwhile isn't in the result.
 - A stale result never becomes the last good one, so last-good may be older than the latest result, or missing.
 - A renamed result doesn't hold on to its number, and last-good doesn't follow it. If you rename the only one that `--keep 1` has left, the next is result-0001.
 - `--keep` goes by the results as they are just after it has made its own, so one that you rename at that moment may still count among the N.
@@ -122,8 +125,9 @@ A *reading* is one look at an input, and its *meaning* is what the file holds ap
 - The inputs that a result lists with a starting version are just those that its calculation was started with. Of those, a pattern stands for all of its own members and no others. Putting them in the arguments, their order and their copies are only tested.
 - Each attempt is given a new draft folder, and that's the one that's handed on to become its result.
 - Only a calculation that wasn't stopped, that exited with 0 and that left no process to be killed makes a result, and only a result that's labeled current becomes the last good one.
+- An attempt only makes a result, or is discarded for a restart, if the results folder was found in its place after the calculation had ended or been stopped.
 
-Sending the output to the draft, renaming the draft, and showing the label in its name and on standard output are only tested.
+Sending the output to the draft, finding whether the folder is at the path that `{out}` gave, renaming the draft, and showing the label in its name and on standard output are only tested.
 
 **Restarts**
 - The calculation is started at most once more than `--restarts` allows, and each attempt is given all of the allowance that's left.

@@ -1161,6 +1161,15 @@ test "nor is there a result if any other folder on the way to the output is take
   })
 }
 
+test "a results folder that's moved between attempts is reported too" {
+  with_tool(() => {
+    process = start()
+    save("rooms", "5\n")
+    act("mv out old")
+    expect process.wait_for_exit(1m) == 2 and process.stderr().contains("was moved")
+  })
+}
+
 const old_files = "put out/result-0001/a; put out/result-0001/b; put out/result-0002/a"
 
 // Whether a result that was first named result-0001 has all of its files.

@@ -20,8 +20,8 @@ const scratch = ".freshrun/scratch"
 
 pub type Results { top: Path, folder: io.Folder, _lock: io.File }
 
-// Where one attempt writes.
-pub type Draft { name: Text, pub readonly path: Path }
+// Where one attempt writes. `stdout_file` tells its stdout.txt from any other.
+pub type Draft { name: Text, pub readonly path: Path, stdout_file: io.Stat }
 
 pub fn Draft.files(self) -> Path { "{@path}/files" }
 pub fn Draft.stdout(self) -> Path { "{@path}/stdout.txt" }
@@ -42,6 +42,16 @@ pub fn Results.scratch(self) -> Path { "{@top}/.freshrun/scratch" }
 // Tells this folder from any other, even if it's moved.
 pub fn Results.identity(self) -> io.Stat? { @folder.stat() }
 
+// Where its name leads now, with no link on the way.
+pub fn Results.real_path(self) -> Text { io.real_path(@top) }
+
+// Whether a path leads to this very folder.
+pub fn Results.is_at(self, path: Path) -> Bool {
+  found = io.stat(path) catch io.Error { reason: :not_folder | :invalid, .. } { none }
+  own = @identity() else return false
+  found?.is_same_file(own) == true
+}
+
 // Whether this name in a results folder is freshrun's, and not a file that the user keeps there.
 pub fn is_own_name(name: Str) -> Bool {
   name is ".freshrun" | "last-good" or number_of(name) is not none
@@ -53,8 +63,15 @@ pub fn Results.new_draft(self) -> Draft {
   @folder.make_folders("{scratch}/{name}/files", durable: false)
 
   // If it were left for the calculation's start to create, only this user could read it.
-  @folder.create_new("{scratch}/{name}/stdout.txt", none).close()
-  Draft { name: "{scratch}/{name}", path: "{@scratch()}/{name}" }
+  stdout = @folder.create_new("{scratch}/{name}/stdout.txt", none)
+  draft = Draft {
+    name: "{scratch}/{name}",
+    path: "{@scratch()}/{name}",
+    stdout_file: stdout.stat(),
+  }
+
+  stdout.close()
+  draft
 }
 
 pub fn Results.discard(self, draft: Draft) { remove_output(@folder, draft.name) }
@@ -81,6 +98,12 @@ pub fn Results.publish(self, draft: Draft, listed: Manifest) -> Path {
   claim if succeeds and listed.label is :current { Results.point_last_good returned _ }
   claim before Results.point_last_good(_, target) {
     io.Folder.sync_tree returned _ and io.Folder.rename_new(to: target) returned _
+  }
+
+  // A draft that was taken away and made again, as by `mkdir -p`, lacks what was written before.
+  stdout = "{draft.name}/stdout.txt"
+  if @folder.stat(stdout)?.is_same_file(draft.stdout_file) != true {
+    fail @folder.error(stdout, :missing)
   }
 
   is_current = listed.label is :current

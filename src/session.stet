@@ -9,6 +9,7 @@ import ./edits { Sighting, Version }
 import ./history
 import ./manifest { Input, Manifest }
 import ./results { Draft, Results }
+import ./routes
 import ./suspension
 import ./watcher { Lineup, Watcher }
 
@@ -23,6 +24,9 @@ pub data Plan {
 pub type Outcome = current(Path) | stale(Path) | failed(Ending, draft: Path)
 
 pub data Interrupted {}
+
+// The results folder has left the path that the calculation was given, so output may be elsewhere.
+pub data Moved {}
 
 // `problem` is none if the inputs could be read, but kept changing.
 pub data Unsettled { problem: io.Error? }
@@ -170,6 +174,13 @@ fn run_attempt(
   claim before Calculation.start(_, given, _, _) { identical(given, draft) }
   claim before Results.publish(_, given, _) { identical(given, draft) }
 
+  // Unless the results folder is found in its place once the calculation is over, there's no result
+  // and no restart, and the draft is kept.
+  claim before Results.is_at(_, _) { Process.stop called or Process.finish returned some(_) }
+  claim before Results.publish(_, _, _) { last Results.is_at returned true }
+  claim before Results.discard(_, _) { last Results.is_at returned true }
+  claim if succeeds { last Results.is_at returned true }
+
   // The inputs that it's started with come first in the list, and no other has a starting version.
   claim before Calculation.start(_, _, _, given) { given == starting }
   claim before Results.publish(_, _, listed) {
@@ -216,6 +227,7 @@ fn run_attempt(
   }
 
   var attempt = fresh
+  home = routes.path_of(store.real_path())
   started = Clock.now()
   process = plan.calculation.start(draft, plan.inputs, starting)
   ended = process.limit_leftovers(() => supervise(process, edit inputs, edit attempt)) catch error {
@@ -224,8 +236,9 @@ fn run_attempt(
   }
 
   if ended is none { process.stop() }
+  if not store.is_at(home) { fail Moved {} }
 
-  // A change may be why the calculation failed, so this comes first.
+  // A change may be why the calculation failed, so this comes before its ending.
   if attempt.verdict() is :restart {
     store.discard(draft)
     return none
