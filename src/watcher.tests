@@ -3,6 +3,7 @@ import sim
 import system { Disks, FakeDisk, FileTime }
 import unix { FakeWatch }
 import ./comments
+import ./flood { Flood, Loss }
 import ./slow_disk { SlowDisk }
 
 with Fs, Disk, Disks, FileInfo, FileControl = FakeDisk.new(), Watch = FakeWatch.new()
@@ -797,4 +798,155 @@ test "a busy pipe in a member's place doesn't hold up a restart" {
   Watch.emit(folder, :written, false, 0, "rooms")
   watcher.catch_up()
   expect watcher.line_up()?.inputs.map(input => input.path) == ["site/other", "survey"]
+}
+
+fn flooded(loss: Loss, time: Duration = 1m) -> Flood {
+  Flood { loss, until: Clock.monotonic() + time }
+}
+
+// Watches as a run does before an attempt, until one could begin.
+fn await_lineup(edit watcher: Watcher) -> Lineup {
+  loop {
+    watcher.catch_up()
+    _ = watcher.look()
+    if watcher.line_up() is some(lineup) { return lineup }
+    watcher.wait()
+  }
+}
+
+// Watches for that long, and returns whether there was a meaningful edit in time.
+fn sees_change(edit watcher: Watcher, lineup: Lineup, time: Duration) -> Bool {
+  end = Clock.monotonic() + time
+  while Clock.monotonic() < end {
+    watcher.wait()
+    if has_change(lineup, watcher.look()) { return Clock.monotonic() <= end }
+  }
+
+  false
+}
+
+fn has_change(lineup: Lineup, seen: [(Size, Sighting)]) -> Bool {
+  seen.any(((at, sighting)) => edits.classify(lineup.versions.get(at), sighting).is_meaningful)
+}
+
+type Change = saved | in_place | undone | relinked | link_undone | swapped | removed | added | floor
+
+fn Change.make(self) {
+  match self {
+    :saved => io.save("site/rooms", "3\n")
+    :in_place => io.open_to_write("site/rooms").write_at(0, "3")
+    :undone => for value in ["3", "1"] { io.open_to_write("site/rooms").write_at(0, value) }
+    :relinked => retarget("site/other")
+    :link_undone => {
+      retarget("site/other")
+      retarget("site/rooms")
+    }
+    :swapped => Replacement.folder_swapped.make("3\n")
+    :removed => io.remove("notes/0")
+    :added => io.save("notes/new", "1\n")
+    :floor => {
+      io.make_folders("notes/f1")
+      io.save("notes/f1/new", "1\n")
+    }
+  }
+}
+
+type Few = Int where 1 <= it <= 6
+
+// The inputs are rooms, and a pattern with this many members.
+fn declare_notes(count: Int) -> List<Input> {
+  _ = start()
+  io.make_folders("notes")
+  for number in 0..count { io.save("notes/{number}", "1\n") }
+  [rooms, Input { path: "notes/**/*" }]
+}
+
+test "while events keep being lost, each step of a run is prompt, and just the changes are seen" (
+  count: Few,
+  loss: Loss,
+  are_held_open: Bool,
+  delay: u8,
+  change: Change?,
+) {
+  declared = declare_notes(count)
+  var held = List<io.File>()
+  for number in 0..(if are_held_open { count } else { 0 }) {
+    held.push(io.open_to_write("notes/{number}"))
+  }
+
+  with Watch = flooded(loss) {
+    began = Clock.monotonic()
+    var watcher = Watcher.start(declared, "scratch")
+    lineup = await_lineup(edit watcher)
+    expect Clock.monotonic() - began <= 2s and lineup.inputs.size == count + 1
+
+    (is_seen, _) = tasks.all(
+      () => sees_change(edit watcher, lineup, 5ms * (Int(delay) + 10) + 2s),
+      () => {
+        pause(5ms * (Int(delay) + 10))
+        if change is some(made) { made.make() }
+      },
+    )
+
+    expect is_seen == (change is not none)
+    ended = Clock.monotonic()
+    seen = watcher.read_all()
+    expect Clock.monotonic() - ended <= 2s and (is_seen or seen.is_empty())
+    _ = await_lineup(edit watcher)
+    expect Clock.monotonic() - ended <= 4s
+  }
+
+  _ = held
+}
+
+test "a change whose events are lost is found by the last look, whenever the losses end" {
+  declared = declare_notes(2)
+  var watcher = Watcher.start(declared, "scratch")
+  lineup = await_lineup(edit watcher)
+  pause(100ms)
+  each(Change.all).make()
+  with Watch = flooded(each(Loss.all), each(10ms, 60ms, 120ms, 1m)) {
+    began = Clock.monotonic()
+    expect has_change(lineup, watcher.read_all()) and Clock.monotonic() - began <= 2s
+  }
+}
+
+test "nor is one missed if it comes in the middle of a long reading, of that input or another" {
+  declared = declare_notes(1) + [survey]
+  io.save("survey", "0.35\n".repeat(600))
+  is_own = each(false, true)
+  if is_own { io.save("site/rooms", "#\n".repeat(1500) + "1\n") }
+  var watcher = Watcher.start(declared, "scratch")
+  lineup = await_lineup(edit watcher)
+  (seen, _) = tasks.all(
+    () => with Watch = flooded(:everything, 1500ms), Disk = SlowDisk { crawls: true } {
+      watcher.read_all()
+    },
+    () => {
+      pause(1s)
+      each(Change.undone, Change.link_undone).make()
+    },
+  )
+
+  expect has_change(lineup, seen)
+}
+
+test "lost events don't keep an attempt with hundreds of inputs from beginning" {
+  declared = declare_notes(300)
+  with Watch = flooded(each(Loss.all)) {
+    began = Clock.monotonic()
+    var watcher = Watcher.start(declared, "scratch")
+    expect await_lineup(edit watcher).inputs.size == 301 and Clock.monotonic() - began <= 2s
+  }
+}
+
+test "a loss during a long reading doesn't count against another input's later comment edit" {
+  changed = changes_beside_survey(true, () => {
+    Watch.emit(-1, :events_lost, false, 0, [])
+    pause(1s)
+    io.save("site/rooms", "#\n1\n")
+  })
+
+  // The survey was touched as the events were lost.
+  expect changed == [false, true]
 }
