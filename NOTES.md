@@ -19,6 +19,7 @@ None.
 13. It never removes or changes anything that isn't part of a result.
 14. `**` never hands my calculation a file by going into a folder that's named as a result.
 15. A current result has what my calculation wrote to standard output and `{out}`, byte for byte.
+16. Writing to files that aren't inputs never stops my inputs from being watched.
 
 ## Other rules
 - The first attempt starts at once. Only restarts wait for edits to settle, and touches and comment edits don't lengthen that wait.
@@ -30,7 +31,9 @@ None.
 - A file that a program keeps open for writing is read as it stands, half a second after a write.
 - Asking Linux whether an input has a writer takes a brief lease on it. A program that opens it for writing at that instant, without blocking, is told to try again.
 - If the working folder is moved, an input whose path begins with `..` is only found to have changed by the look twice a second.
-- If Linux drops events, that counts as a change to each input whose file or links have new dates. A folder that's swapped and put back meanwhile may be missed.
+- If Linux drops events, that counts as a change to each input whose file or links have new dates. Other inputs aren't read again until the end. A folder that's swapped and put back meanwhile may be missed.
+- If Linux drops events twice running, it's taken to go on dropping them for a quarter of a second.
+- However busy other files are, with a few small inputs, a change or a member that stays for two seconds is noticed in that time, and a run ends within two seconds of its calculation.
 - In a commented file, blank lines matter. The kind of line ending, a missing last one and a byte-order mark don't. Under `--inline-commented`, nor do unquoted spaces after a line's last value, though a tab there does.
 - After a quote that may be an apostrophe or an inch mark, or that follows a backslash, a marker isn't an inline comment if the same kind of quote comes both before and after it. A quote at the start of a word, as in `'90s`, counts as open, even if it's never closed.
 - A double quote begins a field at the start of a line, after one of `, ; | : = ( [ {` or a tab, or at the start of a word. Single quotes only last until the end of their line.

@@ -102,6 +102,8 @@ Each removal is logged on standard error, as `freshrun: removed noise/result-000
 - Blank lines matter in a commented file, so typing a comment on one, or adding one with a comment, is a change.
 - Changing only the kind of line break inside a quoted cell, as from CR LF to LF, isn't a change.
 - A cell that no spreadsheet writes, such as one that opens with `7, " Hall` or has a lone `\"`, isn't followed over line breaks, so a later line of it that begins with the marker is taken for a comment.
+- Linux drops events if they come too fast, as from small, fast writes to scratch files in an input's folder, or a touch of thousands of rooms. The inputs are then watched by their dates, so a touch, a comment edit or a save of the same bytes may count as a change. Keep busy files in another folder, such as `{out}`, to avoid that.
+- Beside such writing, with a few small inputs, a change or a member that stays for two seconds is noticed in that time, and a run ends within two seconds of its calculation. Large or many inputs take longer: beside four writers on four cores, 5,000 members take about eight seconds to begin, and again to end.
 - A folder that's swapped and put back while Linux drops events may be missed, though a copy is safe from that.
 - Saving through a temporary name that matches a pattern causes a restart, as `sed -i` does under `rooms/*` but not under `rooms/*.csv`. So does a matching pipe or link to a folder that's gone before it can be looked at.
 - A new folder has to be listed before the files in it are seen. So one that came and went before that is no change, whatever was in it. A file that leaves a new folder, or leaves with it, within about a millisecond may be missed, or for longer while freshrun is suspended or searching a large tree. So may a file that comes and goes while Linux drops events.
@@ -147,9 +149,9 @@ The rest is only tested: counting each result once, reading its number, passing 
 - The exception is a file with a new meaning that was read whole and replaced meanwhile, which always counts. Finding that it was replaced is only tested.
 - If a save is noticed during a reading, the input is still due to be read again.
 - If saves went unread before a reading, that's reported, even if the input has the bytes that it had. Quick ones that end in edited comments are still ignored.
-- If Linux dropped events, new dates on an input's file or links count as a change, even if they came from a touch or a comment edit.
+- A reading is only used after catching up with the events so far, or else as if Linux had dropped some. In that case, new dates on the input's file or links count as a change, even if they came from a touch or a comment edit.
 
-Counting saves from events, and timing the half second, are only tested.
+Counting saves from events, timing the half second, and finding the inputs with new dates after Linux has dropped events are only tested.
 
 **Comments**
 - Each declared file or pattern gets the marker and the kind of comments that its option asked for. Parsing the command line, and passing a pattern's comments on to its members, are only tested.
@@ -163,6 +165,6 @@ These rules for lines don't cover one that's inside a quoted field. Fields that 
 Each copy is hashed as it's made, and is used only if it has the starting version's bytes. Indexes and sums that the compiler couldn't prove safe are checked as they run, and a failed check ends the run.
 
 ## What's only tested
-Besides the jobs named above: following links and folders, matching patterns, noticing that a file has joined or left one, ignoring the files that aren't members, warning of folders that can't be searched, watching small inputs while a large one is read, stopping and suspending processes, signals, and keeping results whole through a crash, a power cut or a failing disk.
+Besides the jobs named above: following links and folders, matching patterns, keeping `**` out of results, noticing that a file has joined or left one, ignoring the files that aren't members, warning of folders that can't be searched, watching small inputs while a large one is read or other files are busy, stopping and suspending processes, signals, and keeping results whole through a crash, a power cut or a failing disk.
 
-The tests in src/ use a simulated machine. They compare whole runs, several inputs at once, patterns, files that come and go, and series of runs under `--keep` with simple models. They also make an edit in the middle of a reading or a copy, and a change, a signal or the renaming of a result at each file operation of a run. The scripts in test/ use real files, links, modes, processes, signals and terminals. Network disks, mounts and other users' inputs haven't been tried for real.
+The tests in src/ use a simulated machine. They compare whole runs, several inputs at once, patterns, files that come and go, and series of runs under `--keep` with simple models. They also keep the queue of events overflowing, move each folder on the way to the output, and make an edit in the middle of a reading or a copy, and a change, a signal or the renaming of a result at each file operation of a run. The scripts in test/ use real files, links, modes, processes, signals and terminals. Network disks, mounts and other users' inputs haven't been tried for real.

@@ -26,6 +26,7 @@ pub fn Activity.new() -> Activity { Activity {} }
 pub fn Activity.hear(edit self, change: unix.Change, date: MonotonicTime) {
   match change.kind {
     :metadata_changed | :watch_ended | :unreadable => return
+    :events_lost => return @note_loss()
     :closed_after_write => {
       @is_writing = false
       return
@@ -44,7 +45,6 @@ pub fn Activity.hear(edit self, change: unix.Change, date: MonotonicTime) {
       @has_new_folder = false
       @is_writing = false
     }
-    :events_lost => @has_lost_events = true
   }
 
   // Any waiting before this was for a save that hadn't begun.
@@ -52,6 +52,9 @@ pub fn Activity.hear(edit self, change: unix.Change, date: MonotonicTime) {
   @upsets += 1
   if @saves > 0 and @first_save is none { @first_save = date }
 }
+
+// A loss spoils no reading, or else none could be finished while other files are busy.
+pub fn Activity.note_loss(edit self) { @has_lost_events = true }
 
 // A reading shows the last save, so any before that were missed.
 pub fn Activity.missed(self, read_at: MonotonicTime) -> Missed {

@@ -71,6 +71,8 @@ test "what's left after a reading has its own time to finish, and remembers lost
   earlier.put_off(start)
   var later = copy earlier
   later.hear(unix.Change { id: -1, kind: :events_lost }, start)
+  expect later.since(earlier, start) is none  // A loss by itself spoils no reading.
+  later.hear(unix.Change { id: 1, kind: :written }, start)
   var left = later.since(earlier, start) else panic("lost")
   expect left.has_lost_events and not left.is_overdue(start + 1s)
 

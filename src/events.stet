@@ -5,6 +5,9 @@ import unix
 import ./activity { max_lapse }
 import ./routes { CannotWatch, Route }
 
+// A queue that keeps overflowing is slow to read, so `catch_up` leaves it for this long after each.
+const flood_pause = 250ms
+
 pub type Events {
   watcher: unix.Watcher,
   scratch: io.Folder,
@@ -12,6 +15,8 @@ pub type Events {
   fences: Int = 0,
   last_read: MonotonicTime,
   behind_since: MonotonicTime? = none,  // from a lapse in reading until the next `catch_up`
+  overflows: Int = 0,                   // since a fence last arrived
+  last_overflow: MonotonicTime? = none,
 }
 
 // `scratch` is a folder that only this run writes to.
@@ -40,6 +45,11 @@ pub fn Events.watch(self, folder: Str) -> Int? { routes.watch(@watcher, folder) 
 
 pub fn Events.is_behind(self) -> Bool { @behind_since is not none }
 
+// Whether the queue keeps overflowing, so that no fence may ever get through.
+fn Events.is_flooded(self) -> Bool {
+  @overflows > 1 and @last_overflow is some(time) and Clock.monotonic() - time < flood_pause
+}
+
 // Events have no time of their own. They're dated when they're read, unless they may have waited.
 pub fn Events.date(self) -> MonotonicTime { @behind_since else @last_read }
 
@@ -50,7 +60,14 @@ pub fn Events.next(edit self, limit: Duration) -> List<unix.Change> {
   if now - @last_read > max_lapse { @behind_since = @date() }
   @last_read = now
   match take result {
-    :ok(changes) => changes
+    :ok(changes) => {
+      if changes.any(change => change.kind is :events_lost) {
+        @overflows += 1
+        @last_overflow = now
+      }
+
+      changes
+    }
     :timed_out | :canceled => []
     :failed(reason) => fail @scratch.error("", reason)
     :malformed => fail @scratch.error("", :other)
@@ -60,17 +77,26 @@ pub fn Events.next(edit self, limit: Duration) -> List<unix.Change> {
 // Passes on every event that happened before this call, with its date. Events come in
 // order, so it makes one of its own, a fence, and reads until that arrives. A short wait that finds
 // nothing would prove nothing on a busy machine.
+//
+// In a flood it gives up, and reports the rest as lost, though some of them may still come later.
 pub fn Events.catch_up(edit self, handle: fn(unix.Change, MonotonicTime)) {
+  if @is_flooded() {
+    return handle(unix.Change { id: -1, kind: :events_lost }, @date())
+  }
+
   began = Clock.monotonic()
-  var fence = @make_fence(), has_passed = false
-  while not has_passed {
+  var fence = @make_fence(), is_done = false
+  while not is_done {
     if tasks.is_canceled() { fail @scratch.error("", :canceled) }
     for change in @next(forever) {
       handle(change, @date())
-      if change.id == @scratch_watch and change.name == fence.bytes { has_passed = true }
-
-      // The fence may be among them.
-      if change.kind is :events_lost { fence = @make_fence() }
+      if change.id == @scratch_watch and change.name == fence.bytes {
+        @overflows = 0
+        is_done = true
+      } else if change.kind is :events_lost {
+        // The fence may be among them.
+        if @overflows > 1 { is_done = true } else { fence = @make_fence() }
+      }
     }
   }
 

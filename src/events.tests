@@ -64,6 +64,22 @@ test "a fence that was lost is made again" {
   expect saves_heard(edit events).is_empty() and events.fences == 2
 }
 
+test "if the queue keeps overflowing, catching up ends with a loss, until it's time to read again" {
+  var events = watch_rooms()
+  for _ in 0..2 {
+    Watch.read.answer_next(:ok([unix.Change { id: -1, kind: :events_lost }]))
+  }
+
+  io.save("rooms", "2")
+  var kinds = List<unix.ChangeKind>()
+  for _ in 0..2 { events.catch_up((change, _) => kinds.push(change.kind)) }
+  expect kinds == [:events_lost, :events_lost, :events_lost] and Watch.read.calls.size == 2
+  _ = tasks.sleep(250ms)
+  expect saves_heard(edit events) == [0s]
+  io.save("rooms", "3")
+  expect saves_heard(edit events) == [0s]
+}
+
 test "catching up slowly is a lapse too" {
   var events = watch_rooms()
   io.save("rooms", "2")

@@ -13,7 +13,7 @@ pub Flood is unix.Watch {
 
   fn read(self, watcher: unix.Watcher) -> Watch.read {
     if Clock.monotonic() >= @until { return Watch.read(watcher) }
-    _ = tasks.uncanceled(forever, () => tasks.sleep(50ms))
+    _ = tasks.uncanceled(forever, () => tasks.sleep(200ms))
     var changes = List<unix.Change>()
     if tasks.uncanceled(1ms, () => Watch.read(watcher)) is :ok(real) {
       for number, change in real {

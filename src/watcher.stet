@@ -40,7 +40,8 @@ type Watched {
   declaration: Size,  // its position on the command line, or its pattern's
   steps: List<Step> = [],
   known: Known? = none,
-  has_joined: Bool = false,  // it has become a member, which is still to be reported
+  has_joined: Bool = false,   // it has become a member, which is still to be reported
+  is_in_doubt: Bool = false,  // events were lost, and it's still to be looked over for marks
 }
 
 pub type Watcher {
@@ -88,13 +89,14 @@ pub fn Watcher.start(declared: [Input], scratch: Path, output: io.Stat? = none) 
 pub fn Watcher.wait(edit self, limit: Duration = forever) {
   interval = if @unread.is_empty() { poll_interval } else { retry_interval }
   for change in @events.next(min(limit, interval)) {
-    hear(edit @unread, edit @searches, @users, @inputs.size, change, @events.date())
+    hear(edit @unread, edit @searches, edit @inputs, @users, change, @events.date())
   }
 }
 
 // Reads the inputs that may have been edited, and returns what's new, with each input's position.
 pub fn Watcher.look(edit self) -> List<(Size, Sighting)> {
   if @events.is_behind() { @catch_up() } else { @admit_arrivals() }
+  @resolve_doubts()
   if Clock.monotonic() - @last_poll >= poll_interval { @poll() }
   for position, at in @unread.keys() {
     if position > 0 { @attend() }
@@ -121,22 +123,28 @@ pub fn Watcher.read_all(edit self) -> List<(Size, Sighting)> {
 pub fn Watcher.check(edit self) {
   @checked = Clock.now()
   @catch_up()
+  @resolve_doubts()
   @poll()
   @search_failure = @retry_searches()
   @read_each(@unread.keys())
 }
 
 fn Watcher.read_each(edit self, take positions: List<Size>) {
-  var left = positions
+  var left = positions, is_retry = false
   loop {
     var put_off = List<Size>()
     for position, at in left {
       if position > 0 { @attend() }
+
+      // If `attend` has read it since it was put off, a new reading would wait for its writer
+      // again.
+      if is_retry and not @unread.has(at) { continue }
       if not @try_reading(at) { put_off.push(at) }
     }
 
     if put_off.is_empty() { return }
     left = put_off
+    is_retry = true
     @wait()
   }
 }
@@ -169,14 +177,14 @@ pub fn Watcher.problem(self) -> io.Error? {
 fn hear(
   edit unread: Map<Size, Activity>,
   edit searches: Map<Size, Search>,
+  edit inputs: [Watched],
   users: Map<Step, Set<Size>>,
-  input_count: Size,
   change: unix.Change,
   date: MonotonicTime,
 ) {
   for _, edit search in searches { search.hear(change) }
   if change.kind is :events_lost {
-    for at in 0..input_count { unread.get_or_insert(at, Activity()).hear(change, date) }
+    for edit watched in inputs { watched.is_in_doubt = true }
   } else if users.get(Step { watch: change.id, name: change.name }) is some(affected) {
     for at in affected { unread.get_or_insert(at, Activity()).hear(change, date) }
   }
@@ -185,7 +193,7 @@ fn hear(
 // Takes in every event so far, so that the next `look` is up to date.
 pub fn Watcher.catch_up(edit self) {
   @events.catch_up((change, date) => {
-    hear(edit @unread, edit @searches, @users, @inputs.size, change, date)
+    hear(edit @unread, edit @searches, edit @inputs, @users, change, date)
   })
 
   @admit_arrivals()
@@ -205,13 +213,34 @@ fn Watcher.poll(edit self) {
   @last_poll = Clock.monotonic()
 }
 
+// Linux doesn't say whose events it lost, but a save leaves a mark on the file or on a link. Only
+// the inputs with a mark are read again, since the losses may go on for as long as the run does.
+// `except` is being read, so it may yet be given an older stamp than the one that it has now.
+fn Watcher.resolve_doubts(edit self, except: Size? = none) {
+  for at in 0..@inputs.size {
+    if at == except or not replace(edit @inputs[at].is_in_doubt, false) { continue }
+    if @has_mark(at) { @unread.get_or_insert(at, Activity()).note_loss() }
+  }
+}
+
+fn Watcher.has_mark(edit self, at: Size) -> Bool {
+  if @inputs[at].is_absent() { return false }  // A scan finds it if it's back.
+  links = @follow(at).links
+  known = @inputs[at].known else return false
+  links != known.links or routes.stamp_of(routes.path_of(@inputs[at].input.path)) != known.stamp
+}
+
 // Call this often during long work, which would otherwise hide how long a small input was gone, and
 // let saves and events pile up. What's new is kept for the next `look`.
 pub fn Watcher.attend(edit self, except: Size? = none) {
   began = Clock.monotonic()
   if began < @next_attention { return }
   @catch_up()
-  if began - @last_poll >= poll_interval { @poll() }
+  if began - @last_poll >= poll_interval {
+    @resolve_doubts(except)
+    @poll()
+  }
+
   for at in @unread.keys() {
     // Many touched inputs mustn't hold up one that's being saved.
     is_due = @unread[at].upsets > 0 or Clock.monotonic() - began < retry_interval
@@ -339,6 +368,11 @@ fn Watcher.conclude(edit self, pass: Pass, take reading: Reading) -> Bool {
     }
   }
 
+  // A reading is judged by every event so far, or else as if events had been lost.
+  claim before Watcher.accept(_, _, _, heard, _) {
+    heard.has_lost_events or Watcher.catch_up returned _
+  }
+
   // An input is only up to date after a reading that no save overlapped.
   claim if succeeds and not @unread.has(pass.at) {
     result
@@ -353,8 +387,11 @@ fn Watcher.conclude(edit self, pass: Pass, take reading: Reading) -> Bool {
   // A writer empties a file before the event is sent, so ask about writers before catching up.
   is_steady =
     readings.has_writer(input) != true and routes.stamp_of(routes.path_of(input.path)) == stamp
-  @catch_up()
-  heard = copy (@unread.get(at) else panic("only an accepted reading removes an entry"))
+
+  // Once events have been lost, the input is judged by its marks, so the rest needn't be awaited.
+  if not @inputs[at].is_in_doubt { @catch_up() }
+  var heard = copy (@unread.get(at) else panic("only an accepted reading removes an entry"))
+  if @inputs[at].is_in_doubt { heard.note_loss() }
   has_vanished = match reading {
     :found(_) => false
     :failed(_) => not @is_awaited(at)

@@ -868,6 +868,7 @@ test "while events keep being lost, each step of a run is prompt, and just the c
   delay: u8,
   change: Change?,
 ) {
+  sim.set_max_delay(0ms)  // The test times each step, and the flood is to be all that's slow.
   declared = declare_notes(count)
   var held = List<io.File>()
   for number in 0..(if are_held_open { count } else { 0 }) {
@@ -905,7 +906,7 @@ test "a change whose events are lost is found by the last look, whenever the los
   lineup = await_lineup(edit watcher)
   pause(100ms)
   each(Change.all).make()
-  with Watch = flooded(each(Loss.all), each(10ms, 60ms, 120ms, 1m)) {
+  with Watch = flooded(each(Loss.all), each(10ms, 210ms, 420ms, 1m)) {
     began = Clock.monotonic()
     expect has_change(lineup, watcher.read_all()) and Clock.monotonic() - began <= 2s
   }
@@ -932,6 +933,7 @@ test "nor is one missed if it comes in the middle of a long reading, of that inp
 }
 
 test "lost events don't keep an attempt with hundreds of inputs from beginning" {
+  sim.set_max_delay(0ms)  // Otherwise the readings alone take seconds.
   declared = declare_notes(300)
   with Watch = flooded(each(Loss.all)) {
     began = Clock.monotonic()
