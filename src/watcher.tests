@@ -868,6 +868,7 @@ test "while events keep being lost, each step of a run is prompt, and just the c
   delay: u8,
   change: Change?,
 ) {
+  set_time_limit(120s)
   sim.set_max_delay(0ms)  // The test times each step, and the flood is to be all that's slow.
   declared = declare_notes(count)
   var held = List<io.File>()
@@ -893,7 +894,9 @@ test "while events keep being lost, each step of a run is prompt, and just the c
     ended = Clock.monotonic()
     seen = watcher.read_all()
     expect Clock.monotonic() - ended <= 2s and (is_seen or seen.is_empty())
-    _ = await_lineup(edit watcher)
+    is_emptied = count == 1 and change is some(:removed)
+    expect watcher.empty_patterns().is_empty() != is_emptied
+    if not is_emptied { _ = await_lineup(edit watcher) }
     expect Clock.monotonic() - ended <= 4s
   }
 

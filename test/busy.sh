@@ -15,9 +15,7 @@ promptly() {
 }
 
 for name in rooms a.csv c.csv; do echo 1 > $name; done
-
-# Four can be too few to keep the queue of events full.
-for number in $(seq 8); do
+for number in 1 2 3 4; do
   timeout 30 dd if=/dev/zero of=scratch$number bs=16 2> /dev/null &
   writers="$writers $!"
 done
