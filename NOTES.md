@@ -1,7 +1,7 @@
 # Notes
 
 ## Open questions about the spec
-None.
+- **May a comment edit count as a change while Linux drops events?** The ticket only allows that of a touch. But both leave just new dates, as a change that was undone does, so rule 1 wins over rule 2 here, as it did before. Beside busy scratch files, that can now be so for a whole run.
 
 ## Rules that must always hold
 1. A result is never labeled current if a meaningful change was seen during its run, even one later undone.
@@ -75,6 +75,7 @@ None.
 - A result is never left half removed under its own name. What a failure, a signal or a crash leaves of one is in `.freshrun/`, and the next `--keep` that makes a result tries again, whatever its N.
 - The results folder has to be on a disk that has symbolic links.
 - If the results folder isn't at the path that `{out}` gave when an attempt ends, the run ends with exit code 2, even if the calculation failed. A link from that path to its new place will do. If it's only moved after that, as the result is being made, the result goes with it, but its old path is printed.
+- Rule 15 leaves out what's written to the old path of a results folder that's moved away, and is back by the end of the attempt.
 - Renaming the job's folder between attempts does no harm, if `--results` still leads to the results folder. If it doesn't, the run ends with exit code 2.
 - A draft whose stdout.txt has been removed or replaced makes no result, and the run ends with exit code 2.
 - A copy of an input is read-only, and no more public than the input.

@@ -151,7 +151,7 @@ The rest is only tested: counting each result once, reading its number, passing 
 - If saves went unread before a reading, that's reported, even if the input has the bytes that it had. Quick ones that end in edited comments are still ignored.
 - A reading is only used after catching up with the events so far, or else as if Linux had dropped some. In that case, new dates on the input's file or links count as a change, even if they came from a touch or a comment edit.
 
-Counting saves from events, timing the half second, and finding the inputs with new dates after Linux has dropped events are only tested.
+Counting saves from events, timing the half second, the catching up itself, and finding the inputs with new dates after Linux has dropped events are only tested.
 
 **Comments**
 - Each declared file or pattern gets the marker and the kind of comments that its option asked for. Parsing the command line, and passing a pattern's comments on to its members, are only tested.
