@@ -1,11 +1,8 @@
 # Notes
 
-## Open questions about the spec
-- **May a comment edit count as a change while Linux drops events?** The ticket only allows that of a touch. But both leave just new dates, as a change that was undone does, so rule 1 wins over rule 2 here, as it did before. Beside busy scratch files, that can now be so for a whole run.
-
 ## Rules that must always hold
 1. A result is never labeled current if a meaningful change was seen during its run, even one later undone.
-2. Touching a file, or editing only the comments of a file that's marked that way, doesn't restart my calculation or make its result stale.
+2. Touching a file, or editing only the comments of a file that's marked that way, doesn't restart my calculation or make its result stale. The exception is while Linux drops events, when either may count as a change.
 3. An attempt that was abandoned, failed or went stale never replaces my last good result, and nor does a crash damage it.
 4. My calculation is never restarted more often than I allowed, or before my edits have settled.
 5. Every result comes with a list of the exact input versions that it reflects.
