@@ -106,3 +106,20 @@ echo 6 > rooms
 end 3 1
 result=$(cut -d' ' -f2 printed)
 test "$(cat "$result/stdout.txt" "$result/inputs/1/rooms" | xargs)" = '1 1 1' || fail 'it changed'
+
+fresh 'a comment after a quoted marker'
+echo '"Room #3",45 # old note' > rooms.csv
+run 0 'current noise/result-0001' 'only comments changed' --restarts 0 \
+  --inline-commented '#' rooms.csv sh -c 'sed -i s/old/new/ rooms.csv; sleep 1'
+
+fresh 'a link is retargeted to an identical file' may.csv june.csv
+run 1 '' 'failed with exit code 7' -i may.csv sh -c 'ln -s may.csv rooms.csv; exit 7'
+run 0 'current noise/result-0001' 'leads to another file with the same contents' --restarts 0 \
+  -i rooms.csv sh -c '
+  ln -s june.csv new; mv new rooms.csv; sleep 1; copy=${1#--rooms=}
+  test "$(basename "$copy")" = rooms.csv && ! test "$copy" -ef may.csv && cmp "$copy" may.csv
+  ' calc '--rooms={copy:rooms.csv}'
+
+fresh 'every attempt changes its input' rooms.csv
+run 3 'stale noise/result-0001-stale' 'restart 2 of 2' --restarts 2 -i rooms.csv sh -c '
+  echo 52 >> rooms.csv; sleep 1'

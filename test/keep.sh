@@ -29,6 +29,18 @@ fresh 'five digits' rooms.csv noise/result-9999/inputs.json noise/result-10000-s
 run 0 'current noise/result-10001' 'removed noise/result-9999' --keep 2 -i rooms.csv cat rooms.csv
 expect_names 'last-good result-10000-stale result-10001'
 
+fresh 'names that are nearly those of results' a.csv noise/result-7/b.csv other/result-7/c.csv \
+  other/result-0007-issued/d.csv
+run 0 'current noise/result-0008' '' --keep 1 -i '**/*.csv' sh -c '
+  test "$*" = "a.csv other/result-7/c.csv"' calc '{files:**/*.csv}'
+expect_names 'last-good result-0008 result-7'
+
+# This run has no pattern, so its {files:x} is plain text.
+run 0 'current noise/result-0009' 'removed noise/result-0008' --keep 1 -i a.csv sh -c '
+  test "$(LC_ALL=C ls noise | xargs)" = "last-good result-0008 result-7" &&
+    test "$1" = "{files"":x}"' calc '{files:x}'
+expect_names 'last-good result-0009 result-7'
+
 fresh 'keeping none' rooms.csv
 run 2 '' '--keep' --keep 0 -i rooms.csv touch started
 test ! -e started || fail 'the calculation was started'

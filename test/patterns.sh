@@ -72,6 +72,9 @@ run 4 '' 'rooms/*.csv' --restarts 1 --max-wait 1s -i 'rooms/*.csv' sh -c 'rm roo
 fresh 'part of an argument' rooms/b.csv rooms/a.csv
 run 2 '' '{files:rooms/*.csv}' -i 'rooms/*.csv' true '--rooms={files:rooms/*.csv}'
 
+fresh 'copies of a pattern with .. after a star' site/a.csv site/f1/notes.txt
+run 2 '' 'after a star' -i 'site/*/../a.csv' true '{folder:site/*/../a.csv}'
+
 # These are in byte order.
 set -- 'r/*' 'r/a b' "$(printf 'r/a\\b\nc')" 'r/{out}' "$(printf 'r/\200/x')" 'r/é'
 fresh 'odd names' "$@"

@@ -53,3 +53,6 @@ begin 'output that is finished in the background' -i rooms sh -c './calc; (sleep
 end 0 1
 expect_last_good "$(printf '3\nmore')"
 test "$(ls out | xargs)" = 'last-good result-0001 result-0002'
+
+fresh 'a program that ends at once, and leaves a process running' rooms.csv
+run 1 '' 'left processes running' --grace 200ms -i rooms.csv sh -c 'sleep 5 &'
