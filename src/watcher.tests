@@ -201,6 +201,32 @@ test "a link that's retargeted and put back while events are lost counts as a ch
   expect watch(edit watcher) == [:unread]
 }
 
+// Polling only compares the file's own stamp, which this leaves as it was.
+test "it also counts if that's just before a restart, when no input is due to be read" {
+  var watcher = start()
+  pause(100ms)
+  edited = Clock.monotonic()
+  Change.link_undone.make()
+  lose_events(edit watcher)
+  watcher.check()
+  expect watcher.last_change >= edited
+}
+
+test "or if it's during the last readings, after that input has had its own" {
+  _ = start_exactly()
+  var watcher = Watcher.start([rooms, Input { path: "site/other" }], "scratch")
+  (seen, _) = tasks.all(
+    () => with Watch = flooded(:everything), Disk = SlowDisk { delay: 20ms } { watcher.read_all() },
+    () => {
+      // Catching up takes 400ms and each reading 40ms, so they end before any poll is due.
+      pause(460ms)
+      Change.link_undone.make()
+    },
+  )
+
+  expect seen.map(((at, sighting)) => (at, sighting.missed)) == [(0, :anything)]
+}
+
 test "polling finds a save that sends no event" {
   var watcher = start()
   Fs.files["site/rooms"] = copy "22\n".bytes
