@@ -100,7 +100,7 @@ fn settle(plan: Plan, draft: Draft, edit inputs: Watcher, quiet: Duration) -> Li
     inputs.catch_up()
 
     // Nothing is running, so these edits spoil nothing.
-    for (at, sighting) in inputs.look() {
+    for (at, sighting) in inputs.read_ready() {
       path = inputs.input(at).path
       if sighting.has_joined { Log.line("freshrun: {path}: {edits.Kind.added.description}") }
       if sighting.version is none and inputs.is_awaited(at) {
@@ -117,7 +117,12 @@ fn settle(plan: Plan, draft: Draft, edit inputs: Watcher, quiet: Duration) -> Li
     is_late = suspension.running_time() >= deadline
     left = inputs.last_change + quiet - now
     if left <= 0s and inputs.line_up() is some(lineup) {
-      if not copies.make(draft, lineup.inputs, lineup.versions, () => inputs.attend()) {
+      if not copies.make(
+        draft,
+        lineup.inputs,
+        lineup.versions,
+        () => inputs.read_small_meanwhile(),
+      ) {
         _ = inputs.read_all()
       } else if quiet == 0s or is_still_quiet(edit inputs, now - quiet) {
         return lineup
@@ -131,7 +136,7 @@ fn settle(plan: Plan, draft: Draft, edit inputs: Watcher, quiet: Duration) -> Li
 
 // Large copies take a while, and only the small inputs are read meanwhile.
 fn is_still_quiet(edit inputs: Watcher, since: MonotonicTime) -> Bool {
-  inputs.check()
+  inputs.read_all_edited()
   inputs.last_change <= since and inputs.search_failure is none
 }
 
@@ -203,7 +208,7 @@ fn run_attempt(
     listed.inputs.size >= fresh.inputs.size
       and every at, entry in listed.inputs { entry.first() == fresh.inputs.get(at)?.first }
       and Watcher.read_all returned _
-      and every Watcher.look returned seen { reflects(listed, seen) }
+      and every Watcher.read_ready returned seen { reflects(listed, seen) }
       and every Watcher.read_all returned seen { reflects(listed, seen) }
   }
 
@@ -288,7 +293,7 @@ spec fn has_recorded(attempt: Attempt, seen: [(Size, Sighting)]) -> Bool {
 fn supervise(process: Process, edit inputs: Watcher, edit attempt: Attempt) -> Ending? {
   claim remembers_changes(old attempt, attempt)
   claim extends(old attempt, attempt)
-  claim every Watcher.look returned seen { has_recorded(attempt, seen) }
+  claim every Watcher.read_ready returned seen { has_recorded(attempt, seen) }
   claim every Watcher.read_all returned seen { has_recorded(attempt, seen) }
   claim if succeeds and result is not none {
     after Process.finish returned _ { Watcher.read_all returned _ }
@@ -297,7 +302,7 @@ fn supervise(process: Process, edit inputs: Watcher, edit attempt: Attempt) -> E
   while not process.has_ended() {
     tasks.cancel_when(() => inputs.wait(), () => process.wait())
     if tasks.is_canceled() { return none }
-    seen = inputs.look()
+    seen = inputs.read_ready()
     record(inputs, seen, edit attempt)
     if attempt.verdict() is :restart { return none }
   }

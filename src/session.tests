@@ -54,7 +54,7 @@ fn settle_with_late_save(text: Str) -> Settled {
   Settled {
     after: Clock.monotonic() - began,
     sizes: lineup.versions.map(version => version.size),
-    unlisted: inputs.look().map(((_, sighting)) => sighting.version?.size),
+    unlisted: inputs.read_ready().map(((_, sighting)) => sighting.version?.size),
   }
 }
 
@@ -102,7 +102,7 @@ test "a restart doesn't begin from a version that changed early in a long copy" 
     },
   )
 
-  expect lineup.versions[1].size == 3 and inputs.look().is_empty()
+  expect lineup.versions[1].size == 3 and inputs.read_ready().is_empty()
 }
 
 test "a change that only the copy shows is read, and copied again" {

@@ -1,4 +1,12 @@
 // Keeps track of the version that each input has, from the system's events and by polling.
+//
+// There are four ways to have inputs read. An input counts as edited if it shows any sign of that.
+//
+//                           which inputs            one that's being saved   what's new is
+//     read_small_meanwhile  the small edited ones   is left for later        kept
+//     read_ready            the edited ones         is left for later        returned
+//     read_all_edited       the edited ones         is waited for            kept
+//     read_all              all of them             is waited for            returned
 part members
 
 import io
@@ -55,7 +63,7 @@ pub type Watcher {
   seen: List<(Size, Sighting)> = [],
   warned_of: Set<Text> = Set(),  // the real paths of the folders that couldn't be searched
   last_poll: MonotonicTime,
-  next_attention: MonotonicTime,
+  next_small_reading: MonotonicTime,
   pub readonly last_change: MonotonicTime,        // when a meaningful edit was last seen
   pub readonly checked: Moment,                   // every edit before this has been read
   pub readonly search_failure: io.Error? = none,  // unless this hid a new member
@@ -68,7 +76,7 @@ pub fn Watcher.start(declared: [Input], scratch: Path, output: io.Stat? = none) 
     events: Events.open(scratch),
     declared,
     last_poll: now,
-    next_attention: now,
+    next_small_reading: now,
     last_change: now,
     checked: Clock.now(),
   }
@@ -93,38 +101,39 @@ pub fn Watcher.wait(edit self, limit: Duration = forever) {
   }
 }
 
-// Reads the inputs that may have been edited, and returns what's new, with each input's position.
-pub fn Watcher.look(edit self) -> List<(Size, Sighting)> {
+// Reads the inputs that may have been edited, but for any that's in the middle of a save. Returns
+// what's new, with each input's position.
+pub fn Watcher.read_ready(edit self) -> List<(Size, Sighting)> {
   if @events.is_behind() { @catch_up() } else { @admit_arrivals() }
   @resolve_doubts()
-  if Clock.monotonic() - @last_poll >= poll_interval { @poll() }
+  if Clock.monotonic() - @last_poll >= poll_interval { @find_silent_edits() }
   for position, at in @unread.keys() {
-    if position > 0 { @attend() }
+    if position > 0 { @read_small_meanwhile() }
     if @unread.has(at) { _ = @try_reading(at) }
   }
 
   replace(edit @seen, [])
 }
 
-// Like `look`, but reads every input, and waits for any save that's under way. So it also finds
-// an edit that left no trace in events or dates, as one through a memory map can.
+// Like `read_ready`, but reads every input, and waits for any save that's under way. So it also
+// finds an edit that left no trace in events or dates, as one through a memory map can.
 pub fn Watcher.read_all(edit self) -> List<(Size, Sighting)> {
   @catch_up()
   @read_each(List.filled_by(@inputs.size, at => Size(at)))
 
   // One input may have been saved while another was being read.
-  @check()
+  @read_all_edited()
   @report_unread_arrivals()
   replace(edit @seen, [])
 }
 
 // Reads each input that shows a sign of an edit so far, and waits for any save that's under way.
-// What's new is kept for the next `look`.
-pub fn Watcher.check(edit self) {
+// What's new is kept for the next `read_ready`.
+pub fn Watcher.read_all_edited(edit self) {
   @checked = Clock.now()
   @catch_up()
   @resolve_doubts()
-  @poll()
+  @find_silent_edits()
   @search_failure = @retry_searches()
   @read_each(@unread.keys())
 }
@@ -134,10 +143,9 @@ fn Watcher.read_each(edit self, take positions: List<Size>) {
   loop {
     var put_off = List<Size>()
     for position, at in left {
-      if position > 0 { @attend() }
+      if position > 0 { @read_small_meanwhile() }
 
-      // If `attend` has read it since it was put off, a new reading would wait for its writer
-      // again.
+      // If it has been read since it was put off, a new reading would wait for its writer again.
       if is_retry and not @unread.has(at) { continue }
       if not @try_reading(at) { put_off.push(at) }
     }
@@ -190,7 +198,7 @@ fn hear(
   }
 }
 
-// Takes in every event so far, so that the next `look` is up to date.
+// Takes in every event so far, so that the next `read_ready` is up to date. It reads no input.
 pub fn Watcher.catch_up(edit self) {
   @events.catch_up((change, date) => {
     hear(edit @unread, edit @searches, edit @inputs, @users, change, date)
@@ -199,7 +207,8 @@ pub fn Watcher.catch_up(edit self) {
   @admit_arrivals()
 }
 
-fn Watcher.poll(edit self) {
+// Polls for the edits and new members that sent no event, and notes that they have to be read.
+fn Watcher.find_silent_edits(edit self) {
   @scan()
   for at, watched in @inputs {
     known = watched.known else continue       // Its first reading is still to come.
@@ -231,14 +240,14 @@ fn Watcher.has_mark(edit self, at: Size) -> Bool {
 }
 
 // Call this often during long work, which would otherwise hide how long a small input was gone, and
-// let saves and events pile up. What's new is kept for the next `look`.
-pub fn Watcher.attend(edit self, except: Size? = none) {
+// let saves and events pile up. What's new is kept for the next `read_ready`.
+pub fn Watcher.read_small_meanwhile(edit self, except: Size? = none) {
   began = Clock.monotonic()
-  if began < @next_attention { return }
+  if began < @next_small_reading { return }
   @catch_up()
   if began - @last_poll >= poll_interval {
     @resolve_doubts(except)
-    @poll()
+    @find_silent_edits()
   }
 
   for at in @unread.keys() {
@@ -255,7 +264,7 @@ pub fn Watcher.attend(edit self, except: Size? = none) {
     }
   }
 
-  @next_attention = Clock.monotonic() + retry_interval
+  @next_small_reading = Clock.monotonic() + retry_interval
 }
 
 fn is_small(input: Input) -> Bool {
@@ -266,7 +275,10 @@ fn is_small(input: Input) -> Bool {
 fn Watcher.try_reading(edit self, at: Size) -> Bool {
   pass = @begin(at) else return false
   if not @is_input(at) { return @conclude(pass, :absent) }
-  reading = take_reading(pass.input, () => @pause(pass)) catch WatchFailure { error } { fail error }
+  reading = take_reading(pass.input, () => @read_others_during(pass)) catch WatchFailure { error } {
+    fail error
+  }
+
   @conclude(pass, reading)
 }
 
@@ -325,11 +337,11 @@ fn take_reading<E>(input: Input, meanwhile: fn() fails E | io.Error) -> Reading 
   }
 }
 
-// Attends to the other inputs in the middle of a long reading. If this one is being saved, the
+// Reads the other small inputs in the middle of a long reading. If this one is being saved, the
 // reading fails, so that the save is timed like any other.
-fn Watcher.pause(edit self, pass: Pass) {
-  if Clock.monotonic() < max(pass.began + retry_interval, @next_attention) { return }
-  @attend(except: pass.at) catch io.Error(error) { fail WatchFailure { error } }
+fn Watcher.read_others_during(edit self, pass: Pass) {
+  if Clock.monotonic() < max(pass.began + retry_interval, @next_small_reading) { return }
+  @read_small_meanwhile(except: pass.at) catch io.Error(error) { fail WatchFailure { error } }
   heard = @unread[pass.at]
   if heard.upsets == pass.earlier.upsets or heard.is_overdue(pass.began) { return }
   path = routes.path_of(pass.input.path)

@@ -29,7 +29,7 @@ fn watch(edit watcher: Watcher, time: Duration = 2s) -> List<edits.Kind> {
   end = Clock.monotonic() + time
   while Clock.monotonic() < end {
     watcher.wait(end - Clock.monotonic())
-    for (_, sighting) in watcher.look() {
+    for (_, sighting) in watcher.read_ready() {
       kinds.push(edits.classify(latest, sighting))
       latest = sighting.version
     }
@@ -208,7 +208,7 @@ test "it also counts if that's just before a restart, when no input is due to be
   edited = Clock.monotonic()
   Change.link_undone.make()
   lose_events(edit watcher)
-  watcher.check()
+  watcher.read_all_edited()
   expect watcher.last_change >= edited
 }
 
@@ -269,7 +269,7 @@ fn watch_slowly(
 
 fn look_slowly(edit watcher: Watcher, delay: Duration = 100ms) -> List<(Size, Sighting)> {
   watcher.catch_up()
-  with Disk = SlowDisk { delay } { watcher.look() }
+  with Disk = SlowDisk { delay } { watcher.read_ready() }
 }
 
 fn pause(time: Duration) { _ = tasks.sleep(time) }
@@ -337,7 +337,7 @@ test "nor is half of a save that only its open file gives away" {
   Fs.files["site/rooms"] = []
   file = io.open_to_write("site/rooms")
   FileInfo.has_writer_in.answer_next(:no)
-  expect watcher.look().is_empty()
+  expect watcher.read_ready().is_empty()
   file.add("#\n1\n")
   file.close()
   expect watch(edit watcher) == [:comments_only]
@@ -472,7 +472,7 @@ fn changes_found(edit watcher: Watcher) -> List<Bool> {
   before = watcher.inputs.map(watched => watched.known?.reading.version())
   watcher.catch_up()
   var found = List.filled(before.size, false)
-  for (at, sighting) in watcher.look() {
+  for (at, sighting) in watcher.read_ready() {
     found[at] = edits.classify(before[at], sighting).is_meaningful
   }
 
@@ -498,7 +498,7 @@ fn changes_beside_survey(is_touched: Bool, editor: concurrent fn() fails io.Erro
     () => with Disk = SlowDisk { crawls: true } {
       while Clock.monotonic() < end {
         watcher.wait()
-        for (at, sighting) in watcher.look() {
+        for (at, sighting) in watcher.read_ready() {
           if edits.classify(latest[at], sighting).is_meaningful { changed[at] = true }
           latest[at] = sighting.version
         }
@@ -693,7 +693,7 @@ test "an input's absence is timed, however many touched inputs are waiting to be
   (seen, _) = tasks.all(
     () => with Disk = SlowDisk { crawls: true } {
       watcher.catch_up()
-      watcher.look() + watcher.read_all()
+      watcher.read_ready() + watcher.read_all()
     },
     () => {
       pause(each(5ms, 100ms, 130ms, 1s))
@@ -746,7 +746,7 @@ fn looks_for(edit watcher: Watcher, time: Duration) -> List<(Size, Sighting)> {
   end = Clock.monotonic() + time
   while Clock.monotonic() < end {
     watcher.wait(end - Clock.monotonic())
-    seen += watcher.look()
+    seen += watcher.read_ready()
   }
 
   seen
@@ -834,7 +834,7 @@ fn flooded(loss: Loss, time: Duration = 1m) -> Flood {
 fn await_lineup(edit watcher: Watcher) -> Lineup {
   loop {
     watcher.catch_up()
-    _ = watcher.look()
+    _ = watcher.read_ready()
     if watcher.line_up() is some(lineup) { return lineup }
     watcher.wait()
   }
@@ -845,7 +845,7 @@ fn sees_change(edit watcher: Watcher, lineup: Lineup, time: Duration) -> Bool {
   end = Clock.monotonic() + time
   while Clock.monotonic() < end {
     watcher.wait()
-    if has_change(lineup, watcher.look()) { return Clock.monotonic() <= end }
+    if has_change(lineup, watcher.read_ready()) { return Clock.monotonic() <= end }
   }
 
   false
