@@ -109,7 +109,7 @@ pub fn Watcher.read_ready(edit self) -> List<(Size, Sighting)> {
   if Clock.monotonic() - @last_poll >= poll_interval { @find_silent_edits() }
   for position, at in @unread.keys() {
     if position > 0 { @read_small_meanwhile() }
-    if @unread.has(at) { _ = @try_reading(at) }
+    if @unread.has(at) { _ = @try_reading(at, Watcher.read_others_during) }
   }
 
   replace(edit @seen, [])
@@ -147,7 +147,7 @@ fn Watcher.read_each(edit self, take positions: List<Size>) {
 
       // If it has been read since it was put off, a new reading would wait for its writer again.
       if is_retry and not @unread.has(at) { continue }
-      if not @try_reading(at) { put_off.push(at) }
+      if not @try_reading(at, Watcher.read_others_during) { put_off.push(at) }
     }
 
     if put_off.is_empty() { return }
@@ -253,14 +253,8 @@ pub fn Watcher.read_small_meanwhile(edit self, except: Size? = none) {
   for at in @unread.keys() {
     // Many touched inputs mustn't hold up one that's being saved.
     is_due = @unread[at].upsets > 0 or Clock.monotonic() - began < retry_interval
-    if at != except and is_due and is_small(@inputs[at].input) and @begin(at) is some(pass) {
-      reading = if @is_input(at) {
-        take_reading(pass.input, () => {})
-      } else {
-        :absent
-      }
-
-      _ = @conclude(pass, reading)
+    if at != except and is_due and is_small(@inputs[at].input) {
+      _ = @try_reading(at, (edit _, _) => {})
     }
   }
 
@@ -272,10 +266,18 @@ fn is_small(input: Input) -> Bool {
 }
 
 // Returns false if the input seems to be in the middle of a save, which still has time to finish.
-fn Watcher.try_reading(edit self, at: Size) -> Bool {
+// Calls `meanwhile` after each piece that's read.
+fn Watcher.try_reading<E>(
+  edit self,
+  at: Size,
+  meanwhile: fn(edit Watcher, Pass) fails E | io.Error | WatchFailure,
+) -> Bool {
   pass = @begin(at) else return false
   if not @is_input(at) { return @conclude(pass, :absent) }
-  reading = take_reading(pass.input, () => @read_others_during(pass)) catch WatchFailure { error } {
+  reading = take_reading(
+    pass.input,
+    () => meanwhile(edit self, pass),
+  ) catch WatchFailure { error } {
     fail error
   }
 
