@@ -11,7 +11,6 @@ pub const max_lapse = 1s
 pub type Activity {
   pub readonly is_writing: Bool = false,  // a save has begun, and its close hasn't come
   pub readonly upsets: Int = 0,           // the events that would spoil a reading in progress
-  pub readonly has_lost_events: Bool = false,
   saves: Int = 0,
   // the latest save began with one, and its file hasn't been heard of
   has_new_folder: Bool = false,
@@ -25,8 +24,7 @@ pub fn Activity.new() -> Activity { Activity {} }
 // counted as they begin. `date` is the earliest that the event may have happened.
 pub fn Activity.hear(edit self, change: unix.Change, date: MonotonicTime) {
   match change.kind {
-    :metadata_changed | :watch_ended | :unreadable => return
-    :events_lost => return @note_loss()
+    :metadata_changed | :watch_ended | :unreadable | :events_lost => return
     :closed_after_write => {
       @is_writing = false
       return
@@ -52,9 +50,6 @@ pub fn Activity.hear(edit self, change: unix.Change, date: MonotonicTime) {
   @upsets += 1
   if @saves > 0 and @first_save is none { @first_save = date }
 }
-
-// A loss spoils no reading, or else none could be finished while other files are busy.
-pub fn Activity.note_loss(edit self) { @has_lost_events = true }
 
 // A reading shows the last save, so any before that were missed.
 pub fn Activity.missed(self, read_at: MonotonicTime) -> Missed {

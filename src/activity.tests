@@ -65,7 +65,7 @@ test "a write to the file that takes another's place is a save of its own" {
     == :burst
 }
 
-test "what's left after a reading has its own time to finish, and remembers lost events" {
+test "what's left after a reading has its own time to finish" {
   start = Clock.monotonic()
   var earlier = after([:written])
   earlier.put_off(start)
@@ -74,7 +74,7 @@ test "what's left after a reading has its own time to finish, and remembers lost
   expect later.since(earlier, start) is none  // A loss by itself spoils no reading.
   later.hear(unix.Change { id: 1, kind: :written }, start)
   var left = later.since(earlier, start) else panic("lost")
-  expect left.has_lost_events and not left.is_overdue(start + 1s)
+  expect not left.is_overdue(start + 1s)
 
   // The save that was under way hasn't been read whole, so another would hide it.
   left.hear(unix.Change { id: 1, kind: :moved_here }, start)

@@ -59,7 +59,7 @@ fn Watcher.warn_of_denied(edit self, declaration: Size) {
   }
 }
 
-const nowhere = Known { reading: :absent, stamp: none, links: [] }
+const nowhere = Known { reading: :absent, marks: Marks { file: none, links: [] } }
 
 // Notes that a file has been a member. If it wasn't one before, its next reading reports that.
 fn Watcher.admit(edit self, declaration: Size, path: Str) {

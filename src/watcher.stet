@@ -15,6 +15,7 @@ import tasks
 import unix
 import ./activity { Activity }
 import ./copies
+import ./doubts { Doubt }
 import ./edits { Sighting, Version }
 import ./events { Events }
 import ./manifest { Input }
@@ -40,16 +41,23 @@ fn Reading.version(self) -> Version? {
   if self is :found(found) { found.version } else { none }
 }
 
+// Even without its events, a save leaves a mark on the file or on a link that leads to it.
+type Marks { file: Stamp?, links: List<Stamp> }
+
+fn marks_of(input: Input, take route: Route) -> Marks {
+  Marks { file: routes.stamp_of(routes.path_of(input.path)), links: route.links }
+}
+
 // An input as it was last read.
-type Known { reading: Reading, stamp: Stamp?, links: List<Stamp> }
+type Known { reading: Reading, marks: Marks }
 
 type Watched {
   input: Input,
   declaration: Size,  // its position on the command line, or its pattern's
   steps: List<Step> = [],
   known: Known? = none,
-  has_joined: Bool = false,   // it has become a member, which is still to be reported
-  is_in_doubt: Bool = false,  // events were lost, and it's still to be looked over for marks
+  has_joined: Bool = false,  // it has become a member, which is still to be reported
+  doubt: Doubt = Doubt(),
 }
 
 pub type Watcher {
@@ -192,7 +200,8 @@ fn hear(
 ) {
   for _, edit search in searches { search.hear(change) }
   if change.kind is :events_lost {
-    for edit watched in inputs { watched.is_in_doubt = true }
+    // A loss spoils no reading, or else none could be finished while other files are busy.
+    for edit watched in inputs { watched.doubt.note_loss() }
   } else if users.get(Step { watch: change.id, name: change.name }) is some(affected) {
     for at in affected { unread.get_or_insert(at, Activity()).hear(change, date) }
   }
@@ -214,7 +223,7 @@ fn Watcher.find_silent_edits(edit self) {
     known = watched.known else continue       // Its first reading is still to come.
     if known.reading is :absent { continue }  // The scan would have found it.
     is_as_read = known.reading is :found(_)
-      and known.stamp == routes.stamp_of(routes.path_of(watched.input.path))
+      and known.marks.file == routes.stamp_of(routes.path_of(watched.input.path))
       and @searches.get(watched.declaration)?.has_lost(watched.input.path) != true
     if not is_as_read and not @unread.has(at) { @unread[at] = Activity() }
   }
@@ -222,21 +231,23 @@ fn Watcher.find_silent_edits(edit self) {
   @last_poll = Clock.monotonic()
 }
 
-// Linux doesn't say whose events it lost, but a save leaves a mark on the file or on a link. Only
-// the inputs with a mark are read again, since the losses may go on for as long as the run does.
+// After lost events, notes that each input with a new mark has to be read. Polling wouldn't do,
+// since it doesn't look at links, and so misses one that was retargeted and put back.
 // `except` is being read, so it may yet be given an older stamp than the one that it has now.
 fn Watcher.resolve_doubts(edit self, except: Size? = none) {
   for at in 0..@inputs.size {
-    if at == except or not replace(edit @inputs[at].is_in_doubt, false) { continue }
-    if @has_mark(at) { @unread.get_or_insert(at, Activity()).note_loss() }
+    if at == except or not @inputs[at].doubt.needs_inspection { continue }
+    is_marked = @has_new_mark(at)
+    @inputs[at].doubt.note_inspection(is_marked)
+    if is_marked { _ = @unread.get_or_insert(at, Activity()) }
   }
 }
 
-fn Watcher.has_mark(edit self, at: Size) -> Bool {
+fn Watcher.has_new_mark(edit self, at: Size) -> Bool {
   if @inputs[at].is_absent() { return false }  // A scan finds it if it's back.
-  links = @follow(at).links
+  route = @follow(at)
   known = @inputs[at].known else return false
-  links != known.links or routes.stamp_of(routes.path_of(@inputs[at].input.path)) != known.stamp
+  marks_of(@inputs[at].input, route) != known.marks
 }
 
 // Call this often during long work, which would otherwise hide how long a small input was gone, and
@@ -285,14 +296,7 @@ fn Watcher.try_reading<E>(
 }
 
 // A reading that's under way, with how things stood as it began.
-type Pass {
-  at: Size,
-  input: Input,
-  began: MonotonicTime,
-  earlier: Activity,
-  stamp: Stamp?,
-  links: List<Stamp>,
-}
+type Pass { at: Size, input: Input, began: MonotonicTime, earlier: Activity, marks: Marks }
 
 // The watch's own trouble in the middle of a reading, which mustn't be blamed on the input.
 type WatchFailure { error: io.Error }
@@ -303,7 +307,7 @@ fn Watcher.begin(edit self, at: Size) -> Pass? {
   claim if succeeds and result is some(pass) {
     pass.at == at
       and pass.earlier == ((old @unread).get(at) else Activity())
-      and any routes.stamp_of returned stamp { stamp == pass.stamp }
+      and any routes.stamp_of returned stamp { stamp == pass.marks.file }
   }
 
   // Until a save has run out of time, no reading begins while the file has a writer.
@@ -324,8 +328,8 @@ fn Watcher.begin(edit self, at: Size) -> Pass? {
     return none
   }
 
-  stamp = routes.stamp_of(routes.path_of(input.path))
-  Pass { at, input, began, earlier, stamp, links: route.links }
+  marks = marks_of(input, route)
+  Pass { at, input, began, earlier, marks }
 }
 
 fn is_being_written(input: Input, heard: Activity) -> Bool {
@@ -354,7 +358,7 @@ fn Watcher.read_others_during(edit self, pass: Pass) {
 
 // After it was read, the file had the same stamp as before, and no writer was found.
 spec fn was_steady(pass: Pass) -> Bool {
-  (any routes.stamp_of returned stamp { stamp == pass.stamp })
+  (any routes.stamp_of returned stamp { stamp == pass.marks.file })
     and any readings.has_writer returned answer { answer != true }
 }
 
@@ -383,8 +387,8 @@ fn Watcher.conclude(edit self, pass: Pass, take reading: Reading) -> Bool {
   }
 
   // A reading is judged by every event so far, or else as if events had been lost.
-  claim before Watcher.accept(_, _, _, heard, _) {
-    heard.has_lost_events or Watcher.catch_up returned _
+  claim before Watcher.accept(watcher, input, _, _, _) {
+    watcher.inputs[input].doubt.has_lost_events() or Watcher.catch_up returned _
   }
 
   // An input is only up to date after a reading that no save overlapped.
@@ -395,17 +399,16 @@ fn Watcher.conclude(edit self, pass: Pass, take reading: Reading) -> Bool {
       }
   }
 
-  Pass { at, input, began, earlier, stamp, links } = pass
+  Pass { at, input, began, earlier, marks } = pass
   is_past_change = @is_past_change(at, reading)
 
   // A writer empties a file before the event is sent, so ask about writers before catching up.
   is_steady =
-    readings.has_writer(input) != true and routes.stamp_of(routes.path_of(input.path)) == stamp
+    readings.has_writer(input) != true and routes.stamp_of(routes.path_of(input.path)) == marks.file
 
   // Once events have been lost, the input is judged by its marks, so the rest needn't be awaited.
-  if not @inputs[at].is_in_doubt { @catch_up() }
-  var heard = copy (@unread.get(at) else panic("only an accepted reading removes an entry"))
-  if @inputs[at].is_in_doubt { heard.note_loss() }
+  if not @inputs[at].doubt.needs_inspection { @catch_up() }
+  heard = copy (@unread.get(at) else panic("only an accepted reading removes an entry"))
   has_vanished = match reading {
     :found(_) => false
     :failed(_) => not @is_awaited(at)
@@ -418,15 +421,13 @@ fn Watcher.conclude(edit self, pass: Pass, take reading: Reading) -> Bool {
     return false
   }
 
-  @accept(at, Known { reading, stamp, links }, heard, began)
+  @accept(at, Known { reading, marks }, heard, began)
 
   // Whatever has taken its name is no input, so its events mustn't hold up a restart.
   if @inputs[at].is_absent() { @set_steps(at, []) }
-  if heard.since(earlier, began) is some(rest) {
-    @unread[at] = rest
-  } else {
-    _ = @unread.swap_remove(at)
-  }
+  overlap = heard.since(earlier, began)
+  @inputs[at].doubt.note_reading(was_overlapped: overlap is not none)
+  if overlap is some(rest) { @unread[at] = rest } else { _ = @unread.swap_remove(at) }
 
   true
 }
@@ -488,7 +489,7 @@ fn Watcher.accept(edit self, at: Size, take now: Known, heard: Activity, read_at
   // Touches and comment edits that were read don't lengthen that wait.
   claim if (old @inputs)[at].known is some(was) and has_same_meaning(was.reading, now.reading) {
     if heard.missed(read_at) is :nothing
-        and not heard.has_lost_events
+        and not (old @inputs)[at].doubt.has_lost_events()
         and not (old @inputs)[at].has_joined {
       @last_change == old @last_change
     }
@@ -504,17 +505,15 @@ fn Watcher.accept(edit self, at: Size, take now: Known, heard: Activity, read_at
 
   // If events were lost, any mark on the file or on a link may hide a change that was undone.
   claim if (old @inputs)[at].known is some(was) and now.reading is :found(_) {
-    if heard.has_lost_events and (now.stamp != was.stamp or now.links != was.links) {
+    if (old @inputs)[at].doubt.has_lost_events()
+        and (now.marks.file != was.marks.file or now.marks.links != was.marks.links) {
       @has_reported(old self, at, now.reading) and @seen.last()?.1.missed == :anything
     }
   }
 
   version = now.reading.version()
   before = replace(edit @inputs[at].known, now) else return
-
-  // Even without its events, a save leaves a mark on the file or on a link.
-  is_marked = now.stamp != before.stamp or now.links != before.links
-  missed: edits.Missed = if heard.has_lost_events and is_marked {
+  missed: edits.Missed = if @inputs[at].doubt.has_lost_events() and now.marks != before.marks {
     :anything
   } else {
     heard.missed(read_at)

@@ -227,6 +227,20 @@ test "or if it's during the last readings, after that input has had its own" {
   expect seen.map(((at, sighting)) => (at, sighting.missed)) == [(0, :anything)]
 }
 
+test "a loss still counts against a save that came during the reading, but against no later one" {
+  var watcher = start_exactly()
+  io.save("site/rooms", "2\n")
+  lose_events(edit watcher)
+  kinds = watch_slowly(edit watcher, () => {
+    pause(150ms)
+    io.save("site/rooms", "#\n2\n")
+    pause(1s)
+    io.save("site/rooms", "##\n2\n")
+  })
+
+  expect kinds == [:changed, :unread, :comments_only]
+}
+
 test "polling finds a save that sends no event" {
   var watcher = start()
   Fs.files["site/rooms"] = copy "22\n".bytes
