@@ -1,4 +1,6 @@
 // Keeps track of the version that each input has, from the system's events and by polling.
+// This file decides when each input is read. passes.stet decides whether a reading can be used, and
+// sightings.stet decides what it shows.
 //
 // There are four ways to have inputs read. An input counts as edited if it shows any sign of that.
 //
@@ -7,7 +9,7 @@
 //     read_ready            the edited ones         is left for later        returned
 //     read_all_edited       the edited ones         is waited for            kept
 //     read_all              all of them             is waited for            returned
-part members
+part members, passes, sightings
 
 import io
 import system
@@ -101,12 +103,29 @@ pub fn Watcher.start(declared: [Input], scratch: Path, output: io.Stat? = none) 
   watcher
 }
 
-// Waits until there may be something to look at. It loses nothing if it's canceled.
-pub fn Watcher.wait(edit self, limit: Duration = forever) {
-  interval = if @unread.is_empty() { poll_interval } else { retry_interval }
-  for change in @events.next(min(limit, interval)) {
-    hear(edit @unread, edit @searches, edit @inputs, @users, change, @events.date())
+// Returns each input's version, unless one is unreadable or in the middle of a save.
+pub fn Watcher.versions(self) -> List<Version>? {
+  if not @unread.is_empty() or @problem() is not none { return none }
+  var versions = List<Version>()
+  for watched in @inputs {
+    if not watched.is_absent() { versions.push(try (try watched.known).reading.version()) }
   }
+
+  versions
+}
+
+pub fn Watcher.input(self, at: Size) -> read Input { @inputs[at].input }
+
+// Whether a restart has to wait until this input can be read.
+pub fn Watcher.is_awaited(self, at: Size) -> Bool { @inputs[at].known?.reading is some(:failed(_)) }
+
+// Returns why an input couldn't be read or a pattern has no members, if that's so of any.
+pub fn Watcher.problem(self) -> io.Error? {
+  for watched in @inputs {
+    if watched.known?.reading is some(:failed(error)) { return error }
+  }
+
+  @search_problem() else io.error(routes.path_of(try @empty_patterns().first()), :missing)
 }
 
 // Reads the inputs that may have been edited, but for any that's in the middle of a save. Returns
@@ -165,29 +184,47 @@ fn Watcher.read_each(edit self, take positions: List<Size>) {
   }
 }
 
-// Returns each input's version, unless one is unreadable or in the middle of a save.
-pub fn Watcher.versions(self) -> List<Version>? {
-  if not @unread.is_empty() or @problem() is not none { return none }
-  var versions = List<Version>()
-  for watched in @inputs {
-    if not watched.is_absent() { versions.push(try (try watched.known).reading.version()) }
+// Call this often during long work, which would otherwise hide how long a small input was gone, and
+// let saves and events pile up. What's new is kept for the next `read_ready`.
+pub fn Watcher.read_small_meanwhile(edit self, except: Size? = none) {
+  began = Clock.monotonic()
+  if began < @next_small_reading { return }
+  @catch_up()
+  if began - @last_poll >= poll_interval {
+    @resolve_doubts(except)
+    @find_silent_edits()
   }
 
-  versions
+  for at in @unread.keys() {
+    // Many touched inputs mustn't hold up one that's being saved.
+    is_due = @unread[at].upsets > 0 or Clock.monotonic() - began < retry_interval
+    if at != except and is_due and is_small(@inputs[at].input) {
+      _ = @try_reading(at, (edit _, _) => {})
+    }
+  }
+
+  @next_small_reading = Clock.monotonic() + retry_interval
 }
 
-pub fn Watcher.input(self, at: Size) -> read Input { @inputs[at].input }
+fn is_small(input: Input) -> Bool {
+  (routes.stamp_of(routes.path_of(input.path))?.size else 0) <= max_small_size
+}
 
-// Whether a restart has to wait until this input can be read.
-pub fn Watcher.is_awaited(self, at: Size) -> Bool { @inputs[at].known?.reading is some(:failed(_)) }
-
-// Returns why an input couldn't be read or a pattern has no members, if that's so of any.
-pub fn Watcher.problem(self) -> io.Error? {
-  for watched in @inputs {
-    if watched.known?.reading is some(:failed(error)) { return error }
+// Waits until there may be something to look at. It loses nothing if it's canceled.
+pub fn Watcher.wait(edit self, limit: Duration = forever) {
+  interval = if @unread.is_empty() { poll_interval } else { retry_interval }
+  for change in @events.next(min(limit, interval)) {
+    hear(edit @unread, edit @searches, edit @inputs, @users, change, @events.date())
   }
+}
 
-  @search_problem() else io.error(routes.path_of(try @empty_patterns().first()), :missing)
+// Takes in every event so far, so that the next `read_ready` is up to date. It reads no input.
+pub fn Watcher.catch_up(edit self) {
+  @events.catch_up((change, date) => {
+    hear(edit @unread, edit @searches, edit @inputs, @users, change, date)
+  })
+
+  @admit_arrivals()
 }
 
 fn hear(
@@ -205,15 +242,6 @@ fn hear(
   } else if users.get(Step { watch: change.id, name: change.name }) is some(affected) {
     for at in affected { unread.get_or_insert(at, Activity()).hear(change, date) }
   }
-}
-
-// Takes in every event so far, so that the next `read_ready` is up to date. It reads no input.
-pub fn Watcher.catch_up(edit self) {
-  @events.catch_up((change, date) => {
-    hear(edit @unread, edit @searches, edit @inputs, @users, change, date)
-  })
-
-  @admit_arrivals()
 }
 
 // Polls for the edits and new members that sent no event, and notes that they have to be read.
@@ -250,192 +278,6 @@ fn Watcher.has_new_mark(edit self, at: Size) -> Bool {
   marks_of(@inputs[at].input, route) != known.marks
 }
 
-// Call this often during long work, which would otherwise hide how long a small input was gone, and
-// let saves and events pile up. What's new is kept for the next `read_ready`.
-pub fn Watcher.read_small_meanwhile(edit self, except: Size? = none) {
-  began = Clock.monotonic()
-  if began < @next_small_reading { return }
-  @catch_up()
-  if began - @last_poll >= poll_interval {
-    @resolve_doubts(except)
-    @find_silent_edits()
-  }
-
-  for at in @unread.keys() {
-    // Many touched inputs mustn't hold up one that's being saved.
-    is_due = @unread[at].upsets > 0 or Clock.monotonic() - began < retry_interval
-    if at != except and is_due and is_small(@inputs[at].input) {
-      _ = @try_reading(at, (edit _, _) => {})
-    }
-  }
-
-  @next_small_reading = Clock.monotonic() + retry_interval
-}
-
-fn is_small(input: Input) -> Bool {
-  (routes.stamp_of(routes.path_of(input.path))?.size else 0) <= max_small_size
-}
-
-// Returns false if the input seems to be in the middle of a save, which still has time to finish.
-// Calls `meanwhile` after each piece that's read.
-fn Watcher.try_reading<E>(
-  edit self,
-  at: Size,
-  meanwhile: fn(edit Watcher, Pass) fails E | io.Error | WatchFailure,
-) -> Bool {
-  pass = @begin(at) else return false
-  if not @is_input(at) { return @conclude(pass, :absent) }
-  reading = take_reading(
-    pass.input,
-    () => meanwhile(edit self, pass),
-  ) catch WatchFailure { error } {
-    fail error
-  }
-
-  @conclude(pass, reading)
-}
-
-// A reading that's under way, with how things stood as it began.
-type Pass { at: Size, input: Input, began: MonotonicTime, earlier: Activity, marks: Marks }
-
-// The watch's own trouble in the middle of a reading, which mustn't be blamed on the input.
-type WatchFailure { error: io.Error }
-
-// Returns none if the reading is put off.
-fn Watcher.begin(edit self, at: Size) -> Pass? {
-  claim if succeeds { @unread.has(at) }
-  claim if succeeds and result is some(pass) {
-    pass.at == at
-      and pass.earlier == ((old @unread).get(at) else Activity())
-      and any routes.stamp_of returned stamp { stamp == pass.marks.file }
-  }
-
-  // Until a save has run out of time, no reading begins while the file has a writer.
-  claim if succeeds and result is some(pass) and not pass.earlier.is_overdue(pass.began) {
-    any readings.has_writer returned answer { answer != true }
-  }
-
-  if tasks.is_canceled() {
-    fail io.error(routes.path_of(@inputs[at].input.path), :canceled)
-  }
-
-  earlier = copy @unread.get_or_insert(at, Activity())
-  route = @follow(at)
-  input = copy @inputs[at].input
-  began = Clock.monotonic()
-  if not earlier.is_overdue(began) and is_being_written(input, earlier) {
-    @put_off(at)
-    return none
-  }
-
-  marks = marks_of(input, route)
-  Pass { at, input, began, earlier, marks }
-}
-
-fn is_being_written(input: Input, heard: Activity) -> Bool {
-  readings.has_writer(input) else heard.is_writing
-}
-
-fn take_reading<E>(input: Input, meanwhile: fn() fails E | io.Error) -> Reading {
-  Reading.found(readings.find(input, _ => meanwhile())) catch io.Error(error) {
-    if error.reason is :canceled { fail error }
-    Reading.failed(error)
-  }
-}
-
-// Reads the other small inputs in the middle of a long reading. If this one is being saved, the
-// reading fails, so that the save is timed like any other.
-fn Watcher.read_others_during(edit self, pass: Pass) {
-  if Clock.monotonic() < max(pass.began + retry_interval, @next_small_reading) { return }
-  @read_small_meanwhile(except: pass.at) catch io.Error(error) { fail WatchFailure { error } }
-  heard = @unread[pass.at]
-  if heard.upsets == pass.earlier.upsets or heard.is_overdue(pass.began) { return }
-  path = routes.path_of(pass.input.path)
-  if routes.stamp_of(path) is none or is_being_written(pass.input, heard) {
-    fail io.error(path, :busy)
-  }
-}
-
-// After it was read, the file had the same stamp as before, and no writer was found.
-spec fn was_steady(pass: Pass) -> Bool {
-  (any routes.stamp_of returned stamp { stamp == pass.marks.file })
-    and any readings.has_writer returned answer { answer != true }
-}
-
-// The reading is of a whole version with a new meaning, which has been replaced since.
-fn Watcher.is_past_change(self, at: Size, reading: Reading) -> Bool {
-  reading is :found(found)
-    and found.was_replaced
-    and @inputs[at].known is some(was)
-    and was.reading.version()?.meaning != found.version.meaning
-}
-
-// Accepts the reading, or else puts it off and returns false.
-fn Watcher.conclude(edit self, pass: Pass, take reading: Reading) -> Bool {
-  // Until a save has run out of time, a reading is only used if nothing disturbed it, or if it
-  // shows a change that would otherwise be lost. Such a change is always used.
-  claim before Watcher.accept(_, _, _, heard, _) {
-    heard.is_overdue(pass.began)
-      or (heard.upsets == pass.earlier.upsets and was_steady(pass))
-      or (old self).is_past_change(pass.at, reading)
-  }
-
-  claim if succeeds and (old self).is_past_change(pass.at, reading) {
-    any Watcher.accept(_, input, now, _, _) returned _ {
-      input == pass.at and now.reading.version() == reading.version()
-    }
-  }
-
-  // A reading is judged by every event so far, or else as if events had been lost.
-  claim before Watcher.accept(watcher, input, _, _, _) {
-    watcher.inputs[input].doubt.has_lost_events() or Watcher.catch_up returned _
-  }
-
-  // An input is only up to date after a reading that no save overlapped.
-  claim if succeeds and not @unread.has(pass.at) {
-    result
-      and any Watcher.accept(_, input, _, heard, _) returned _ {
-        input == pass.at and heard.upsets == pass.earlier.upsets
-      }
-  }
-
-  Pass { at, input, began, earlier, marks } = pass
-  is_past_change = @is_past_change(at, reading)
-
-  // A writer empties a file before the event is sent, so ask about writers before catching up.
-  is_steady =
-    readings.has_writer(input) != true and routes.stamp_of(routes.path_of(input.path)) == marks.file
-
-  // Once events have been lost, the input is judged by its marks, so the rest needn't be awaited.
-  if not @inputs[at].doubt.needs_inspection { @catch_up() }
-  heard = copy (@unread.get(at) else panic("only an accepted reading removes an entry"))
-  has_vanished = match reading {
-    :found(_) => false
-    :failed(_) => not @is_awaited(at)
-    :absent => not @inputs[at].is_absent()
-  }
-
-  is_disturbed = not is_steady or heard.upsets != earlier.upsets or has_vanished
-  if is_disturbed and not heard.is_overdue(began) and not is_past_change {
-    @put_off(at)
-    return false
-  }
-
-  @accept(at, Known { reading, marks }, heard, began)
-
-  // Whatever has taken its name is no input, so its events mustn't hold up a restart.
-  if @inputs[at].is_absent() { @set_steps(at, []) }
-  overlap = heard.since(earlier, began)
-  @inputs[at].doubt.note_reading(was_overlapped: overlap is not none)
-  if overlap is some(rest) { @unread[at] = rest } else { _ = @unread.swap_remove(at) }
-
-  true
-}
-
-fn Watcher.put_off(edit self, at: Size) {
-  @unread.get_or_insert(at, Activity()).put_off(Clock.monotonic())
-}
-
 fn Watcher.follow(edit self, at: Size) -> Route {
   route = @events.follow(@inputs[at].input.path)
   @set_steps(at, route.steps)
@@ -448,87 +290,4 @@ fn Watcher.set_steps(edit self, at: Size, steps: [Step]) {
   }
 
   for step in steps { @users.get_or_insert(step, Set()).add(at) }
-}
-
-spec fn has_same_meaning(a: Reading, b: Reading) -> Bool {
-  a.version()?.meaning == b.version()?.meaning and (a is :absent) == (b is :absent)
-}
-
-// Since `earlier`, one sighting has been queued, which is of this input and this reading.
-spec fn Watcher.has_reported(self, earlier: Watcher, at: Size, reading: Reading) -> Bool {
-  @seen.size == earlier.seen.size + 1
-    and @seen.last() is some((input, sighting))
-    and input == at
-    and sighting.version == reading.version()
-}
-
-fn Watcher.accept(edit self, at: Size, take now: Known, heard: Activity, read_at: MonotonicTime) {
-  require at < @inputs.size
-  claim (old @seen).is_prefix_of(@seen)
-
-  // Every new version is reported, and a change starts the wait for a restart over.
-  claim if (old @inputs)[at].known is some(was) {
-    if now.reading.version() != was.reading.version() { @has_reported(old self, at, now.reading) }
-  }
-
-  claim if (old @inputs)[at].known is some(was) and not has_same_meaning(was.reading, now.reading) {
-    any Clock.monotonic returned time { time == @last_change }
-  }
-
-  // So does a file that joins or leaves a pattern, whether or not it could be read.
-  claim if (old @inputs)[at].known is some(was) {
-    if (old @inputs)[at].has_joined or (was.reading is :absent and now.reading is not :absent) {
-      @has_reported(old self, at, now.reading)
-        and @seen.last()?.1.has_joined == true
-        and any Clock.monotonic returned time { time == @last_change }
-    } else if was.reading is not :absent and now.reading is :absent {
-      @has_reported(old self, at, now.reading)
-    }
-  }
-
-  // Touches and comment edits that were read don't lengthen that wait.
-  claim if (old @inputs)[at].known is some(was) and has_same_meaning(was.reading, now.reading) {
-    if heard.missed(read_at) is :nothing
-        and not (old @inputs)[at].doubt.has_lost_events()
-        and not (old @inputs)[at].has_joined {
-      @last_change == old @last_change
-    }
-  }
-
-  // Saves that went unread are reported, even if they ended in the version that was known.
-  claim if (old @inputs)[at].known is not none and now.reading is :found(_) {
-    if heard.missed(read_at) is not :nothing {
-      @has_reported(old self, at, now.reading)
-        and (@seen.last()?.1.missed == heard.missed(read_at) or @seen.last()?.1.missed == :anything)
-    }
-  }
-
-  // If events were lost, any mark on the file or on a link may hide a change that was undone.
-  claim if (old @inputs)[at].known is some(was) and now.reading is :found(_) {
-    if (old @inputs)[at].doubt.has_lost_events()
-        and (now.marks.file != was.marks.file or now.marks.links != was.marks.links) {
-      @has_reported(old self, at, now.reading) and @seen.last()?.1.missed == :anything
-    }
-  }
-
-  version = now.reading.version()
-  before = replace(edit @inputs[at].known, now) else return
-  missed: edits.Missed = if @inputs[at].doubt.has_lost_events() and now.marks != before.marks {
-    :anything
-  } else {
-    heard.missed(read_at)
-  }
-
-  has_moved = (before.reading is :absent) != (now.reading is :absent)
-  has_joined =
-    replace(edit @inputs[at].has_joined, false) or (has_moved and before.reading is :absent)
-  is_same = version == before.reading.version() and (missed is :nothing or version is none)
-  if is_same and not has_moved and not has_joined { return }
-
-  sighting = Sighting { at: Clock.now(), version, missed, has_joined }
-  if edits.classify(before.reading.version(), sighting).is_meaningful {
-    @last_change = Clock.monotonic()
-  }
-
-  @seen.push((at, sighting))
 }
