@@ -55,6 +55,44 @@ fn rooms_in(result: Str) -> List<Text> {
   [first_version(entry).sha256] + entry.edits.map(each => each.version?.sha256 else "gone")
 }
 
+// Runs the test once for each file operation that freshrun makes during `work`, and does
+// `interruption` just before that one. There have to be fewer than `limit`. In the runs that are
+// left over, there's no interruption, and the second result is none.
+fn at_each_file_operation<A, B>(
+  limit: Int,
+  work: concurrent fn() -> A,
+  interruption: concurrent fn() -> B,
+) -> (A, B?) {
+  operation = each(1..=limit)
+  both = sim.pause_at_file_operation(operation, 1m, work, _ => interruption())
+  if operation == limit { expect both.1 is none }  // So no operation was left out.
+  both
+}
+
+// Likewise sends SIGTERM to a run that would otherwise be current, and waits for it to end.
+fn terminate_at_each_file_operation(limit: Int, process: HostProcess) {
+  (code, signaled) = at_each_file_operation(
+    limit,
+    () => process.wait_for_exit(1m),
+    () => {
+      process.signal(:term)
+      wait(10ms)
+    },
+  )
+
+  expect code == if signaled is none { 0 } else { 143 }
+}
+
+// Makes a change while freshrun is paused, and returns its time, which none of freshrun's can
+// equal.
+fn time_of(change: fn()) -> Moment {
+  wait(10ms)
+  now = Clock.now()
+  change()
+  wait(10ms)
+  now
+}
+
 test "an undisturbed run is current, and lists its inputs" {
   with_tool(() => {
     expect run_command("{inputs} calc -x") == CommandResult { stdout: "current out/result-0001\n" }
@@ -257,20 +295,8 @@ test "whenever a signal comes, there's no result, or else it's the last good one
   set_time_limit(120s)
   with_tool(() => {
     Exec.register("quick", Script {})
-    operation = each(1..=220)
     process = start_command("{inputs} quick")
-    (code, signaled) = sim.pause_at_file_operation(
-      operation,
-      1m,
-      () => process.wait_for_exit(1m),
-      _ => {
-        process.signal(:term)
-        wait(10ms)
-      },
-    )
-
-    if operation == 220 { expect signaled is none }  // So no operation was left out.
-    expect code == if signaled is none { 0 } else { 143 }
+    terminate_at_each_file_operation(220, process)
     expect contents("out/last-good/inputs.json") == contents("out/result-0001/inputs.json")
   })
 }
@@ -447,21 +473,12 @@ test "whenever a change comes, a current result has it, or was checked before it
   set_time_limit(120s)
   with_tool(() => {
     Exec.register("quick", Script {})
-    operation = each(1..=300)
-    (ran, changed_at) = sim.pause_at_file_operation(
-      operation,
-      1m,
+    (ran, changed_at) = at_each_file_operation(
+      300,
       () => run_command("{inputs} quick \{copy:walls\}"),
-      _ => {
-        wait(10ms)
-        now = Clock.now()
-        scenarios.write_file("walls", "33\n")
-        wait(10ms)
-        now
-      },
+      () => time_of(() => scenarios.write_file("walls", "33\n")),
     )
 
-    if operation == 300 { expect changed_at is none }  // So no operation was left out.
     expect ran.exit_code == 0
     listed = manifest_in("last-good")
     is_too_late = changed_at.map(time => time > listed.run.checked) else true
@@ -936,21 +953,12 @@ test "whenever a room comes or goes, a current result has that, or was checked b
       ("rm site/b.csv", "site/a.csv"),
     )
 
-    operation = each(1..=420)
-    (ran, changed_at) = sim.pause_at_file_operation(
-      operation,
-      1m,
+    (ran, changed_at) = at_each_file_operation(
+      420,
       () => run_command("{site} --settle 0s quick {handovers}"),
-      _ => {
-        wait(10ms)
-        now = Clock.now()
-        act(commands)
-        wait(10ms)
-        now
-      },
+      () => time_of(() => act(commands)),
     )
 
-    if operation == 420 { expect changed_at is none }  // So no operation was left out.
     expect ran.exit_code == 0
     is_too_late = changed_at.map(time => time > manifest_in("last-good").run.checked) else true
     expect handed_over("last-good").join(" ")
@@ -1182,19 +1190,16 @@ test "whenever I save a result by renaming it, I get all of it, or find that it 
   with_tool(() => {
     Exec.register("quick", Script {})
     act(old_files)
-    operation = each(1..=300)
-    (ran, is_saved) = sim.pause_at_file_operation(
-      operation,
-      1m,
+    (ran, is_saved) = at_each_file_operation(
+      300,
       () => run_command("{inputs} --keep 1 quick"),
-      _ => {
+      () => {
         is_there = names_in_out().has("result-0001")
         if is_there { act("mv out/result-0001 out/result-0001-issued") }
         is_there
       },
     )
 
-    if operation == 300 { expect is_saved is none }  // So no operation was left out.
     expect ran.exit_code == 0 and ran.stdout == "current out/result-0003\n"
     expect is_whole("result-0001-issued") == (is_saved == true)
     expect ran.stderr.contains("removed out/result-0001\n") == (is_saved != true)
@@ -1207,20 +1212,8 @@ test "whenever a signal comes, old results only go if the new one is made and pr
   with_tool(() => {
     Exec.register("quick", Script {})
     act(old_files)
-    operation = each(1..=300)
     process = start_command("{inputs} --keep 1 quick")
-    (code, signaled) = sim.pause_at_file_operation(
-      operation,
-      1m,
-      () => process.wait_for_exit(1m),
-      _ => {
-        process.signal(:term)
-        wait(10ms)
-      },
-    )
-
-    if operation == 300 { expect signaled is none }  // So no operation was left out.
-    expect code == if signaled is none { 0 } else { 143 }
+    terminate_at_each_file_operation(300, process)
     is_made = names_in_out().has("result-0003")
     expect process.stdout() == if is_made { "current out/result-0003\n" } else { "" }
     if names_in_out().has("result-0001") {
