@@ -152,7 +152,7 @@ test "an input has only the comments that every declaration of it allows" {
 }
 
 // An edit of one word in rooms, which is declared with --commented.
-table Retyping | text: Str                           | is_change: Bool {
+table WordEdit | text: Str                           | is_change: Bool {
   rest_of_row  | "# site A\n\"Hall\n#3 east\",old\n" | true
   later_note   | "# site A\n\"Hall\n#3 east\",45\n# old note\nward,38\n" | false
   in_cell      | "hall,\"the \"\"big\"\" one\r\n# old door\r\nshut\",45\r\n" | true
@@ -165,16 +165,16 @@ table Retyping | text: Str                           | is_change: Bool {
 
 test "a line that begins with the marker is a comment, unless it's in a row or a quoted cell" {
   with_tool(() => {
-    retyping = each(Retyping.all)
+    case = each(WordEdit.all)
     restarts = each(0, 1)
-    save("rooms", retyping.text)
+    save("rooms", case.text)
     process = start("--restarts {restarts}")
-    edited = retyping.text.replace("old", "new")
+    edited = case.text.replace("old", "new")
     save("rooms", edited)
-    is_stale = retyping.is_change and restarts == 0
+    is_stale = case.is_change and restarts == 0
     expect process.wait_for_exit(2m) == if is_stale { 3 } else { 0 }
-    expect process.stderr().contains("ignored") == not retyping.is_change
-    expect Exec.calls.size == if retyping.is_change { restarts + 1 } else { 1 }
+    expect process.stderr().contains("ignored") == not case.is_change
+    expect Exec.calls.size == if case.is_change { restarts + 1 } else { 1 }
     expect rooms_in(if is_stale { "result-0001-stale" } else { "last-good" }).last() == hash(edited)
   })
 }
@@ -222,9 +222,9 @@ test "a burst of edits causes one restart, once it has settled" {
   })
 }
 
-table Harmless | name: Str | text: Str {
-  same_bytes   | "walls"   | "2\n"
-  comment      | "rooms"   | "# hall\n5\n"
+table HarmlessSave | name: Str | text: Str {
+  same_bytes       | "walls"   | "2\n"
+  comment          | "rooms"   | "# hall\n5\n"
 }
 
 test "touches and comment edits don't lengthen the wait before a restart" {
@@ -232,7 +232,7 @@ test "touches and comment edits don't lengthen the wait before a restart" {
     process = start("--settle 5s")
     save("rooms", "5\n")
     wait(4s)
-    harmless = each(Harmless.all)
+    harmless = each(HarmlessSave.all)
     save(harmless.name, harmless.text)
     expect Exec.calls.size == 1
     wait(1s)
@@ -381,35 +381,35 @@ test "a second run can't use the same results folder" {
   })
 }
 
-table Mistake | arguments: Str                         | message: Str {
-  no_inputs   | "-o out calc"                          | "at least one input is needed"
-  missing     | "-o out -i doors calc"                 | "doors\": no such file or folder"
-  folder      | "-o out -i . calc"                     | "folder"
-  bad_copy    | `-o out -i walls calc {copy:doors}`    | "isn't a declared input"
-  no_members  | "-o out -i walls -i doors/*.csv calc"  | "doors/*.csv\": no such file"
-  part_list   | `-o out -i r* calc --rooms={files:r*}` | `--rooms={files:r*}`
-  bad_pattern | `-o out -i r* calc {folder:w*}`        | `{folder:w*}`
-  keep_none   | "-o out -i walls --keep 0 calc"        | "--keep"
-  keep_less   | "-o out -i walls --keep -1 calc"       | "--keep"
-  keep_part   | "-o out -i walls --keep 1.5 calc"      | "--keep"
-  keep_word   | "-o out -i walls --keep calc calc"     | "--keep"
-  keep_blank  | "-o out -i walls --keep= calc"         | "--keep"
-  no_program  | "-o out -i walls gone"                 | "can't start gone"
+table BadCommand | arguments: Str                         | message: Str {
+  no_inputs      | "-o out calc"                          | "at least one input is needed"
+  missing        | "-o out -i doors calc"                 | "doors\": no such file or folder"
+  folder         | "-o out -i . calc"                     | "folder"
+  bad_copy       | `-o out -i walls calc {copy:doors}`    | "isn't a declared input"
+  no_members     | "-o out -i walls -i doors/*.csv calc"  | "doors/*.csv\": no such file"
+  part_list      | `-o out -i r* calc --rooms={files:r*}` | `--rooms={files:r*}`
+  bad_pattern    | `-o out -i r* calc {folder:w*}`        | `{folder:w*}`
+  keep_none      | "-o out -i walls --keep 0 calc"        | "--keep"
+  keep_less      | "-o out -i walls --keep -1 calc"       | "--keep"
+  keep_part      | "-o out -i walls --keep 1.5 calc"      | "--keep"
+  keep_word      | "-o out -i walls --keep calc calc"     | "--keep"
+  keep_blank     | "-o out -i walls --keep= calc"         | "--keep"
+  no_program     | "-o out -i walls gone"                 | "can't start gone"
 }
 
 test "a run that can't begin says why" {
   with_tool(() => {
     Exec.only_scripts = true
-    mistake = each(Mistake.all)
+    mistake = each(BadCommand.all)
     result = run_command(mistake.arguments)
     expect result.exit_code == 2 and result.stderr.contains(mistake.message)
   })
 }
 
-type Way = replaced | in_place | with_backup | relinked
+type SaveMethod = replaced | in_place | with_backup | relinked
 
 // One save of rooms. There are only two values and two comments, so saves often repeat or undo.
-data Save { way: Way, value: Bool, comment: Bool }
+data Save { way: SaveMethod, value: Bool, comment: Bool }
 
 type Saves = List<Save> where it.size <= 6
 type Allowance = Int where 0 <= it <= 2
@@ -517,15 +517,15 @@ test "whatever fails, the last good result is whole, and isn't from an abandoned
 }
 
 // Does each of the commands, which are like "put a; mv a b", with no time between them.
-fn act(commands: Str) {
+fn edit_files(commands: Str) {
   main_host().run_function(
     () => for command in commands.split(';') {
-      obey(command.words().list()) catch error { panic("{command}: {error}") }
+      run_file_command(command.words().list()) catch error { panic("{command}: {error}") }
     }
   )
 }
 
-fn obey(words: [Str]) {
+fn run_file_command(words: [Str]) {
   path = routes.path_of(words[words.size - 1])
   if words[words.size - 1].cut_last('/') is (folder, some(_)) {
     io.make_folders(routes.path_of(folder))
@@ -547,7 +547,7 @@ fn obey(words: [Str]) {
 const site = "-o out --commented # site/**/*.csv"
 
 fn start_site(options: Str = "", arguments: Str = "") -> HostProcess {
-  act("put site/b.csv; put site/f1/a.csv; put spare/f2/east/c.csv; put spare/d.csv")
+  edit_files("put site/b.csv; put site/f1/a.csv; put spare/f2/east/c.csv; put spare/d.csv")
   process = start_command("{site} {options} calc {arguments}")
   wait(10s)
   process
@@ -560,26 +560,26 @@ fn started_with(result: Str) -> Text {
 }
 
 // `left` is the members afterward, below site/.
-table Move     | commands: Str                                  | is_added: Bool | left: Str {
-  created      | "put site/C.csv"                               | true           | "C.csv b.csv f1/a.csv"
-  moved_in     | "mv spare/d.csv site/f1/d.csv"                 | true           | "b.csv f1/a.csv f1/d.csv"
-  linked       | "ln ../spare/d.csv site/d.csv"                 | true           | "b.csv d.csv f1/a.csv"
-  with_folder  | "mv spare/f2 site/f2"                          | true           | "b.csv f1/a.csv f2/east/c.csv"
-  brief        | "put site/c.csv; rm site/c.csv"                | true           | "b.csv f1/a.csv"
-  temporary    | "put site/new.csv; mv site/new.csv site/b.csv" | true           | "b.csv f1/a.csv"
-  renamed      | "mv site/b.csv site/z.csv"                     | true           | "f1/a.csv z.csv"
-  removed      | "rm site/b.csv"                                | false          | "f1/a.csv"
-  folder_left  | "mv site/f1 spare/f1"                          | false          | "b.csv"
-  now_a_pipe   | "rm site/b.csv; mkfifo site/b.csv"             | false          | "f1/a.csv"
-  now_a_folder | "rm site/b.csv; mkdir site/b.csv"              | false          | "f1/a.csv"
-  behind_link  | "mv site/f1 spare/f1; ln ../spare/f1 site/f1"  | false          | "b.csv"
+table MemberChange | commands: Str                                  | is_added: Bool | left: Str {
+  created          | "put site/C.csv"                               | true           | "C.csv b.csv f1/a.csv"
+  moved_in         | "mv spare/d.csv site/f1/d.csv"                 | true           | "b.csv f1/a.csv f1/d.csv"
+  linked           | "ln ../spare/d.csv site/d.csv"                 | true           | "b.csv d.csv f1/a.csv"
+  with_folder      | "mv spare/f2 site/f2"                          | true           | "b.csv f1/a.csv f2/east/c.csv"
+  brief            | "put site/c.csv; rm site/c.csv"                | true           | "b.csv f1/a.csv"
+  temporary        | "put site/new.csv; mv site/new.csv site/b.csv" | true           | "b.csv f1/a.csv"
+  renamed          | "mv site/b.csv site/z.csv"                     | true           | "f1/a.csv z.csv"
+  removed          | "rm site/b.csv"                                | false          | "f1/a.csv"
+  folder_left      | "mv site/f1 spare/f1"                          | false          | "b.csv"
+  now_a_pipe       | "rm site/b.csv; mkfifo site/b.csv"             | false          | "f1/a.csv"
+  now_a_folder     | "rm site/b.csv; mkdir site/b.csv"              | false          | "f1/a.csv"
+  behind_link      | "mv site/f1 spare/f1; ln ../spare/f1 site/f1"  | false          | "b.csv"
 }
 
 test "a room that comes or goes causes one restart, with the members of that moment" {
   with_tool(() => {
     process = start_site()
-    move = each(Move.all)
-    act(move.commands)
+    move = each(MemberChange.all)
+    edit_files(move.commands)
     wait(1900ms)
     expect Exec.signals.has(:term) and Exec.calls.size == 1
     expect process.wait_for_exit(2m) == 0 and Exec.calls.size == 2
@@ -596,7 +596,7 @@ test "with no restart left, it makes the result stale, even as the calculation e
   with_tool(() => {
     process = start_site("--restarts 0")
     wait(each(0s, 49900ms))
-    act(each(Move.all).commands)
+    edit_files(each(MemberChange.all).commands)
     expect process.wait_for_exit(2m) == 3
     expect started_with("result-0001-stale") == "site/b.csv site/f1/a.csv"
   })
@@ -605,9 +605,9 @@ test "with no restart left, it makes the result stale, even as the calculation e
 test "a stale result lists what came and went, with each version that could be read" {
   with_tool(() => {
     process = start_site("--restarts 0")
-    act("put 7 site/c.csv; ln nowhere site/d.csv; mv site/b.csv away")
+    edit_files("put 7 site/c.csv; ln nowhere site/d.csv; mv site/b.csv away")
     wait(1s)
-    act("rm site/c.csv; rm site/d.csv; mv away site/b.csv")
+    edit_files("rm site/c.csv; rm site/d.csv; mv away site/b.csv")
     expect process.wait_for_exit(2m) == 3
     listed = manifest_in("result-0001-stale").inputs.map(entry => {
       (
@@ -626,24 +626,24 @@ test "a stale result lists what came and went, with each version that could be r
   })
 }
 
-table Bystander  | commands: Str {
-  backups        | "put site/.b.csv.swp; ln nowhere site/.#b.csv; put site/b.csv~"
-  folders        | "mkdir site/old.csv; put site/f3/notes; mkdir site/f4; rm site/f4"
-  hidden         | "mv spare/f2 site/.f2"
-  linked_folder  | "ln ../spare site/spare.csv"
-  pipe           | "mkfifo site/pipe.csv"
-  comment        | "put #,1 site/f1/a.csv"
-  replaced       | "mv site/f1/a.csv site/f1/a.csv~; put site/f1/a.csv"
-  swapped_folder | "put spare/f1/a.csv; mv site/f1 spare/old; mv spare/f1 site/f1"
+table IgnoredEdit | commands: Str {
+  backups         | "put site/.b.csv.swp; ln nowhere site/.#b.csv; put site/b.csv~"
+  folders         | "mkdir site/old.csv; put site/f3/notes; mkdir site/f4; rm site/f4"
+  hidden          | "mv spare/f2 site/.f2"
+  linked_folder   | "ln ../spare site/spare.csv"
+  pipe            | "mkfifo site/pipe.csv"
+  comment         | "put #,1 site/f1/a.csv"
+  replaced        | "mv site/f1/a.csv site/f1/a.csv~; put site/f1/a.csv"
+  swapped_folder  | "put spare/f1/a.csv; mv site/f1 spare/old; mv spare/f1 site/f1"
 }
 
 test "other files, and saves that change nothing, cause no restart and lengthen no wait" {
   with_tool(() => {
     process = start_site("--settle 5s")
     is_waiting = each(false, true)
-    if is_waiting { act("put 2 site/b.csv") }
+    if is_waiting { edit_files("put 2 site/b.csv") }
     wait(4900ms)
-    act(each(Bystander.all).commands)
+    edit_files(each(IgnoredEdit.all).commands)
     wait(200ms)
     starts = if is_waiting { 2 } else { 1 }
     expect Exec.calls.size == starts
@@ -654,10 +654,10 @@ test "other files, and saves that change nothing, cause no restart and lengthen 
 test "a room that comes or goes starts the wait over" {
   with_tool(() => {
     process = start_site("--settle 5s")
-    act("put 2 site/b.csv")
+    edit_files("put 2 site/b.csv")
     wait(4900ms)
-    move = each(Move.all)
-    act(move.commands)
+    move = each(MemberChange.all)
+    edit_files(move.commands)
     wait(4900ms)
     expect Exec.calls.size == 1
     wait(1s)
@@ -669,43 +669,43 @@ test "a room that comes or goes starts the wait over" {
 test "a member that has left no longer matters, wherever it went" {
   with_tool(() => {
     process = start_site()
-    act("mv site/f1 spare/f1; ln ../spare/f1 site/f1")
+    edit_files("mv site/f1 spare/f1; ln ../spare/f1 site/f1")
     wait(10s)
-    act("put 2 spare/f1/a.csv; put spare/f1/new.csv")
+    edit_files("put 2 spare/f1/a.csv; put spare/f1/new.csv")
     expect process.wait_for_exit(2m) == 0 and Exec.calls.size == 2
   })
 }
 
 // Something that a restart waits for, and how it's put right.
-table Lack    | options: Str    | commands: Str           | name: Str       | repair: Str {
-  no_members  | ""              | "rm site"               | "site/**/*.csv" | "put site/f9/a.csv"
-  named       | "-i site/b.csv" | "rm site/b.csv"         | "site/b.csv"    | "put site/b.csv"
-  broken_link | ""              | "ln nowhere site/c.csv" | "site/c.csv"    | "rm site/c.csv"
+table MissingInput | options: Str    | commands: Str           | name: Str       | repair: Str {
+  no_members       | ""              | "rm site"               | "site/**/*.csv" | "put site/f9/a.csv"
+  named            | "-i site/b.csv" | "rm site/b.csv"         | "site/b.csv"    | "put site/b.csv"
+  broken_link      | ""              | "ln nowhere site/c.csv" | "site/c.csv"    | "rm site/c.csv"
 }
 
 test "a restart waits for an empty pattern, or a member that's named or broken, but not forever" {
   with_tool(() => {
-    lack = each(Lack.all)
-    process = start_site("--max-wait 1m {lack.options}")
-    act(lack.commands)
+    missing = each(MissingInput.all)
+    process = start_site("--max-wait 1m {missing.options}")
+    edit_files(missing.commands)
     wait(30s)
     expect Exec.calls.size == 1 and process.exit_code() is none
     expect process.stderr().count(`waiting for "site/**/*.csv"`)
-      == if lack is :no_members { 1 } else { 0 }
+      == if missing is :no_members { 1 } else { 0 }
     if each(true, false) {
-      act(lack.repair)
+      edit_files(missing.repair)
       wait(1900ms)
       expect Exec.calls.size == 1 and process.wait_for_exit(2m) == 0
     } else {
       expect process.wait_for_exit(1m) == 4
-      expect process.stderr().contains("{lack.name}\": no such file")
+      expect process.stderr().contains("{missing.name}\": no such file")
     }
   })
 }
 
 test "a member that can't be read at the start is named" {
   with_tool(() => {
-    act("put site/a.csv; ln nowhere site/b.csv")
+    edit_files("put site/a.csv; ln nowhere site/b.csv")
     result = run_command("{site} calc")
     expect result.exit_code == 2 and result.stderr.contains("site/b.csv")
   })
@@ -714,7 +714,7 @@ test "a member that can't be read at the start is named" {
 test "a member is held to the stricter of two declarations" {
   with_tool(() => {
     process = start_site("--restarts 0 -i {each("site/b.csv", "site/*", "site/**/*.csv")}")
-    act("put #,1 site/b.csv")
+    edit_files("put #,1 site/b.csv")
     expect process.wait_for_exit(2m) == 3
   })
 }
@@ -736,13 +736,13 @@ fn warning_of(folder: Str) -> Text {
 
 test "a folder that may not be listed is named once in each run, and changes nothing else" {
   with_tool(() => {
-    act("put site/private/a.csv; shut site/private")
+    edit_files("put site/private/a.csv; shut site/private")
     process = start_site(each("", "--commented # ./site/*/*.csv"))
     expect process.stderr() == warning_of("site/private")
-    act("mkdir site/late; shut site/late")
+    edit_files("mkdir site/late; shut site/late")
     wait(10s)
     expect process.stderr() == warning_of("site/private") + warning_of("site/late")
-    act("put 2 site/b.csv")
+    edit_files("put 2 site/b.csv")
     expect process.wait_for_exit(2m) == 0 and Exec.calls.size == 2
     expect process.stderr().count("warning") == 2
     expect run_command("{site} calc") == CommandResult {
@@ -754,13 +754,13 @@ test "a folder that may not be listed is named once in each run, and changes not
 
 test "it's also named if that leaves a pattern with no members" {
   with_tool(() => {
-    act("put site/a.csv; shut site")
+    edit_files("put site/a.csv; shut site")
     result = run_command("{site} calc")
     expect result.exit_code == 2 and result.stderr.starts_with(warning_of("site"))
   })
 }
 
-const handovers = `{files:site/**/*.csv} {copy:site/**/*.csv} --in={folder:site/**/*.csv}`
+const member_placeholders = `{files:site/**/*.csv} {copy:site/**/*.csv} --in={folder:site/**/*.csv}`
 
 // Checks the last attempt's arguments and copies against its list, and returns the members.
 fn handed_over(result: Str) -> List<Text> {
@@ -788,12 +788,12 @@ fn handed_over(result: Str) -> List<Text> {
 
 test "each attempt is handed its own members, once each, and their copies stay in the result" {
   with_tool(() => {
-    process = start_site("--restarts 1 {each("", "-i site/**/*.csv")}", handovers)
+    process = start_site("--restarts 1 {each("", "-i site/**/*.csv")}", member_placeholders)
     expect Exec.calls[0][1..3] == ["site/b.csv", "site/f1/a.csv"]
-    act("mv spare/f2 site/f2; put 5 site/C.csv; rm site/b.csv")
+    edit_files("mv spare/f2 site/f2; put 5 site/C.csv; rm site/b.csv")
     wait(10s)
     is_stale = each(false, true)
-    if is_stale { act("put 6 site/C.csv; put site/e.csv; rm site/f1") }
+    if is_stale { edit_files("put 6 site/C.csv; put site/e.csv; rm site/f1") }
     expect process.wait_for_exit(2m) == if is_stale { 3 } else { 0 }
     expect handed_over(if is_stale { "result-0001-stale" } else { "last-good" })
       == ["site/C.csv", "site/f1/a.csv", "site/f2/east/c.csv"]
@@ -802,7 +802,7 @@ test "each attempt is handed its own members, once each, and their copies stay i
 
 test "earlier results and their copies aren't members" {
   with_tool(() => {
-    act("put a.csv")
+    edit_files("put a.csv")
     results = each("out", ".")
     for _ in 0..2 {
       expect run_command("-o {results} -i **/*.csv calc \{copy:**/*.csv\}").exit_code == 0
@@ -812,29 +812,29 @@ test "earlier results and their copies aren't members" {
   })
 }
 
-table Store | path: Str {
-  day       | "day"
-  nested    | "site/night"
-  here      | "."
+table ResultsFolder | path: Str {
+  day               | "day"
+  nested            | "site/night"
+  here              | "."
 }
 
 // What becomes of a run's result.
-type Fate = stays | issued | sent(Store)
-type Jobs = List<(Store, Fate)> where it.size <= 5
+type ResultMove = stays | issued | sent(ResultsFolder)
+type Runs = List<(ResultsFolder, ResultMove)> where it.size <= 5
 
-test "wherever results are made, saved or sent, each run is handed just the rooms" (jobs: Jobs) {
+test "wherever results are made, saved or sent, each run is handed just the rooms" (runs: Runs) {
   with_tool(() => {
     Exec.register("quick", Script {})
-    act("put a.csv; put site/b.csv")
-    for number, (store, fate) in jobs {
-      ran = run_command("-o {store.path} -i **/*.csv quick \{files:**/*.csv\} \{folder:**/*.csv\}")
+    edit_files("put a.csv; put site/b.csv")
+    for number, (folder, move) in runs {
+      ran = run_command("-o {folder.path} -i **/*.csv quick \{files:**/*.csv\} \{folder:**/*.csv\}")
       words = copy Exec.calls[number]
       expect ran.exit_code == 0 and words[1..words.size - 1] == ["a.csv", "site/b.csv"]
       result = ran.stdout.trim_prefix("current ").trim()
-      match fate {
+      match move {
         :stays => {}
-        :issued => act("mv {result} {result}-issued-{number}")
-        :sent(other) => act("mv {result} {other.path}/result-{number + 1}0000")
+        :issued => edit_files("mv {result} {result}-issued-{number}")
+        :sent(other) => edit_files("mv {result} {other.path}/result-{number + 1}0000")
       }
     }
   })
@@ -849,81 +849,89 @@ test "a room that's renamed only in its case isn't counted twice on a disk that 
       ("mv site/f1 away; mv away site/F1", "site/F1/a.csv site/b.csv"),
     )
 
-    act(commands)
+    edit_files(commands)
     expect process.wait_for_exit(2m) == 0 and Exec.calls.size == 2
     expect started_with("last-good") == left
   })
 }
 
-table Place | path: Str   | is_inside: Bool {
-  first     | "site/f1"   | true
-  second    | "site/f2"   | true
-  hidden    | "site/.old" | false
-  outside   | "spare"     | false
+table SiteFolder | path: Str   | is_inside: Bool {
+  first          | "site/f1"   | true
+  second         | "site/f2"   | true
+  hidden         | "site/.old" | false
+  outside        | "spare"     | false
 }
 
-table Name | path: Str    | is_match: Bool {
-  room     | "a.csv"      | true
-  deep     | "east/a.csv" | true
-  backup   | "a.csv~"     | false
+table FileName | path: Str    | is_match: Bool {
+  room         | "a.csv"      | true
+  deep         | "east/a.csv" | true
+  backup       | "a.csv~"     | false
 }
 
-data Spot { place: Place, name: Name }
+data SiteFile { folder: SiteFolder, name: FileName }
 
 // Every file has the same contents, so only coming and going can be a change.
-type Shuffle = put(Spot) | remove(Spot) | rename(Spot, Spot) | move_folder(Place, Place)
-type Shuffles = List<Shuffle> where it.size <= 8
+type FileStep =
+  | put(SiteFile)
+  | remove(SiteFile)
+  | rename(SiteFile, SiteFile)
+  | move_folder(SiteFolder, SiteFolder)
 
-fn Spot.path(self) -> Text { "{@place.path}/{@name.path}" }
+type FileSteps = List<FileStep> where it.size <= 8
+
+fn SiteFile.path(self) -> Text { "{@folder.path}/{@name.path}" }
 
 // Does it both on the disk and in `files`, unless there's nothing to do it to.
-fn Shuffle.make(self, edit files: List<Spot>) {
+fn FileStep.make(self, edit files: List<SiteFile>) {
   match self {
-    :put(spot) => {
-      act("put {spot.path()}")
-      files.push_unique(spot)
+    :put(file) => {
+      edit_files("put {file.path()}")
+      files.push_unique(file)
     }
-    :remove(spot) => if files.has(spot) {
-      act("rm {spot.path()}")
-      files.retain(each => each != spot)
+    :remove(file) => if files.has(file) {
+      edit_files("rm {file.path()}")
+      files.retain(each => each != file)
     }
     :rename(from, to) => if files.has(from) and from != to {
-      act("mv {from.path()} {to.path()}")
+      edit_files("mv {from.path()} {to.path()}")
       files.retain(each => each != from)
       files.push_unique(to)
     }
-    :move_folder(from, to) => if from != to and not files.any(each => each.place == to) {
-      act("rm {to.path}; mkdir {from.path}; mv {from.path} {to.path}")
-      files = files.map(each => if each.place == from { Spot { ..each, place: to } } else { each })
+    :move_folder(from, to) => if from != to and not files.any(each => each.folder == to) {
+      edit_files("rm {to.path}; mkdir {from.path}; mv {from.path} {to.path}")
+      files =
+        files.map(each => if each.folder == from { SiteFile { ..each, folder: to } } else { each })
     }
   }
 }
 
-fn members_among(files: [Spot]) -> List<Text> {
-  members = files.filter(each => each.place.is_inside and each.name.is_match)
+fn members_among(files: [SiteFile]) -> List<Text> {
+  members = files.filter(each => each.folder.is_inside and each.name.is_match)
   (members.map(each => each.path()) + ["site/hall.csv"]).sorted()
 }
 
 test "any coming and going of files ends as a simple model says" (
-  shuffles: Shuffles,
+  steps: FileSteps,
   may_restart: Bool,
 ) {
   set_time_limit(120s)
   with_tool(() => {
     Exec.register("calc", Script { steps: [:sleep(4s)] })
-    var files = List<Spot>()
-    act("put site/hall.csv")
-    Shuffle.put(Spot { place: :first, name: :room }).make(edit files)
-    Shuffle.put(Spot { place: :outside, name: :deep }).make(edit files)
-    process = start_command("{site} --restarts {if may_restart { 9 } else { 0 }} calc {handovers}")
+    var files = List<SiteFile>()
+    edit_files("put site/hall.csv")
+    FileStep.put(SiteFile { folder: :first, name: :room }).make(edit files)
+    FileStep.put(SiteFile { folder: :outside, name: :deep }).make(edit files)
+    process = start_command(
+      "{site} --restarts {if may_restart { 9 } else { 0 }} calc {member_placeholders}"
+    )
     wait(1s)
 
     // Steps are 200ms apart, so a member that's missing after three in a row has been gone too
     // long.
     first = members_among(files)
     var history: List<List<Text>> = [first]
-    for shuffle in shuffles {
-      shuffle.make(edit files)
+    for step in steps {
+      step.make(edit files)
       history.push(members_among(files))
       wait(200ms)
     }
@@ -947,7 +955,7 @@ test "whenever a room comes or goes, a current result has that, or was checked b
   set_time_limit(120s)
   with_tool(() => {
     Exec.register("quick", Script {})
-    act("put site/a.csv; put site/b.csv; put spare/c.csv")
+    edit_files("put site/a.csv; put site/b.csv; put spare/c.csv")
     (commands, after) = each(
       ("mv spare site/f1", "site/a.csv site/b.csv site/f1/c.csv"),
       ("rm site/b.csv", "site/a.csv"),
@@ -955,8 +963,8 @@ test "whenever a room comes or goes, a current result has that, or was checked b
 
     (ran, changed_at) = at_each_file_operation(
       420,
-      () => run_command("{site} --settle 0s quick {handovers}"),
-      () => time_of(() => act(commands)),
+      () => run_command("{site} --settle 0s quick {member_placeholders}"),
+      () => time_of(() => edit_files(commands)),
     )
 
     expect ran.exit_code == 0
@@ -970,7 +978,7 @@ test "whatever fails, a current result doesn't lack a room" {
   set_time_limit(120s)
   with_tool(() => {
     Exec.register("quick", Script { steps: [:sleep(1s)] })
-    act("put site/a.csv; put site/f1/b.csv")
+    edit_files("put site/a.csv; put site/f1/b.csv")
     simulate(() => {
       process = start_command("{site} --settle 100ms quick")
       wait(500ms)
@@ -995,7 +1003,7 @@ fn names_in_out() -> List<Text> {
 
 test "each removal is logged, and only the new result is printed" {
   with_tool(() => {
-    act("put out/result-9998/a; put out/result-9999/a; put out/result-10000-stale/a")
+    edit_files("put out/result-9998/a; put out/result-9999/a; put out/result-10000-stale/a")
     expect run_command("{inputs} --keep 2 calc") == CommandResult {
       stdout: "current out/result-10001\n",
       stderr: "freshrun: removed out/result-9998\nfreshrun: removed out/result-9999\n",
@@ -1019,7 +1027,7 @@ test "a stale run keeps the last good result, and says why" {
 
 test "a run that gives up, is interrupted or finds the folder in use removes nothing" {
   with_tool(() => {
-    act("put out/result-0001/a; put out/result-0002/a")
+    edit_files("put out/result-0001/a; put out/result-0002/a")
     process = start("--keep 1 --max-wait 1s")
     expect run_command("{inputs} --keep 1 calc").exit_code == 2
     is_interrupted = each(true, false)
@@ -1031,7 +1039,7 @@ test "a run that gives up, is interrupted or finds the folder in use removes not
 
 test "a removal that fails is logged, holds up nothing, and is tried again" {
   with_tool(() => {
-    act("put out/result-0001/disk/a; put out/result-0002/a")
+    edit_files("put out/result-0001/disk/a; put out/result-0002/a")
     main_host().edit_disk(disk => disk.mount("out/result-0001/disk"))
     failure = "freshrun: can't remove out/result-0001: "
     first = run_command("{inputs} --keep 1 calc")
@@ -1045,14 +1053,18 @@ test "a removal that fails is logged, holds up nothing, and is tried again" {
 }
 
 type Keep = Int where 1 <= it <= 3
-type Errand = current(Keep?) | stale(Keep?) | failed(Keep?) | issue(newest: Bool)
-type Errands = List<Errand> where it.size <= 8
+type KeepStep = current(Keep?) | stale(Keep?) | failed(Keep?) | issue(newest: Bool)
+type KeepSteps = List<KeepStep> where it.size <= 8
 
 // What the results folder should have. `results` are from the oldest to the newest.
-data Shelf { results: List<(Int, Text)> = [], issued: List<Text> = [], last_good: Text? = none }
+data ResultsModel {
+  results: List<(Int, Text)> = [],
+  issued: List<Text> = [],
+  last_good: Text? = none,
+}
 
 // Adds a result, and returns its name.
-fn Shelf.add(edit self, is_stale: Bool, keep: Keep?) -> Text {
+fn ResultsModel.add(edit self, is_stale: Bool, keep: Keep?) -> Text {
   number = (@results.last()?.0 else 0) + 1
   name = "result-{number.zero_pad(4)}{if is_stale { "-stale" } else { "" }}"
   @results.push((number, name))
@@ -1065,37 +1077,37 @@ fn Shelf.add(edit self, is_stale: Bool, keep: Keep?) -> Text {
   name
 }
 
-fn Errand.run(self, edit shelf: Shelf) {
+fn KeepStep.run(self, edit model: ResultsModel) {
   match self {
     :current(keep) | :stale(keep) => {
       is_stale = self is :stale(_)
       process = start("--restarts 0 {keep_option(keep)}")
       if is_stale { save("rooms", "{Exec.calls.size}0\n") }
       expect process.wait_for_exit(1m) == if is_stale { 3 } else { 0 }
-      expect process.stdout().ends_with(" out/{shelf.add(is_stale, keep)}\n")
+      expect process.stdout().ends_with(" out/{model.add(is_stale, keep)}\n")
     }
     :failed(keep) => expect run_command("{inputs} {keep_option(keep)} broken").exit_code == 1
-    :issue(is_newest) => if not shelf.results.is_empty() {
-      (_, name) = shelf.results.remove(if is_newest { shelf.results.size - 1 } else { 0 })
-      issued = "{name}-issued-{shelf.issued.size}"
-      act("mv out/{name} out/{issued}")
-      shelf.issued.push(issued)
+    :issue(is_newest) => if not model.results.is_empty() {
+      (_, name) = model.results.remove(if is_newest { model.results.size - 1 } else { 0 })
+      issued = "{name}-issued-{model.issued.size}"
+      edit_files("mv out/{name} out/{issued}")
+      model.issued.push(issued)
     }
   }
 }
 
 fn keep_option(keep: Keep?) -> Text { keep.map(count => "--keep {count}") else "" }
 
-test "any series of runs and renames leaves what a simple model says" (errands: Errands) {
+test "any series of runs and renames leaves what a simple model says" (steps: KeepSteps) {
   set_time_limit(120s)
   with_tool(() => {
     Exec.register("calc", Script { steps: [:sleep(11s)] })
     Exec.register("broken", Script { code: 7 })
-    act("mkdir out")
-    var shelf = Shelf {}
-    for errand in errands {
-      errand.run(edit shelf)
-      expected = shelf.results.map(each => Text(each.1)) + shelf.issued
+    edit_files("mkdir out")
+    var model = ResultsModel {}
+    for step in steps {
+      step.run(edit model)
+      expected = model.results.map(each => Text(each.1)) + model.issued
       expect names_in_out().filter(name => name != "last-good") == expected.sorted()
       expect expected.all(name => contents("out/{name}/inputs.json") is not none)
     }
@@ -1103,21 +1115,21 @@ test "any series of runs and renames leaves what a simple model says" (errands: 
 }
 
 // Something that's done while the calculation runs. `home` is where the results folder is then.
-table Upheaval | commands: Str                                    | home: Str   | is_moved: Bool {
-  renamed      | "mv job/out old"                                 | "old"       | true
-  job_renamed  | "mv job job-2"                                   | "job-2/out" | true
-  replaced     | "mv job/out old; mkdir job/out"                  | "old"       | true
-  blocked      | "mv job job-2; put job"                          | "job-2/out" | true
-  looped       | "mv job/out old; ln out job/out"                 | "old"       | true
-  put_back     | "mv job job-2; mv job-2 job"                     | "job/out"   | false
-  linked       | "mv job/out old; ln ../old job/out"              | "old"       | false
-  unlinked     | "rm shortcut; mkdir shortcut"                    | "job/out"   | false
-  neighbor     | "mv job/out/result-0001 job/out/result-0001-old" | "job/out"   | false
+table FolderMove | commands: Str                                    | home: Str   | is_moved: Bool {
+  renamed        | "mv job/out old"                                 | "old"       | true
+  job_renamed    | "mv job job-2"                                   | "job-2/out" | true
+  replaced       | "mv job/out old; mkdir job/out"                  | "old"       | true
+  blocked        | "mv job job-2; put job"                          | "job-2/out" | true
+  looped         | "mv job/out old; ln out job/out"                 | "old"       | true
+  put_back       | "mv job job-2; mv job-2 job"                     | "job/out"   | false
+  linked         | "mv job/out old; ln ../old job/out"              | "old"       | false
+  unlinked       | "rm shortcut; mkdir shortcut"                    | "job/out"   | false
+  neighbor       | "mv job/out/result-0001 job/out/result-0001-old" | "job/out"   | false
 }
 
 // Starts a calculation that has printed a line, and returns the path that it got for {out}.
 fn start_job(script: Script) -> (HostProcess, Text) {
-  act("mkdir job; ln job shortcut")
+  edit_files("mkdir job; ln job shortcut")
   expect run_command("-o job/out -i rooms calc").exit_code == 0
   Exec.register_once("calc", script)
   process = start_command("-o shortcut/out -i rooms calc \{out\}")
@@ -1127,29 +1139,29 @@ fn start_job(script: Script) -> (HostProcess, Text) {
 
 // Does what `mkdir -p` and a write would, if they can.
 fn write_map(out: Str) {
-  main_host().run_function(() => obey(["put", "{out}/map.txt"]) catch _ {})
+  main_host().run_function(() => run_file_command(["put", "{out}/map.txt"]) catch _ {})
 }
 
 const printing: List<exec.ScriptStep> = [:stdout("45\n"), :sleep(1m)]
 
 test "whatever is moved, there's a result with all of the output, or else none and no restart" {
   with_tool(() => {
-    upheaval = each(Upheaval.all)
+    move = each(FolderMove.all)
     ending = each("succeeds", "fails", "is stopped")
-    if ending != "succeeds" and not upheaval.is_moved { return }
+    if ending != "succeeds" and not move.is_moved { return }
     (process, out) =
       start_job(Script { steps: printing, code: if ending == "fails" { 7 } else { 0 } })
-    act(upheaval.commands)
-    if not upheaval.is_moved or each(true, false) { write_map(out) }
+    edit_files(move.commands)
+    if not move.is_moved or each(true, false) { write_map(out) }
     if ending == "is stopped" { save("rooms", "5\n") }
-    expect process.wait_for_exit(2m) == if upheaval.is_moved { 2 } else { 0 }
-    expect process.stderr().contains("was moved") == upheaval.is_moved and Exec.calls.size == 2
-    last_good = "{upheaval.home}/last-good"
-    if upheaval.is_moved {
+    expect process.wait_for_exit(2m) == if move.is_moved { 2 } else { 0 }
+    expect process.stderr().contains("was moved") == move.is_moved and Exec.calls.size == 2
+    last_good = "{move.home}/last-good"
+    if move.is_moved {
       expect process.stdout() == "" and contents("{last_good}/stdout.txt") == ""
-      expect contents("{upheaval.home}/result-0002/stdout.txt") is none
+      expect contents("{move.home}/result-0002/stdout.txt") is none
       draft = out.trim_prefix("/here/job/out/").trim_suffix("/files")
-      expect contents("{upheaval.home}/{draft}/stdout.txt") == "45\n"
+      expect contents("{move.home}/{draft}/stdout.txt") == "45\n"
     } else {
       expect contents("{last_good}/stdout.txt") == "45\n"
       expect contents("{last_good}/files/map.txt") == "1\n"
@@ -1162,7 +1174,7 @@ test "nor is there a result if any other folder on the way to the output is take
     (process, out) = start_job(Script { steps: printing })
     names = out.split('/').list()
     folder = names[..names.size - each(1..=4)].join("/")
-    act(each("mv {folder} away", "rm {folder}"))
+    edit_files(each("mv {folder} away", "rm {folder}"))
     write_map(out)
     expect process.wait_for_exit(2m) == 2 and process.stdout() == ""
     expect contents("job/out/result-0002/inputs.json") is none
@@ -1173,7 +1185,7 @@ test "a results folder that's moved between attempts is reported too" {
   with_tool(() => {
     process = start()
     save("rooms", "5\n")
-    act("mv out old")
+    edit_files("mv out old")
     expect process.wait_for_exit(1m) == 2 and process.stderr().contains("was moved")
   })
 }
@@ -1189,13 +1201,13 @@ test "whenever I save a result by renaming it, I get all of it, or find that it 
   set_time_limit(120s)
   with_tool(() => {
     Exec.register("quick", Script {})
-    act(old_files)
+    edit_files(old_files)
     (ran, is_saved) = at_each_file_operation(
       300,
       () => run_command("{inputs} --keep 1 quick"),
       () => {
         is_there = names_in_out().has("result-0001")
-        if is_there { act("mv out/result-0001 out/result-0001-issued") }
+        if is_there { edit_files("mv out/result-0001 out/result-0001-issued") }
         is_there
       },
     )
@@ -1211,7 +1223,7 @@ test "whenever a signal comes, old results only go if the new one is made and pr
   set_time_limit(120s)
   with_tool(() => {
     Exec.register("quick", Script {})
-    act(old_files)
+    edit_files(old_files)
     process = start_command("{inputs} --keep 1 quick")
     terminate_at_each_file_operation(300, process)
     is_made = names_in_out().has("result-0003")
