@@ -1,96 +1,21 @@
 // These tests run the real main on a simulated machine, where the calculation takes a minute.
-import codec
 import exec { Script }
 import file_details
-import json
-import sha256
-import sim
 import unix
-import server/scenarios { CommandResult, HostProcess, main_host, run_command, start_command, wait }
-import ./edits
-
-const inputs = "-o out --input walls --commented # rooms"
+import server/scenarios { CommandResult, main_host, run_command, start_command, wait }
+import ./whole_runs/helpers {
+  at_each_file_operation, contents, edit_files, first_version, hash, inputs, manifest_in, rooms_in,
+  save, site, start, start_site, started_with, terminate_at_each_file_operation, time_of,
+}
 
 with scenarios
 
-fn with_tool(scene: fn()) {
+// Runs the scene on a machine that has freshrun, the files rooms and walls, and a program calc.
+pub fn with_tool(scene: fn()) {
   scenarios.run(main, autostart: false, files: [("rooms", "1\n"), ("walls", "2\n")], () => {
     Exec.register("calc", Script { steps: [:sleep(1m)] })
     scene()
   })
-}
-
-// Saves as an editor would, and leaves time for that to be seen.
-fn save(name: Str, text: Str) {
-  main_host().run_function(() => io.save("./{name}", text) catch error { panic("{error}") })
-  wait(100ms)
-}
-
-// Unlike the scene's own read_file, this follows links.
-fn contents(path: Str) -> Text? {
-  main_host().run_function(() => {
-    some(io.read_text(routes.path_of(path))) catch io.Error { reason: :missing, .. } { none }
-  })
-}
-
-fn start(options: Str = "") -> HostProcess {
-  process = start_command("{inputs} {options} calc")
-  wait(10s)
-  process
-}
-
-fn hash(text: Str) -> Text { codec.hex(sha256.sha256(text)) }
-
-fn manifest_in(result: Str) -> manifest.Manifest {
-  json.decode<manifest.Manifest>(contents("out/{result}/inputs.json") else panic("no {result}"))
-}
-
-fn first_version(entry: manifest.Entry) -> edits.Version {
-  entry.first() else panic("{entry.path} has no starting version")
-}
-
-// The hashes that a result lists for rooms.
-fn rooms_in(result: Str) -> List<Text> {
-  entry = copy manifest_in(result).inputs[1]
-  [first_version(entry).sha256] + entry.edits.map(each => each.version?.sha256 else "gone")
-}
-
-// Runs the test once for each file operation that freshrun makes during `work`, and does
-// `interruption` just before that one. There have to be fewer than `limit`. In the runs that are
-// left over, there's no interruption, and the second result is none.
-fn at_each_file_operation<A, B>(
-  limit: Int,
-  work: concurrent fn() -> A,
-  interruption: concurrent fn() -> B,
-) -> (A, B?) {
-  operation = each(1..=limit)
-  both = sim.pause_at_file_operation(operation, 1m, work, _ => interruption())
-  if operation == limit { expect both.1 is none }  // So no operation was left out.
-  both
-}
-
-// Likewise sends SIGTERM to a run that would otherwise be current, and waits for it to end.
-fn terminate_at_each_file_operation(limit: Int, process: HostProcess) {
-  (code, signaled) = at_each_file_operation(
-    limit,
-    () => process.wait_for_exit(1m),
-    () => {
-      process.signal(:term)
-      wait(10ms)
-    },
-  )
-
-  expect code == if signaled is none { 0 } else { 143 }
-}
-
-// Makes a change while freshrun is paused, and returns its time, which none of freshrun's can
-// equal.
-fn time_of(change: fn()) -> Moment {
-  wait(10ms)
-  now = Clock.now()
-  change()
-  wait(10ms)
-  now
 }
 
 test "an undisturbed run is current, and lists its inputs" {
@@ -514,49 +439,6 @@ test "whatever fails, the last good result is whole, and isn't from an abandoned
     expect listed == [hash("6\n")] or (listed == [hash("1\n")] and code != 0)
     expect run_command(command).exit_code == 0
   })
-}
-
-// Does each of the commands, which are like "put a; mv a b", with no time between them.
-fn edit_files(commands: Str) {
-  main_host().run_function(
-    () => for command in commands.split(';') {
-      run_file_command(command.words().list()) catch error { panic("{command}: {error}") }
-    }
-  )
-}
-
-fn run_file_command(words: [Str]) {
-  path = routes.path_of(words[words.size - 1])
-  if words[words.size - 1].cut_last('/') is (folder, some(_)) {
-    io.make_folders(routes.path_of(folder))
-  }
-
-  match words {
-    ["put", _] => io.save(path, "1\n")
-    ["put", text, _] => io.save(path, text.replace(",", "\n"))
-    ["mv", from, _] => io.rename(routes.path_of(from), path)
-    ["ln", target, _] => file_details.make_symlink(routes.path_of(target), path)
-    ["rm", _] => io.remove_tree(path)
-    ["mkdir", _] => io.make_folders(path)
-    ["shut", _] => file_details.chmod(path, 0)
-    ["mkfifo", _] => file_details.make_pipe(path, 0o644)
-    else => panic("no such command")
-  }
-}
-
-const site = "-o out --commented # site/**/*.csv"
-
-fn start_site(options: Str = "", arguments: Str = "") -> HostProcess {
-  edit_files("put site/b.csv; put site/f1/a.csv; put spare/f2/east/c.csv; put spare/d.csv")
-  process = start_command("{site} {options} calc {arguments}")
-  wait(10s)
-  process
-}
-
-// The paths that a result lists with a starting version.
-fn started_with(result: Str) -> Text {
-  entries = manifest_in(result).inputs.filter(entry => entry.first() is not none)
-  entries.map(entry => entry.path).join(" ")
 }
 
 // `left` is the members afterward, below site/.
@@ -991,247 +873,6 @@ test "whatever fails, a current result doesn't lack a room" {
 
     if contents("out/last-good/inputs.json") is not none {
       expect started_with("last-good") == "site/a.csv site/f1/b.csv site/f1/c.csv"
-    }
-  })
-}
-
-// The names in the results folder, but for .freshrun.
-fn names_in_out() -> List<Text> {
-  names = main_host().run_function(() => io.list_names("out") catch error { panic("{error}") })
-  names.filter(name => name != ".freshrun")
-}
-
-test "each removal is logged, and only the new result is printed" {
-  with_tool(() => {
-    edit_files("put out/result-9998/a; put out/result-9999/a; put out/result-10000-stale/a")
-    expect run_command("{inputs} --keep 2 calc") == CommandResult {
-      stdout: "current out/result-10001\n",
-      stderr: "freshrun: removed out/result-9998\nfreshrun: removed out/result-9999\n",
-    }
-
-    expect names_in_out() == ["last-good", "result-10000-stale", "result-10001"]
-  })
-}
-
-test "a stale run keeps the last good result, and says why" {
-  with_tool(() => {
-    for _ in 0..2 { expect run_command("{inputs} calc").exit_code == 0 }
-    process = start("--restarts 0 --keep 1")
-    save("rooms", "5\n")
-    expect process.wait_for_exit(1m) == 3 and process.stdout() == "stale out/result-0003-stale\n"
-    expect process.stderr().contains("kept out/result-0002, since it's the last good result\n")
-    expect names_in_out() == ["last-good", "result-0002", "result-0003-stale"]
-    expect rooms_in("last-good") == [hash("1\n")]
-  })
-}
-
-test "a run that gives up, is interrupted or finds the folder in use removes nothing" {
-  with_tool(() => {
-    edit_files("put out/result-0001/a; put out/result-0002/a")
-    process = start("--keep 1 --max-wait 1s")
-    expect run_command("{inputs} --keep 1 calc").exit_code == 2
-    is_interrupted = each(true, false)
-    if is_interrupted { process.signal(:term) } else { scenarios.remove_file("rooms") }
-    expect process.wait_for_exit(1m) == if is_interrupted { 143 } else { 4 }
-    expect names_in_out() == ["result-0001", "result-0002"]
-  })
-}
-
-test "a removal that fails is logged, holds up nothing, and is tried again" {
-  with_tool(() => {
-    edit_files("put out/result-0001/disk/a; put out/result-0002/a")
-    main_host().edit_disk(disk => disk.mount("out/result-0001/disk"))
-    failure = "freshrun: can't remove out/result-0001: "
-    first = run_command("{inputs} --keep 1 calc")
-    expect first.exit_code == 0 and first.stdout == "current out/result-0003\n"
-    expect first.stderr.starts_with(failure)
-    expect first.stderr.ends_with("it's busy\nfreshrun: removed out/result-0002\n")
-    expect run_command("{inputs} calc") == CommandResult { stdout: "current out/result-0004\n" }
-    again = run_command("{inputs} --keep 9 calc")
-    expect again.exit_code == 0 and again.stderr.starts_with(failure)
-  })
-}
-
-type Keep = Int where 1 <= it <= 3
-type KeepStep = current(Keep?) | stale(Keep?) | failed(Keep?) | issue(newest: Bool)
-type KeepSteps = List<KeepStep> where it.size <= 8
-
-// What the results folder should have. `results` are from the oldest to the newest.
-data ResultsModel {
-  results: List<(Int, Text)> = [],
-  issued: List<Text> = [],
-  last_good: Text? = none,
-}
-
-// Adds a result, and returns its name.
-fn ResultsModel.add(edit self, is_stale: Bool, keep: Keep?) -> Text {
-  number = (@results.last()?.0 else 0) + 1
-  name = "result-{number.zero_pad(4)}{if is_stale { "-stale" } else { "" }}"
-  @results.push((number, name))
-  if not is_stale { @last_good = name }
-  if keep is some(count) {
-    newest = copy @results.last_items(count)
-    @results = @results.filter(each => newest.has(each) or each.1 == @last_good)
-  }
-
-  name
-}
-
-fn KeepStep.run(self, edit model: ResultsModel) {
-  match self {
-    :current(keep) | :stale(keep) => {
-      is_stale = self is :stale(_)
-      process = start("--restarts 0 {keep_option(keep)}")
-      if is_stale { save("rooms", "{Exec.calls.size}0\n") }
-      expect process.wait_for_exit(1m) == if is_stale { 3 } else { 0 }
-      expect process.stdout().ends_with(" out/{model.add(is_stale, keep)}\n")
-    }
-    :failed(keep) => expect run_command("{inputs} {keep_option(keep)} broken").exit_code == 1
-    :issue(is_newest) => if not model.results.is_empty() {
-      (_, name) = model.results.remove(if is_newest { model.results.size - 1 } else { 0 })
-      issued = "{name}-issued-{model.issued.size}"
-      edit_files("mv out/{name} out/{issued}")
-      model.issued.push(issued)
-    }
-  }
-}
-
-fn keep_option(keep: Keep?) -> Text { keep.map(count => "--keep {count}") else "" }
-
-test "any series of runs and renames leaves what a simple model says" (steps: KeepSteps) {
-  set_time_limit(120s)
-  with_tool(() => {
-    Exec.register("calc", Script { steps: [:sleep(11s)] })
-    Exec.register("broken", Script { code: 7 })
-    edit_files("mkdir out")
-    var model = ResultsModel {}
-    for step in steps {
-      step.run(edit model)
-      expected = model.results.map(each => Text(each.1)) + model.issued
-      expect names_in_out().filter(name => name != "last-good") == expected.sorted()
-      expect expected.all(name => contents("out/{name}/inputs.json") is not none)
-    }
-  })
-}
-
-// Something that's done while the calculation runs. `home` is where the results folder is then.
-table FolderMove | commands: Str                                    | home: Str   | is_moved: Bool {
-  renamed        | "mv job/out old"                                 | "old"       | true
-  job_renamed    | "mv job job-2"                                   | "job-2/out" | true
-  replaced       | "mv job/out old; mkdir job/out"                  | "old"       | true
-  blocked        | "mv job job-2; put job"                          | "job-2/out" | true
-  looped         | "mv job/out old; ln out job/out"                 | "old"       | true
-  put_back       | "mv job job-2; mv job-2 job"                     | "job/out"   | false
-  linked         | "mv job/out old; ln ../old job/out"              | "old"       | false
-  unlinked       | "rm shortcut; mkdir shortcut"                    | "job/out"   | false
-  neighbor       | "mv job/out/result-0001 job/out/result-0001-old" | "job/out"   | false
-}
-
-// Starts a calculation that has printed a line, and returns the path that it got for {out}.
-fn start_job(script: Script) -> (HostProcess, Text) {
-  edit_files("mkdir job; ln job shortcut")
-  expect run_command("-o job/out -i rooms calc").exit_code == 0
-  Exec.register_once("calc", script)
-  process = start_command("-o shortcut/out -i rooms calc \{out\}")
-  wait(10s)
-  (process, copy Exec.calls[1][1])
-}
-
-// Does what `mkdir -p` and a write would, if they can.
-fn write_map(out: Str) {
-  main_host().run_function(() => run_file_command(["put", "{out}/map.txt"]) catch _ {})
-}
-
-const printing: List<exec.ScriptStep> = [:stdout("45\n"), :sleep(1m)]
-
-test "whatever is moved, there's a result with all of the output, or else none and no restart" {
-  with_tool(() => {
-    move = each(FolderMove.all)
-    ending = each("succeeds", "fails", "is stopped")
-    if ending != "succeeds" and not move.is_moved { return }
-    (process, out) =
-      start_job(Script { steps: printing, code: if ending == "fails" { 7 } else { 0 } })
-    edit_files(move.commands)
-    if not move.is_moved or each(true, false) { write_map(out) }
-    if ending == "is stopped" { save("rooms", "5\n") }
-    expect process.wait_for_exit(2m) == if move.is_moved { 2 } else { 0 }
-    expect process.stderr().contains("was moved") == move.is_moved and Exec.calls.size == 2
-    last_good = "{move.home}/last-good"
-    if move.is_moved {
-      expect process.stdout() == "" and contents("{last_good}/stdout.txt") == ""
-      expect contents("{move.home}/result-0002/stdout.txt") is none
-      draft = out.trim_prefix("/here/job/out/").trim_suffix("/files")
-      expect contents("{move.home}/{draft}/stdout.txt") == "45\n"
-    } else {
-      expect contents("{last_good}/stdout.txt") == "45\n"
-      expect contents("{last_good}/files/map.txt") == "1\n"
-    }
-  })
-}
-
-test "nor is there a result if any other folder on the way to the output is taken away" {
-  with_tool(() => {
-    (process, out) = start_job(Script { steps: printing })
-    names = out.split('/').list()
-    folder = names[..names.size - each(1..=4)].join("/")
-    edit_files(each("mv {folder} away", "rm {folder}"))
-    write_map(out)
-    expect process.wait_for_exit(2m) == 2 and process.stdout() == ""
-    expect contents("job/out/result-0002/inputs.json") is none
-  })
-}
-
-test "a results folder that's moved between attempts is reported too" {
-  with_tool(() => {
-    process = start()
-    save("rooms", "5\n")
-    edit_files("mv out old")
-    expect process.wait_for_exit(1m) == 2 and process.stderr().contains("was moved")
-  })
-}
-
-const old_files = "put out/result-0001/a; put out/result-0001/b; put out/result-0002/a"
-
-// Whether a result that was first named result-0001 has all of its files.
-fn is_whole(name: Str) -> Bool {
-  ["a", "b"].all(file => contents("out/{name}/{file}") == "1\n")
-}
-
-test "whenever I save a result by renaming it, I get all of it, or find that it has gone" {
-  set_time_limit(120s)
-  with_tool(() => {
-    Exec.register("quick", Script {})
-    edit_files(old_files)
-    (ran, is_saved) = at_each_file_operation(
-      300,
-      () => run_command("{inputs} --keep 1 quick"),
-      () => {
-        is_there = names_in_out().has("result-0001")
-        if is_there { edit_files("mv out/result-0001 out/result-0001-issued") }
-        is_there
-      },
-    )
-
-    expect ran.exit_code == 0 and ran.stdout == "current out/result-0003\n"
-    expect is_whole("result-0001-issued") == (is_saved == true)
-    expect ran.stderr.contains("removed out/result-0001\n") == (is_saved != true)
-    expect not names_in_out().has("result-0002")
-  })
-}
-
-test "whenever a signal comes, old results only go if the new one is made and printed" {
-  set_time_limit(120s)
-  with_tool(() => {
-    Exec.register("quick", Script {})
-    edit_files(old_files)
-    process = start_command("{inputs} --keep 1 quick")
-    terminate_at_each_file_operation(300, process)
-    is_made = names_in_out().has("result-0003")
-    expect process.stdout() == if is_made { "current out/result-0003\n" } else { "" }
-    if names_in_out().has("result-0001") {
-      expect is_whole("result-0001")
-    } else {
-      expect is_made and process.stderr().contains("out/result-0001")
     }
   })
 }
