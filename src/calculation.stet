@@ -4,8 +4,8 @@ import exec
 import io
 import tasks
 import unix
-import ./arguments
 import ./manifest { Input }
+import ./placeholders
 import ./results { Draft }
 import ./suspension
 
@@ -34,7 +34,7 @@ pub fn Calculation.start(self, draft: Draft, declared: [Input], starting: [Input
   }
 
   folder = io.real_path(draft.path)
-  words = @arguments.flat_map(word => arguments.fill_in(word, declared, starting, folder, out))
+  words = @arguments.flat_map(word => placeholders.fill_in(word, declared, starting, folder, out))
   match suspension.start(exec.any_program(@program.setting(), words), options) {
     :started(child) => Process { child, grace: @grace }
     :not_runnable => fail CannotStart { reason: "it isn't a program" }

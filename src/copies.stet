@@ -1,5 +1,5 @@
-// Private copies of inputs, for a calculation that mustn't ever read half of a save. An argument
-// asks for one with {copy:FILE}, or for a pattern's with {copy:PATTERN} or {folder:PATTERN}.
+// Private copies of inputs, for a calculation that mustn't ever read half of a save.
+// placeholders.stet decides which inputs get one.
 import file_details
 import io
 import ./edits { Version }
@@ -8,21 +8,6 @@ import ./patterns { Pattern }
 import ./readings
 import ./results { Draft }
 import ./routes
-
-const opening = `{copy:`
-
-// The text that stands for a declaration's `copied_to`.
-fn placeholder(input: Input) -> Text {
-  if patterns.is_pattern(input.path) {
-    "\{folder:{input.path}\}"
-  } else {
-    "{opening}{input.path}\}"
-  }
-}
-
-pub fn are_wanted(pattern: Str, argument: Str) -> Bool {
-  argument == "{opening}{pattern}\}" or argument.contains(placeholder(Input { path: pattern }))
-}
 
 pub fn can_lay_out(pattern: Str) -> Bool { not below_base(pattern, pattern).has("..") }
 
@@ -33,43 +18,6 @@ fn below_base(pattern: Str, path: Str) -> List<Str> {
 // Returns none if no argument asks for the declared pattern's copies.
 pub fn place_of_member(declared: Input, path: Str) -> Text? {
   "{try declared.copied_to}/{below_base(declared.path, path).join("/")}"
-}
-
-// Gives each input that the arguments ask for a place in the result. The copy keeps the file's
-// name, since a calculation may go by its extension. A pattern gets one folder, however often it
-// was declared.
-pub fn assign(edit inputs: [Input], arguments: [Text]) {
-  claim every at, input in inputs {
-    input.path == (old inputs)[at].path and input.comments == (old inputs)[at].comments
-  }
-
-  var folders = Map<Text, Text>()
-  for at, edit input in inputs {
-    if patterns.is_pattern(input.path) {
-      if arguments.any(argument => are_wanted(input.path, argument)) {
-        input.copied_to = folders.get_or_insert(input.path, "inputs/{at + 1}")
-      }
-    } else if arguments.any(argument => argument.contains(placeholder(input))) {
-      (whole, last) = input.path.cut_last('/')
-      input.copied_to = "inputs/{at + 1}/{last else whole}"
-    }
-  }
-}
-
-// Returns the argument with the paths of the copies in `folder`.
-pub fn fill_in(argument: Str, inputs: [Input], folder: Str) -> Text {
-  var filled = copy argument
-  for input in inputs {
-    if input.copied_to is some(place) {
-      filled = filled.replace(placeholder(input), "{folder}/{place}")
-    }
-  }
-
-  filled
-}
-
-pub fn names_unknown_input(argument: Str, inputs: [Input]) -> Bool {
-  fill_in(argument, inputs, "").contains(opening)
 }
 
 // Returns false if an input no longer has the version that's given for it. Calls `meanwhile`

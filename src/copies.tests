@@ -1,29 +1,16 @@
 import clock { FakeRandom }
 import system { FakeDisk }
 import ./comments
+import ./placeholders
 import ./results { Results }
 
 with Fs, Disk, FileInfo, FileControl = FakeDisk.new(), Random = FakeRandom.new()
 
-fn assigned(arguments: [Text]) -> List<Input> {
-  var inputs: List<Input> = [Input { path: "walls" }, Input { path: "site/rooms.csv" }]
-  assign(edit inputs, arguments)
-  inputs
-}
-
-test "only the inputs that are asked for are copied" {
-  argument = `--rooms={copy:site/rooms.csv}`
-  inputs = assigned(["walls", argument])
-  expect inputs[0].copied_to is none
-  expect fill_in(argument, inputs, "/draft") == "--rooms=/draft/inputs/2/rooms.csv"
-  expect not names_unknown_input(argument, inputs)
-  expect names_unknown_input(`{copy:doors}`, inputs)
-}
-
 test "a copy has the expected version, or isn't used" {
   Fs.files["walls"] = copy "1".bytes
   file_details.chmod("walls", 0o600)
-  inputs = assigned([`{copy:walls}`])[..1]
+  var inputs = [Input { path: "walls" }]
+  placeholders.assign_places(edit inputs, [`{copy:walls}`])
   versions = [readings.read_version(inputs[0], _ => {})]
   draft = Results.open("out").new_draft()
 
@@ -42,13 +29,14 @@ test "inputs with the same name each get a copy of their own exact bytes, commen
   paths = ["april/rooms", "may/rooms", "june/rooms"]
   var inputs = paths.map(path => Input { path, comments: style })
   for path in paths { Fs.files[path] = copy "# {path}\n1".bytes }
-  assign(edit inputs, inputs.map(input => placeholder(input)))
+  placeholders.assign_places(edit inputs, paths.map(path => "\{copy:{path}\}"))
   versions = inputs.map(input => readings.read_version(input, _ => {}))
   draft = Results.open("out").new_draft()
 
   expect make(draft, inputs, versions, () => {})
   for input in inputs {
-    copied = fill_in(placeholder(input), inputs, draft.path.display())
+    words = placeholders.fill_in("\{copy:{input.path}\}", inputs, inputs, draft.path.display(), "")
+    [copied] = words else panic("a file's copy is one argument")
     expect io.read_text(routes.path_of(copied)) == "# {input.path}\n1"
   }
 

@@ -3,11 +3,10 @@ import cli
 import io
 import sockets
 import tasks
-import ./arguments
 import ./calculation { Calculation, Ending }
 import ./comments { Marker, Placement }
-import ./copies
 import ./manifest { Input }
+import ./placeholders
 import ./results { Results }
 import ./retention
 import ./session { Outcome, Plan }
@@ -85,7 +84,7 @@ fn plan_of(options: Options) -> Plan {
   var inputs = options.input.map(file => Input { path: file.text() })
   inputs += marked_inputs(options.commented, :own_line)
   inputs += marked_inputs(options.inline, :inline)
-  copies.assign(edit inputs, options.arguments.texts())
+  placeholders.assign_places(edit inputs, options.arguments.texts())
   Plan {
     inputs,
     calculation: Calculation {
@@ -159,7 +158,7 @@ fn run(options: Options) -> u8 {
 
   plan = plan_of(options)
   for argument in plan.calculation.arguments {
-    if arguments.mistake_in(argument, plan.inputs) is some(mistake) {
+    if placeholders.mistake_in(argument, plan.inputs) is some(mistake) {
       return report_trouble("{argument} {mistake.message}")
     }
   }

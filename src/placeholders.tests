@@ -1,6 +1,6 @@
 fn declare(paths: [Str], argument: Str) -> List<Input> {
   var declared = paths.map(path => Input { path })
-  copies.assign(edit declared, [Text(argument)])
+  assign_places(edit declared, [Text(argument)])
   declared
 }
 
@@ -10,6 +10,17 @@ fn filled(argument: Str, pattern: Str, members: [Str]) -> List<Text> {
   starting = [Input { path: "walls" }, Input { path: "others", pattern: "other*" }]
     + members.flat_map(path => List.filled(2, Input { path, pattern }))
   fill_in(argument, declared, starting, "/draft", "/out")
+}
+
+test "only the inputs that are asked for are copied" {
+  argument = `--rooms={copy:site/rooms.csv}`
+  var inputs = [Input { path: "walls" }, Input { path: "site/rooms.csv" }]
+  assign_places(edit inputs, ["walls", argument])
+  expect inputs[0].copied_to is none
+  expect fill_in(argument, inputs, inputs, "/draft", "/out")
+    == ["--rooms=/draft/inputs/2/rooms.csv"]
+  expect mistake_in(argument, inputs) is none
+  expect mistake_in(`{copy:doors}`, inputs) == :unknown_input
 }
 
 test "each member is one argument, in byte order, whatever its name has in it" {
