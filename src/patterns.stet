@@ -1,5 +1,6 @@
 // Decides which paths a pattern matches, one name at a time.
 import glob
+import ./result_names
 
 // `root` is "/" for an absolute pattern, and otherwise empty. `names` are between its slashes.
 pub type Pattern { pub readonly text: Text, pub readonly root: Text, names: List<Text> }
@@ -46,18 +47,12 @@ pub fn Pattern.enter(self, progress: Progress, name: Str, is_link: Bool) -> Prog
     if not matches(@names[at], name) { continue }
     if @names[at] != "**" {
       @reach(at + 1, edit inside)
-    } else if not is_link and not is_named_as_result(name) {
+    } else if not is_link and not result_names.begins_as_result(name) {
       @reach(at, edit inside)
     }
   }
 
   inside
-}
-
-// A result has copies of inputs in it, wherever it is and whatever has been added to its name.
-fn is_named_as_result(folder: Str) -> Bool {
-  rest = folder.strip_prefix("result-") else return false
-  rest.size >= 4 and rest.bytes[..4].all(byte => byte.is_digit())
 }
 
 // Whether a file of this name is a member.

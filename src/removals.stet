@@ -65,11 +65,9 @@ fn Results.list(self) -> List<Numbered> {
   @folder.list().filter_map(entry => as_result(entry))
 }
 
-// A name that freshrun wouldn't have given, such as result-7, is the user's.
 fn as_result(entry: io.Entry) -> Numbered? {
-  number = try number_of(entry.name)
-  is_own = entry.name == name_for(number, true) or entry.name == name_for(number, false)
-  if is_own and entry.stat.kind is :folder { Numbered { name: entry.name, number } } else { none }
+  number = try result_names.exact_number(entry.name)
+  if entry.stat.kind is :folder { Numbered { name: entry.name, number } } else { none }
 }
 
 // The names in last-good's target, which may have been set by hand, as to ./result-0007/.

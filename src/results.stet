@@ -14,6 +14,7 @@ import file_details
 import io
 import system
 import ./manifest { Manifest }
+import ./result_names
 import ./retention { Count, Numbered }
 
 const scratch = ".freshrun/scratch"
@@ -54,7 +55,7 @@ pub fn Results.is_at(self, path: Path) -> Bool {
 
 // Whether this name in a results folder is freshrun's, and not a file that the user keeps there.
 pub fn is_own_name(name: Str) -> Bool {
-  name is ".freshrun" | "last-good" or number_of(name) is not none
+  name is ".freshrun" | "last-good" or result_names.number_of(name) is not none
 }
 
 pub fn Results.new_draft(self) -> Draft {
@@ -109,7 +110,7 @@ pub fn Results.publish(self, draft: Draft, listed: Manifest) -> Path {
   is_current = listed.label is :current
   @folder.save("{draft.name}/inputs.json", listed.to_json(), durable: false)
   @folder.sync_tree(draft.name)
-  name = name_for(next_number(@folder.list_names()), is_current)
+  name = result_names.next(@folder.list_names(), is_current)
   @folder.rename_new(draft.name, name)
   if is_current { @point_last_good(name) }
   "{@top}/{name}"
@@ -119,17 +120,4 @@ fn Results.point_last_good(self, name: Str) {
   link = "{scratch}/last-good"
   file_details.make_symlink_below(@folder, link, name)
   @folder.rename(link, "last-good")
-}
-
-fn name_for(number: Int, is_current: Bool) -> Text {
-  "result-{number.zero_pad(4)}{if is_current { "" } else { "-stale" }}"
-}
-
-fn next_number(names: [Text]) -> Int {
-  Int(names.filter_map(name => number_of(name)).max() else 0) + 1
-}
-
-fn number_of(name: Str) -> u32? {
-  digits = try name.trim_suffix("-stale").strip_prefix("result-")
-  u32.of(try digits.parse_digits(10))
 }

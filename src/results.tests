@@ -101,8 +101,6 @@ test "whenever the power fails, the last good result is whole" {
   expect last_good() == "next"
 }
 
-expect next_number(["result-0009-stale", "result-0002", "result-x", "2027"]) == 10
-
 fn create(paths: Str) {
   for path in paths.words() {
     io.make_folders(system.any_path("out/{path}".cut_last('/').0))
