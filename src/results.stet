@@ -17,7 +17,11 @@ import ./manifest { Manifest }
 import ./result_names
 import ./retention { Count, Numbered }
 
-const scratch = ".freshrun/scratch"
+fn scratch_in(top: Path) -> Path { "{top}/.freshrun/scratch" }
+
+// The same, as an open results folder takes it. It comes from the path, and not the other way
+// around, since text can fill only one name of a Path.
+const scratch = Text(scratch_in(".").display().trim_prefix("./"))
 
 pub type Results { top: Path, folder: io.Folder, _lock: io.File }
 
@@ -38,7 +42,7 @@ pub fn Results.open(top: Path) -> Results {
   Results { top, folder, _lock: lock }
 }
 
-pub fn Results.scratch(self) -> Path { "{@top}/.freshrun/scratch" }
+pub fn Results.scratch(self) -> Path { scratch_in(@top) }
 
 // Tells this folder from any other, even if it's moved.
 pub fn Results.identity(self) -> io.Stat? { @folder.stat() }
