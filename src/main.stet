@@ -132,9 +132,6 @@ fn report(outcome: Outcome) -> u8 {
 
 fn report_trouble(message: LogLine) -> u8 { io.report(Exit.trouble.code, "freshrun: {message}") }
 
-const moved_message: LogLine =
-  "the results folder was moved, so there's no result; any output is in its .freshrun/scratch/"
-
 fn report_unsettled(problem: io.Error?) -> u8 {
   reason: LogLine = if problem is some(error) { "{error}" } else { "they kept changing" }
   io.report(Exit.unsettled.code, "freshrun: gave up waiting for the inputs: {reason}")
@@ -175,12 +172,8 @@ fn run(options: Options) -> u8 {
     return report_trouble(match failure {
       session.Unsettled { problem } => return report_unsettled(problem)
       session.Interrupted(_) | io.Error { reason: :canceled, .. } => "interrupted"
-      session.Moved(_) => moved_message
-      io.Error(error) => {
-        // A move may be the cause, if it came between attempts or was to another disk.
-        is_in_place = store.is_at(options.results.path()) catch _ { true }
-        if is_in_place { "{error}" } else { moved_message }
-      }
+      session.Moved(_) => "the results folder was moved, so there's no result; any output is in its .freshrun/scratch/"
+      io.Error(error) => "{error}"
       calculation.CannotStart(error) => "can't start {options.program.text()}: {error.reason}"
       routes.CannotWatch { path, reason: :full | :too_many } =>
         "can't watch {path}: the system's limit on inotify watches or instances was reached"

@@ -57,6 +57,11 @@ pub fn Results.is_at(self, path: Path) -> Bool {
   found?.is_same_file(own) == true
 }
 
+// Whether its name no longer leads to it. This is false if that can't be found out.
+pub fn Results.is_known_to_have_moved(self) -> Bool {
+  not (@is_at(@top) catch _ { true })
+}
+
 // Whether this name in a results folder is freshrun's, and not a file that the user keeps there.
 pub fn is_own_name(name: Str) -> Bool {
   name is ".freshrun" | "last-good" or result_names.number_of(name) is not none

@@ -59,6 +59,15 @@ pub fn run(plan: Plan, store: Results) -> Outcome {
   claim never uses Results.publish except [run_attempt]
   claim never uses Results.point_last_good except [Results.publish]
 
+  // Each attempt ends by looking for a move of the results folder. But one that comes between
+  // attempts, or is to another disk, only shows as some file operation's failure.
+  attempt_until_done(plan, store) catch io.Error(error) {
+    if error.reason is not :canceled and store.is_known_to_have_moved() { fail Moved {} }
+    fail error
+  }
+}
+
+fn attempt_until_done(plan: Plan, store: Results) -> Outcome {
   var inputs = Watcher.start(plan.inputs, store.scratch(), store.identity())
   if inputs.problem() is some(error) { fail error }
 
