@@ -23,19 +23,49 @@ fn start() -> Watcher {
   Watcher.start([rooms], "scratch")
 }
 
-// Watches for a while, and returns the kind of each edit.
-fn watch(edit watcher: Watcher, time: Duration = 2s) -> List<edits.Kind> {
-  var kinds = List<edits.Kind>(), latest = watcher.inputs[0].known?.reading.version()
+// Watches as a run does, and returns what was seen. It stops early once that `is_enough`.
+fn watch_until(
+  edit watcher: Watcher,
+  time: Duration,
+  is_enough: fn([(Size, Sighting)]) -> Bool,
+) -> List<(Size, Sighting)> {
+  var seen = List<(Size, Sighting)>()
   end = Clock.monotonic() + time
-  while Clock.monotonic() < end {
+  while Clock.monotonic() < end and not is_enough(seen) {
     watcher.wait(end - Clock.monotonic())
-    for (_, sighting) in watcher.read_ready() {
-      kinds.push(edits.classify(latest, sighting))
-      latest = sighting.version
-    }
+    seen += watcher.read_ready()
+  }
+
+  seen
+}
+
+fn seen_within(edit watcher: Watcher, time: Duration) -> List<(Size, Sighting)> {
+  watch_until(edit watcher, time, _ => false)
+}
+
+// Watches for a while, and returns the kind of each edit to each input.
+fn watch_each(edit watcher: Watcher, time: Duration) -> List<List<edits.Kind>> {
+  var latest = watcher.inputs.map(watched => watched.known?.reading.version())
+  var kinds = List.filled(latest.size, List<edits.Kind>())
+  for (at, sighting) in seen_within(edit watcher, time) {
+    kinds[at].push(edits.classify(latest[at], sighting))
+    latest[at] = sighting.version
   }
 
   kinds
+}
+
+// The same, for a watcher with one input.
+fn watch(edit watcher: Watcher, time: Duration = 2s) -> List<edits.Kind> {
+  [kinds] = watch_each(edit watcher, time) else panic("it has several inputs")
+  kinds
+}
+
+fn pause(time: Duration) { _ = tasks.sleep(time) }
+
+// This starts a reading, and isn't a save.
+fn touch(path: Path) {
+  file_details.set_times(path, FileTime.from_seconds(9), FileTime.from_seconds(9))
 }
 
 fn retarget(target: Path) {
@@ -60,7 +90,7 @@ test "a replaced file is judged by its contents, and is still watched" {
 
 test "a touched date isn't a change" {
   var watcher = start()
-  file_details.set_times("site/rooms", FileTime.from_seconds(9), FileTime.from_seconds(9))
+  touch("site/rooms")
   expect watch(edit watcher) == [:touched]
 }
 
@@ -286,16 +316,9 @@ fn look_slowly(edit watcher: Watcher, delay: Duration = 100ms) -> List<(Size, Si
   with Disk = SlowDisk { delay } { watcher.read_ready() }
 }
 
-fn pause(time: Duration) { _ = tasks.sleep(time) }
-
-// This starts a reading, and isn't a save.
-fn touch() {
-  file_details.set_times("site/rooms", FileTime.from_seconds(9), FileTime.from_seconds(9))
-}
-
 test "half of a save that overlaps a reading isn't a version" {
   var watcher = start_exactly()
-  touch()
+  touch("site/rooms")
   kinds = watch_slowly(edit watcher, () => {
     pause(50ms)
     file = io.open_to_write("site/rooms")
@@ -311,7 +334,7 @@ test "half of a save that overlaps a reading isn't a version" {
 
 test "nor is half of a save that only its new size gives away" {
   var watcher = start_exactly()
-  touch()
+  touch("site/rooms")
   kinds = watch_slowly(edit watcher, () => {
     pause(50ms)
     Fs.files["site/rooms"] = copy "# note\n".bytes
@@ -346,7 +369,7 @@ test "nor is half of a save that only its events give away" {
 // The writer comes just after the watcher has asked, and Linux hasn't yet sent its event.
 test "nor is half of a save that only its open file gives away" {
   var watcher = start_exactly()
-  touch()
+  touch("site/rooms")
   watcher.catch_up()
   Fs.files["site/rooms"] = []
   file = io.open_to_write("site/rooms")
@@ -362,7 +385,7 @@ test "a change that's made and undone during a reading counts" {
   var watcher = start_exactly()
   is_overdue = each(false, true)
   held = if is_overdue { some(io.open_to_write("site/rooms")) } else { none }
-  touch()
+  touch("site/rooms")
   kinds = watch_slowly(edit watcher, () => {
     pause(if is_overdue { 650ms } else { 150ms })
     retarget("site/other")
@@ -501,30 +524,17 @@ fn changes_beside_survey(is_touched: Bool, editor: concurrent fn() fails io.Erro
   _ = start_exactly()
   io.save("survey", "0.35\n".repeat(600))
   var watcher = Watcher.start([rooms, survey], "scratch")
-  var latest = watcher.inputs.map(watched => watched.known?.reading.version())
-  var changed = [false, false]
-  if is_touched {
-    file_details.set_times("survey", FileTime.from_seconds(9), FileTime.from_seconds(9))
-  }
+  if is_touched { touch("survey") }
 
-  end = Clock.monotonic() + 10s
-  _ = tasks.all(
-    () => with Disk = SlowDisk { crawls: true } {
-      while Clock.monotonic() < end {
-        watcher.wait()
-        for (at, sighting) in watcher.read_ready() {
-          if edits.classify(latest[at], sighting).is_meaningful { changed[at] = true }
-          latest[at] = sighting.version
-        }
-      }
-    },
+  (by_input, _) = tasks.all(
+    () => with Disk = SlowDisk { crawls: true } { watch_each(edit watcher, 10s) },
     () => {
       pause(100ms)
       editor()
     },
   )
 
-  copy changed[..]
+  by_input.map(kinds => kinds.any(kind => kind.is_meaningful))
 }
 
 fn move_away(path: Path, time: Duration) {
@@ -554,18 +564,18 @@ test "comment edits are ignored, even while another input is being read" {
 }
 
 // Something that's done to rooms, and leaves it meaning what it did.
-table Episode    | is_change: Bool {
-  short_absence  | false
-  short_save     | false
-  comment_edits  | false
-  long_absence   | true
-  long_save      | true
-  undone         | true
-  relinked_fixed | true
-  eventless      | true
+table TemporaryEdit | is_change: Bool {
+  short_absence     | false
+  short_save        | false
+  comment_edits     | false
+  long_absence      | true
+  long_save         | true
+  undone            | true
+  relinked_fixed    | true
+  eventless         | true
 }
 
-fn Episode.play(self) {
+fn TemporaryEdit.make(self) {
   match self {
     :short_absence => move_away("site/rooms", 300ms)
     :long_absence => move_away("site/rooms", 700ms)
@@ -597,14 +607,14 @@ fn Episode.play(self) {
 test "an edit is judged the same whenever it comes, and whether or not the watch is busy" {
   set_time_limit(120s)
   is_busy = each(false, true)
-  episode = each(Episode.all)
+  temporary = each(TemporaryEdit.all)
   delay = each(0ms, 450ms, 900ms, 2700ms)
   changed = changes_beside_survey(is_busy, () => {
     pause(delay)
-    episode.play()
+    temporary.make()
   })
 
-  expect changed == [episode.is_change, false]
+  expect changed == [temporary.is_change, false]
 }
 
 test "a change that was read counts, though it was replaced before the reading ended" {
@@ -669,7 +679,7 @@ fn save_slowly(time: Duration) {
 test "a touch of a file that's kept open doesn't use up the time for its next save" {
   var watcher = start_exactly()
   held = io.open_to_write("site/rooms")
-  touch()
+  touch("site/rooms")
   kinds = watch_slowly(edit watcher, () => {
     pause(450ms)
     save_slowly(100ms)
@@ -682,7 +692,7 @@ test "a touch of a file that's kept open doesn't use up the time for its next sa
 test "a save gets its half second, whenever it begins after a touch" {
   var watcher = start_exactly()
   held = if each(false, true) { some(io.open_to_write("site/rooms")) } else { none }
-  touch()
+  touch("site/rooms")
   kinds = watch_slowly(edit watcher, () => {
     pause(50ms * each(0..16) + 5ms)
     save_slowly(each(10ms, 200ms, 450ms))
@@ -698,10 +708,7 @@ test "an input's absence is timed, however many touched inputs are waiting to be
   notes = List.filled_by(60, number => Input { ..rooms, path: "note-{number}" })
   for note in notes { io.save(routes.path_of(note.path), "0.35\n".repeat(8)) }
   var watcher = Watcher.start([Input { path: "rooms" }] + notes, "scratch")
-  for note in notes {
-    date = FileTime.from_seconds(9)
-    file_details.set_times(routes.path_of(note.path), date, date)
-  }
+  for note in notes { touch(routes.path_of(note.path)) }
 
   absence = each(300ms, 700ms, 1s)
   (seen, _) = tasks.all(
@@ -723,7 +730,7 @@ test "an input's absence is timed, however many touched inputs are waiting to be
 test "a read that times out isn't a change, even if its file has no time left" {
   var watcher = start_exactly()
   held = io.open_to_write("site/rooms")
-  touch()
+  touch("site/rooms")
   Disk.read_at_yielding.answer_next(:timed_out)
   expect watch(edit watcher) == [:touched]
   held.close()
@@ -755,21 +762,10 @@ fn moves(watcher: Watcher, seen: [(Size, Sighting)]) -> Text {
     .join(" ")
 }
 
-fn looks_for(edit watcher: Watcher, time: Duration) -> List<(Size, Sighting)> {
-  var seen = List<(Size, Sighting)>()
-  end = Clock.monotonic() + time
-  while Clock.monotonic() < end {
-    watcher.wait(end - Clock.monotonic())
-    seen += watcher.read_ready()
-  }
-
-  seen
-}
-
 test "a member that sends no event is found by polling, and by the last look" {
   var watcher = start_with_pattern()
   Fs.files["site/f1/new"] = copy "1\n".bytes
-  seen = if each(true, false) { looks_for(edit watcher, 600ms) } else { watcher.read_all() }
+  seen = if each(true, false) { seen_within(edit watcher, 600ms) } else { watcher.read_all() }
   expect moves(watcher, seen) == "+site/f1/new" and seen[0].1.version?.size == 2
 }
 
@@ -778,7 +774,7 @@ test "a file that's gone before its event is read still joined" {
   io.save("site/new", "1\n")
   io.remove("site/new")
   pause(each(0s, 5s))
-  seen = looks_for(edit watcher, 5ms)
+  seen = seen_within(edit watcher, 5ms)
   expect moves(watcher, seen) == "+site/new" and seen[0].1.version is none
   expect watcher.line_up()?.inputs.map(input => input.path)
     == ["site/other", "site/rooms", "survey"]
@@ -786,13 +782,11 @@ test "a file that's gone before its event is read still joined" {
 
 test "members that come and go are seen in time, whether or not the watch is busy" {
   var watcher = start_with_pattern()
-  if each(false, true) {
-    file_details.set_times("survey", FileTime.from_seconds(9), FileTime.from_seconds(9))
-  }
+  if each(false, true) { touch("survey") }
 
   absence = each(300ms, 700ms)
   (seen, _) = tasks.all(
-    () => with Disk = SlowDisk { crawls: true } { looks_for(edit watcher, 5s) },
+    () => with Disk = SlowDisk { crawls: true } { seen_within(edit watcher, 5s) },
     () => {
       pause(each(5ms, 450ms, 1s))
       move_away("site/rooms", absence)
@@ -833,7 +827,7 @@ test "a busy pipe in a member's place doesn't hold up a restart" {
   var watcher = start_with_pattern()
   io.remove("site/rooms")
   file_details.make_pipe("site/rooms", 0o644)
-  _ = looks_for(edit watcher, 1s)
+  _ = seen_within(edit watcher, 1s)
   folder = watcher.events.watch("site") else panic("it's there")
   Watch.emit(folder, :written, false, 0, "rooms")
   watcher.catch_up()
@@ -857,12 +851,8 @@ fn await_lineup(edit watcher: Watcher) -> Lineup {
 // Watches for that long, and returns whether there was a meaningful edit in time.
 fn sees_change(edit watcher: Watcher, lineup: Lineup, time: Duration) -> Bool {
   end = Clock.monotonic() + time
-  while Clock.monotonic() < end {
-    watcher.wait()
-    if has_change(lineup, watcher.read_ready()) { return Clock.monotonic() <= end }
-  }
-
-  false
+  seen = watch_until(edit watcher, time, so_far => has_change(lineup, so_far))
+  has_change(lineup, seen) and Clock.monotonic() <= end
 }
 
 fn has_change(lineup: Lineup, seen: [(Size, Sighting)]) -> Bool {
