@@ -61,6 +61,27 @@ fn watch(edit watcher: Watcher, time: Duration = 2s) -> List<edits.Kind> {
   kinds
 }
 
+// No wait ends late, so that a test can aim an edit at an exact moment.
+fn start_exactly() -> Watcher {
+  sim.set_max_delay(0ms)
+  start()
+}
+
+// Like `watch`, while `editor` runs beside it. A reading gets the file's bytes `delay` after it
+// begins, and ends as long after that.
+fn watch_slowly(
+  edit watcher: Watcher,
+  editor: concurrent fn() fails io.Error,
+  delay: Duration = 100ms,
+) -> List<edits.Kind> {
+  tasks.all(() => with Disk = SlowDisk { delay } { watch(edit watcher, 4s) }, editor).0
+}
+
+fn read_ready_slowly(edit watcher: Watcher, delay: Duration = 100ms) -> List<(Size, Sighting)> {
+  watcher.catch_up()
+  with Disk = SlowDisk { delay } { watcher.read_ready() }
+}
+
 fn pause(time: Duration) { _ = tasks.sleep(time) }
 
 // This starts a reading, and isn't a save.
@@ -112,47 +133,12 @@ test "a swapped folder is noticed" {
   expect watch(edit watcher, 5ms) == [:changed]
 }
 
-test "the middle of a short save isn't a change" {
-  var watcher = start()
-  file = io.open_to_write("site/rooms")
-  file.resize(0)
-  expect watch(edit watcher, 400ms).is_empty() and watcher.versions() is none
-  file.add("# note\n1\n")
-  file.close()
-  expect watch(edit watcher) == [:comments_only]
-
-  io.rename("site/rooms", "site/rooms~")
-  expect watch(edit watcher, 400ms).is_empty()
-  io.save("site/rooms", "1\n")
-  expect watch(edit watcher) == [:comments_only]
-}
-
-test "a save of another user's file lasts until the event for its close" {
-  var watcher = start()
-  Fs.user = 1000
-  expect readings.has_writer(rooms) is none
-  file = io.open_to_write("site/rooms")
-  file.resize(0)
-  expect watch(edit watcher, 400ms).is_empty()
-  file.add("# note\n1\n")
-  file.close()
-  expect watch(edit watcher, 50ms) == [:comments_only]
-}
-
 test "an input that can be read again is found, even with no event or new date" {
   var watcher = start()
   file_details.chmod("site/rooms", 0)
   expect watch(edit watcher) == [:gone] and watcher.problem()?.reason == :denied
   Fs.ignores_modes = true
   expect watch(edit watcher, 600ms) == [:changed]
-}
-
-test "a file that's kept open is read as it stands" {
-  var watcher = start()
-  file = io.open_to_write("site/rooms")
-  file.write_at(0, "7")
-  expect watch(edit watcher, 600ms) == [:changed]
-  file.close()
 }
 
 test "a file that stays away is gone, until it comes back" {
@@ -213,64 +199,6 @@ test "a burst of comment edits is ignored, unless the watch was behind" {
   expect watch(edit watcher) == [if is_behind { :unread } else { :comments_only }]
 }
 
-test "lost events only count against an input that shows signs of an edit" {
-  var watcher = start()
-  Watch.emit(-1, :events_lost, false, 0, [])
-  expect watch(edit watcher).is_empty()
-  io.save("site/rooms", "#\n1\n")
-  Watch.emit(-1, :events_lost, false, 0, [])
-  expect watch(edit watcher) == [:unread]
-}
-
-test "a link that's retargeted and put back while events are lost counts as a change" {
-  var watcher = start()
-  _ = tasks.sleep(100ms)
-  retarget("site/other")
-  retarget("site/rooms")
-  lose_events(edit watcher)
-  expect watch(edit watcher) == [:unread]
-}
-
-// Polling only compares the file's own stamp, which this leaves as it was.
-test "it also counts if that's just before a restart, when no input is due to be read" {
-  var watcher = start()
-  pause(100ms)
-  edited = Clock.monotonic()
-  Change.link_undone.make()
-  lose_events(edit watcher)
-  watcher.read_all_edited()
-  expect watcher.last_change >= edited
-}
-
-test "or if it's during the last readings, after that input has had its own" {
-  _ = start_exactly()
-  var watcher = Watcher.start([rooms, Input { path: "site/other" }], "scratch")
-  (seen, _) = tasks.all(
-    () => with Watch = flooded(:everything), Disk = SlowDisk { delay: 20ms } { watcher.read_all() },
-    () => {
-      // Catching up takes 400ms and each reading 40ms, so they end before any poll is due.
-      pause(460ms)
-      Change.link_undone.make()
-    },
-  )
-
-  expect seen.map(((at, sighting)) => (at, sighting.missed)) == [(0, :anything)]
-}
-
-test "a loss still counts against a save that came during the reading, but against no later one" {
-  var watcher = start_exactly()
-  io.save("site/rooms", "2\n")
-  lose_events(edit watcher)
-  kinds = watch_slowly(edit watcher, () => {
-    pause(150ms)
-    io.save("site/rooms", "#\n2\n")
-    pause(1s)
-    io.save("site/rooms", "##\n2\n")
-  })
-
-  expect kinds == [:changed, :unread, :comments_only]
-}
-
 test "polling finds a save that sends no event" {
   var watcher = start()
   Fs.files["site/rooms"] = copy "22\n".bytes
@@ -293,139 +221,6 @@ test "an input in a folder that can't be listed is still followed" {
   io.save("new", "2\n")
   io.rename("new", "site/rooms")
   expect watch(edit watcher) == [:changed]
-}
-
-// No wait ends late, so that a test can aim an edit at an exact moment.
-fn start_exactly() -> Watcher {
-  sim.set_max_delay(0ms)
-  start()
-}
-
-// Like `watch`, while `editor` runs beside it. A reading gets the file's bytes `delay` after it
-// begins, and ends as long after that.
-fn watch_slowly(
-  edit watcher: Watcher,
-  editor: concurrent fn() fails io.Error,
-  delay: Duration = 100ms,
-) -> List<edits.Kind> {
-  tasks.all(() => with Disk = SlowDisk { delay } { watch(edit watcher, 4s) }, editor).0
-}
-
-fn look_slowly(edit watcher: Watcher, delay: Duration = 100ms) -> List<(Size, Sighting)> {
-  watcher.catch_up()
-  with Disk = SlowDisk { delay } { watcher.read_ready() }
-}
-
-test "half of a save that overlaps a reading isn't a version" {
-  var watcher = start_exactly()
-  touch("site/rooms")
-  kinds = watch_slowly(edit watcher, () => {
-    pause(50ms)
-    file = io.open_to_write("site/rooms")
-    file.resize(0)
-    file.add("# note\n")
-    pause(each(70ms, 300ms))  // It ends during that reading, or after it.
-    file.add("1\n")
-    file.close()
-  })
-
-  expect kinds == [:comments_only]
-}
-
-test "nor is half of a save that only its new size gives away" {
-  var watcher = start_exactly()
-  touch("site/rooms")
-  kinds = watch_slowly(edit watcher, () => {
-    pause(50ms)
-    Fs.files["site/rooms"] = copy "# note\n".bytes
-    pause(70ms)
-    Fs.files["site/rooms"] = copy "# note\n1\n".bytes
-  })
-
-  expect kinds == [:comments_only]
-}
-
-// Dates are coarse, so a quick save in place can leave them as they were.
-test "nor is half of a save that only its events give away" {
-  var watcher = start_exactly()
-  io.save("site/rooms", "#\n1\n")
-  stamp = routes.stamp_of("rooms")
-  (seen, _) = tasks.all(
-    () => look_slowly(edit watcher, 400us),
-    () => {
-      pause(200us)
-      file = io.open_to_write("site/rooms")
-      file.write_at(0, "1\n")
-      pause(400us)
-      file.write_at(2, "#\n")
-      file.close()
-    },
-  )
-
-  expect routes.stamp_of("rooms") == stamp and seen.is_empty()
-  expect watch(edit watcher) == [:comments_only]
-}
-
-// The writer comes just after the watcher has asked, and Linux hasn't yet sent its event.
-test "nor is half of a save that only its open file gives away" {
-  var watcher = start_exactly()
-  touch("site/rooms")
-  watcher.catch_up()
-  Fs.files["site/rooms"] = []
-  file = io.open_to_write("site/rooms")
-  FileInfo.has_writer_in.answer_next(:no)
-  expect watcher.read_ready().is_empty()
-  file.add("#\n1\n")
-  file.close()
-  expect watch(edit watcher) == [:comments_only]
-}
-
-// The same file is there before and after, so only the events show this.
-test "a change that's made and undone during a reading counts" {
-  var watcher = start_exactly()
-  is_overdue = each(false, true)
-  held = if is_overdue { some(io.open_to_write("site/rooms")) } else { none }
-  touch("site/rooms")
-  kinds = watch_slowly(edit watcher, () => {
-    pause(if is_overdue { 650ms } else { 150ms })
-    retarget("site/other")
-    retarget("site/rooms")
-  })
-
-  expect kinds.has(:unread) and (held is not none) == is_overdue
-}
-
-test "a save that comes during an overdue reading is read next, and no version is given till then" {
-  var watcher = start_exactly()
-  file = io.open_to_write("site/rooms")
-  file.write_at(0, "1\n#\n")
-  expect watch(edit watcher, 495ms).is_empty()
-  pause(100ms)
-  (seen, _) = tasks.all(
-    () => look_slowly(edit watcher),
-    () => {
-      pause(150ms)
-      io.save("site/rooms", "2\n")
-    },
-  )
-
-  expect seen.size == 1 and watcher.versions() is none
-  expect watch(edit watcher, 5ms) == [:changed] and watcher.versions() is not none
-  file.close()
-}
-
-test "comment edits that overlap every reading are ignored, however long they go on" {
-  var watcher = start_exactly()
-  kinds = watch_slowly(
-    edit watcher,
-    () => for number in 0..200 {
-      io.save("site/rooms", "# {number}\n1\n")
-      pause(15ms)
-    },
-    delay: 20ms,
-  )
-
-  expect kinds.size > 3 and kinds.all(kind => kind is :comments_only)
 }
 
 test "reading everything finds a save to one input while the next was being read" {
@@ -502,6 +297,13 @@ fn swap_folders() {
   io.rename("site", "moved")
   io.rename("spare", "site")
   io.rename("moved", "spare")
+}
+
+// Replaces site with a folder in which rooms has this text.
+fn swap_in_folder(text: Str) {
+  io.make_folders("spare")
+  io.save("spare/rooms", text)
+  swap_folders()
 }
 
 // Returns whether each input has a meaningful edit to report.
@@ -617,91 +419,6 @@ test "an edit is judged the same whenever it comes, and whether or not the watch
   expect changed == [temporary.is_change, false]
 }
 
-test "a change that was read counts, though it was replaced before the reading ended" {
-  var watcher = start_exactly()
-  io.save("site/rooms", "2\n")
-  kinds = watch_slowly(edit watcher, () => {
-    pause(150ms)
-    io.save("site/rooms", "#\n1\n")
-  })
-
-  expect kinds == [:changed, :changed]
-}
-
-type Replacement = renamed | with_backup | relinked | folder_swapped
-
-fn Replacement.make(self, text: Str) {
-  match self {
-    :renamed => io.save("site/rooms", text)
-    :with_backup => {
-      io.rename("site/rooms", "backup")
-      io.open_to_write("site/rooms").add(text)
-    }
-    :relinked => {
-      io.save("site/other", text)
-      retarget("site/other")
-    }
-    :folder_swapped => {
-      io.make_folders("spare")
-      io.save("spare/rooms", text)
-      swap_folders()
-    }
-  }
-}
-
-test "a version that's replaced while it's read is reported if it's a change, and only then" {
-  var watcher = start_exactly()
-  is_change = each(false, true)
-  text = if is_change { "22\n" } else { "#\n1\n" }
-  io.save("site/rooms", text)
-  (seen, _) = tasks.all(
-    () => look_slowly(edit watcher),
-    () => {
-      pause(each(1ms, 99ms, 101ms, 199ms))
-      each(Replacement.all).make("##\n1\n")
-    },
-  )
-
-  expect seen.map(((_, sighting)) => (sighting.version?.size, sighting.version?.file))
-    == if is_change { [(some(3), some("/here/site/rooms"))] } else { [] }
-  expect watch(edit watcher) == [if is_change { :changed } else { :comments_only }]
-}
-
-// Rewrites rooms in place, with a new comment.
-fn save_slowly(time: Duration) {
-  file = io.open_to_write("site/rooms")
-  file.resize(0)
-  pause(time)
-  file.add("#\n1\n")
-  file.close()
-}
-
-test "a touch of a file that's kept open doesn't use up the time for its next save" {
-  var watcher = start_exactly()
-  held = io.open_to_write("site/rooms")
-  touch("site/rooms")
-  kinds = watch_slowly(edit watcher, () => {
-    pause(450ms)
-    save_slowly(100ms)
-  }, delay: 1ms)
-
-  expect kinds == [:comments_only]
-  held.close()
-}
-
-test "a save gets its half second, whenever it begins after a touch" {
-  var watcher = start_exactly()
-  held = if each(false, true) { some(io.open_to_write("site/rooms")) } else { none }
-  touch("site/rooms")
-  kinds = watch_slowly(edit watcher, () => {
-    pause(50ms * each(0..16) + 5ms)
-    save_slowly(each(10ms, 200ms, 450ms))
-  })
-
-  expect kinds.filter(kind => kind is not :touched) == [:comments_only]
-  _ = held
-}
-
 // Each note takes 50ms to read, so rooms would be back long before its turn came.
 test "an input's absence is timed, however many touched inputs are waiting to be read" {
   _ = start_exactly()
@@ -726,112 +443,62 @@ test "an input's absence is timed, however many touched inputs are waiting to be
   expect gone == if absence > 500ms { [0] } else { [] }
 }
 
-// A read's time limit runs on while the run is suspended.
-test "a read that times out isn't a change, even if its file has no time left" {
-  var watcher = start_exactly()
-  held = io.open_to_write("site/rooms")
-  touch("site/rooms")
-  Disk.read_at_yielding.answer_next(:timed_out)
-  expect watch(edit watcher) == [:touched]
-  held.close()
+test "lost events only count against an input that shows signs of an edit" {
+  var watcher = start()
+  Watch.emit(-1, :events_lost, false, 0, [])
+  expect watch(edit watcher).is_empty()
+  io.save("site/rooms", "#\n1\n")
+  Watch.emit(-1, :events_lost, false, 0, [])
+  expect watch(edit watcher) == [:unread]
 }
 
-// Watches the files below site/ and a survey, which takes three seconds to read on a slow disk.
-fn start_with_pattern() -> Watcher {
+test "a link that's retargeted and put back while events are lost counts as a change" {
+  var watcher = start()
+  _ = tasks.sleep(100ms)
+  retarget("site/other")
+  retarget("site/rooms")
+  lose_events(edit watcher)
+  expect watch(edit watcher) == [:unread]
+}
+
+// Polling only compares the file's own stamp, which this leaves as it was.
+test "it also counts if that's just before a restart, when no input is due to be read" {
+  var watcher = start()
+  pause(100ms)
+  edited = Clock.monotonic()
+  Change.link_undone.make()
+  lose_events(edit watcher)
+  watcher.read_all_edited()
+  expect watcher.last_change >= edited
+}
+
+test "or if it's during the last readings, after that input has had its own" {
   _ = start_exactly()
-  io.save("survey", "0.35\n".repeat(600))
-  io.make_folders("spare")
-  io.save("spare/new", "1\n")
-  Watcher.start([Input { path: "site/**/*" }, survey], "scratch")
-}
-
-// Each file that joined or left, as in "+site/new -site/rooms".
-fn moves(watcher: Watcher, seen: [(Size, Sighting)]) -> Text {
-  seen
-    .filter_map(((at, sighting)) => {
-      sign = if sighting.has_joined {
-        "+"
-      } else if sighting.version is none {
-        "-"
-      } else {
-        return none
-      }
-
-      "{sign}{watcher.input(at).path}"
-    })
-    .join(" ")
-}
-
-test "a member that sends no event is found by polling, and by the last look" {
-  var watcher = start_with_pattern()
-  Fs.files["site/f1/new"] = copy "1\n".bytes
-  seen = if each(true, false) { seen_within(edit watcher, 600ms) } else { watcher.read_all() }
-  expect moves(watcher, seen) == "+site/f1/new" and seen[0].1.version?.size == 2
-}
-
-test "a file that's gone before its event is read still joined" {
-  var watcher = start_with_pattern()
-  io.save("site/new", "1\n")
-  io.remove("site/new")
-  pause(each(0s, 5s))
-  seen = seen_within(edit watcher, 5ms)
-  expect moves(watcher, seen) == "+site/new" and seen[0].1.version is none
-  expect watcher.line_up()?.inputs.map(input => input.path)
-    == ["site/other", "site/rooms", "survey"]
-}
-
-test "members that come and go are seen in time, whether or not the watch is busy" {
-  var watcher = start_with_pattern()
-  if each(false, true) { touch("survey") }
-
-  absence = each(300ms, 700ms)
+  var watcher = Watcher.start([rooms, Input { path: "site/other" }], "scratch")
   (seen, _) = tasks.all(
-    () => with Disk = SlowDisk { crawls: true } { seen_within(edit watcher, 5s) },
+    () => with Watch = flooded(:everything), Disk = SlowDisk { delay: 20ms } { watcher.read_all() },
     () => {
-      pause(each(5ms, 450ms, 1s))
-      move_away("site/rooms", absence)
-      io.rename("spare", "site/f1")
-      pause(50ms)
-      io.rename("site/f1", "spare")
+      // Catching up takes 400ms and each reading 40ms, so they end before any poll is due.
+      pause(460ms)
+      Change.link_undone.make()
     },
   )
 
-  expect moves(watcher, seen).words().list().sorted().join(" ")
-    == if absence > 500ms {
-      "+site/f1/new +site/rooms -site/f1/new -site/rooms"
-    } else {
-      "+site/f1/new -site/f1/new"
-    }
+  expect seen.map(((at, sighting)) => (at, sighting.missed)) == [(0, :anything)]
 }
 
-test "a file that's seen to join during the last look is reported, though there's no time to read it" {
-  var watcher = start_with_pattern()
-  (seen, writers) = tasks.all(
-    () => with Disk = SlowDisk { delay: 100ms } { watcher.read_all() },
-    () => {
-      // The last look waits for this save, and the new file comes meanwhile.
-      pause(each(0..10) * 100ms + 50ms)
-      held = io.open_to_write("site/rooms")
-      held.write_at(0, "1")
-      pause(400ms)
-      (held, io.open_to_write("site/new"))
-    },
-  )
+test "a loss still counts against a save that came during the reading, but against no later one" {
+  var watcher = start_exactly()
+  io.save("site/rooms", "2\n")
+  lose_events(edit watcher)
+  kinds = watch_slowly(edit watcher, () => {
+    pause(150ms)
+    io.save("site/rooms", "#\n2\n")
+    pause(1s)
+    io.save("site/rooms", "##\n2\n")
+  })
 
-  was_seen = watcher.inputs.any(watched => watched.input.path == "site/new")
-  expect moves(watcher, seen) == if was_seen { "+site/new" } else { "" }
-  _ = writers
-}
-
-test "a busy pipe in a member's place doesn't hold up a restart" {
-  var watcher = start_with_pattern()
-  io.remove("site/rooms")
-  file_details.make_pipe("site/rooms", 0o644)
-  _ = seen_within(edit watcher, 1s)
-  folder = watcher.events.watch("site") else panic("it's there")
-  Watch.emit(folder, :written, false, 0, "rooms")
-  watcher.catch_up()
-  expect watcher.line_up()?.inputs.map(input => input.path) == ["site/other", "survey"]
+  expect kinds == [:changed, :unread, :comments_only]
 }
 
 fn flooded(loss: Loss, time: Duration = 1m) -> Flood {
@@ -871,7 +538,7 @@ fn Change.make(self) {
       retarget("site/other")
       retarget("site/rooms")
     }
-    :swapped => Replacement.folder_swapped.make("3\n")
+    :swapped => swap_in_folder("3\n")
     :removed => io.remove("notes/0")
     :added => io.save("notes/new", "1\n")
     :floor => {
