@@ -81,7 +81,7 @@ end 3 1
 
 begin 'a change that is lost when the queue overflows' --restarts 0 -i rooms ./calc
 kill -STOP $wrapper
-seq "$(cat /proc/sys/fs/inotify/max_queued_events)" | (cd site && xargs touch)
+./overflow_queue site
 echo 3 > rooms
 echo 1 > rooms
 kill -CONT $wrapper
@@ -89,7 +89,7 @@ end 3 1
 
 begin 'a link that is put back when the queue overflows' --restarts 0 -i rooms ./calc
 kill -STOP $wrapper
-seq "$(cat /proc/sys/fs/inotify/max_queued_events)" | (cd site && xargs touch)
+./overflow_queue site
 mv site/latest site/kept
 ln -s june site/latest
 mv -T site/kept site/latest

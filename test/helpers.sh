@@ -9,6 +9,14 @@ until [ -e finish ]; do sleep 0.02; done
 END
 chmod +x calc
 
+# overflow_queue FOLDER: makes more events there than Linux will keep for a stopped wrapper. It's a
+# program, so that a calculation can run it too.
+cat > overflow_queue <<'END'
+#!/bin/sh
+cd "$1" && seq "$(cat /proc/sys/fs/inotify/max_queued_events)" | xargs touch
+END
+chmod +x overflow_queue
+
 wrapper=
 trap 'test -z "$wrapper" || kill -KILL $wrapper' EXIT
 
@@ -25,6 +33,7 @@ wait_for() {
 
 has_started() { test "$(wc -l < starts)" -ge "$1"; }
 logged() { grep -qF -- "$1" log; }
+is_gone() { ! kill -0 "$1" 2> /dev/null; }
 
 # begin TITLE ARGUMENT...: starts the wrapper, and waits for its first attempt.
 begin() {

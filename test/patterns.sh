@@ -40,7 +40,7 @@ run 3 "$stale" 'was added' --restarts 0 -i 'rooms/*.csv' sh -c '
 fresh 'a room whose event is lost when the queue overflows' site/a.csv
 run 3 "$stale" 'was added' --restarts 0 -i 'site/**/*.csv' sh -c '
   kill -STOP $PPID
-  seq -f site/%g "$(cat /proc/sys/fs/inotify/max_queued_events)" | xargs touch
+  ../overflow_queue site
   mkdir site/f1; touch site/f1/c.csv; kill -CONT $PPID'
 test "$(wc -l < log)" = 1 || fail 'more than that changed'
 

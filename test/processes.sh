@@ -3,8 +3,6 @@
 set -eu
 . "$(dirname "$0")/helpers.sh"
 
-is_gone() { ! kill -0 "$1" 2> /dev/null; }
-
 echo 1 > rooms
 begin 'a first result' -i rooms ./calc
 end 0 1

@@ -5,7 +5,6 @@ set -eu
 . "$(dirname "$0")/helpers.sh"
 
 is_stopped() { ps -o stat= -p "$1" | grep -q T; }
-is_gone() { ! kill -0 "$1" 2> /dev/null; }
 
 # Each calculation here writes the number of its process group to the file `group`.
 is_calculation_still() { ! ps -eo pgid=,stat= | grep -qE "^ *$(cat group) [RS]"; }
