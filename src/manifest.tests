@@ -1,6 +1,6 @@
 import ./edits { Sighting }
 
-test "an added member has a null version and no copy, and a named input has no new field" {
+test "an added member has a null version and no copy, and other unset fields are left out" {
   at = Moment.epoch()
   version = Version { file: "/a", size: 1, modified: at, sha256: "1", meaning: "m" }
   var attempt = Attempt.new([version], 0)

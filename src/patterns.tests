@@ -46,7 +46,7 @@ test "the base is the last folder before any star" {
   expect Pattern("r*/a").base() == "" and Pattern("/*").base() == "/"
 }
 
-// A slow model, from the ticket's words.
+// A slow model, which tries every way that each star could match.
 fn fits(wanted: [u8], name: [u8]) -> Bool {
   if wanted.is_empty() { return name.is_empty() }
   if wanted[0] != '*' {
