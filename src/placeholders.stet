@@ -25,9 +25,10 @@ fn place_placeholder(declared: Str) -> Text {
   kind.naming(declared)
 }
 
-fn asks_for_copies(argument: Str, declared: Str) -> Bool {
-  argument.contains(place_placeholder(declared))
-    or (patterns.is_pattern(declared) and argument == Placeholder.copies.naming(declared))
+fn are_copies_wanted(declared: Str, arguments: [Text]) -> Bool {
+  whole = Placeholder.copies.naming(declared)
+  place = place_placeholder(declared)
+  arguments.any(argument => argument == whole or argument.contains(place))
 }
 
 // Gives a place in the result to each input whose copies the arguments ask for. A copy keeps its
@@ -40,7 +41,7 @@ pub fn assign_places(edit inputs: [Input], arguments: [Text]) {
 
   var folders = Map<Text, Text>()
   for at, edit input in inputs {
-    if not arguments.any(argument => asks_for_copies(argument, input.path)) { continue }
+    if not are_copies_wanted(input.path, arguments) { continue }
     if patterns.is_pattern(input.path) {
       input.copied_to = folders.get_or_insert(input.path, "inputs/{at + 1}")
     } else {
@@ -61,7 +62,9 @@ pub table Mistake | message: LogLine {
 pub fn mistake_in(argument: Str, declared: [Input]) -> Mistake? {
   known_patterns = declared.map(input => input.path).filter(path => patterns.is_pattern(path))
   for pattern in known_patterns {
-    if asks_for_copies(argument, pattern) and not copies.can_lay_out(pattern) { return :no_layout }
+    if are_copies_wanted(pattern, [Text(argument)]) and not copies.can_lay_out(pattern) {
+      return :no_layout
+    }
   }
 
   lists = known_patterns.flat_map(pattern => list_placeholders(pattern))
